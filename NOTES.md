@@ -1,0 +1,13 @@
+# Notes
+
+## Open questions
+- The spec doesn't say what colour the tiles are. They're taken to be black with white pips, so more pips are brighter. For white tiles, give the command the picture's negative.
+- A thousand sets make no square: the nearest rectangle is 275 by 400 cells. The picture is cropped to the board, and never stretched or padded.
+
+## Rules that must always hold
+1. I use every tile that I own exactly once: each of the 55 kinds appears once for each set.
+2. Every cell is covered once, by a tile that lies on two neighbouring cells of the board.
+3. For the places in my plan, no other way of laying the same tiles has less mismatch.
+4. I get the same winning bids and the same plan however many threads run.
+5. A thousand sets take seconds, even if the picture is blank and every place wants the same tile.
+6. A damaged picture is refused with a message, and never turned into a plan.
