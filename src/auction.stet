@@ -4,6 +4,9 @@
 // In a round, every place without a tile bids for its cheapest kind, against the same prices. It
 // bids the price at which it would as soon have its second choice, plus epsilon. A phase ends when
 // every place has a tile, and the next starts over from those prices with a smaller epsilon.
+//
+// Threads share the bidders, and then the lots. Each writes only to its own part, and the parts are
+// read back in a fixed order, so nothing depends on how many threads there are.
 import ./lot { Bid, Lot, Price, max_price }
 import ./tiles { Shades, Tile, max_cell_mismatch, tiles_per_set }
 import ./valuation { Costs, Prices, cost_scale, lanes }
@@ -11,6 +14,9 @@ import ./valuation { Costs, Prices, cost_scale, lanes }
 // These were chosen by timing. The first epsilon is about a thirtieth of the largest cost.
 const first_epsilon = 1 << 21
 const epsilon_divisor = 4
+
+// A round with no more bidders than this stays on one thread, where it's quicker.
+const bidders_per_batch = 512
 
 // A bid that held a tile when its round ended. Rounds count from 1, across all phases.
 pub data Win { round: Int, place: u32, kind: u8, amount: Price }
@@ -70,17 +76,25 @@ fn Auction.start_phase(edit self, kind_count: Size) {
 expect 3 * (cost_scale * 2 * max_cell_mismatch + first_epsilon) <= max_price
 
 fn Auction.collect_bids(edit self, epsilon: i32) {
-  @offers.clear()
-  for place in @unfilled {
-    choice = @costs.choose(@places[place], @prices)
-    amount = @prices[choice.kind] + choice.margin + epsilon
-    @offers.push(Offer { kind: choice.kind, bid: Bid.new(place, amount) })
-  }
+  @offers.grow_to(@unfilled.size, Offer { kind: 0, bid: Bid.new(0, 0) })
+  @offers.truncate(@unfilled.size)
+  @offers.parallel_chunks(bidders_per_batch, (start, edit batch) => {
+    for at, edit offer in batch {
+      place = @unfilled[start + at]
+      choice = @costs.choose(@places[place], @prices)
+      amount = @prices[choice.kind] + choice.margin + epsilon
+      offer = Offer { kind: choice.kind, bid: Bid.new(place, amount) }
+    }
+  })
 }
 
 fn Auction.settle(edit self, on_win: fn(Win)) {
   for offer in @offers { @lots[offer.kind].offer(offer.bid) }
-  for edit lot in @lots { lot.settle() }
+  if @offers.size > bidders_per_batch {
+    @lots.parallel_each((_, edit lot) => lot.settle())
+  } else {
+    for edit lot in @lots { lot.settle() }
+  }
 
   @round += 1
   @unfilled.clear()

@@ -1,5 +1,5 @@
 import random
-import ./exhaustive { Greys, Stock, least_mismatch, total_mismatch }
+import ./exhaustive { Greys, Stock, least_mismatch, plain_mismatch, total_mismatch }
 import ./tiles { complete_set }
 
 fn run_auction(places: [Shades], kinds: [Tile]) -> (List<Tile>, List<Win>) {
@@ -40,4 +40,71 @@ test "identical places start no price war, however many copies there are" {
   })
 
   expect rounds[1] == rounds[0]
+}
+
+data PlainBid { amount: Int, place: Int, round: Int }
+
+// Returns the place's cheapest kind, and the amount that it bids.
+fn plain_bid(shades: Shades, kinds: [Tile], prices: [Int], epsilon: Int) -> (Int, Int) {
+  ranked = List
+    .filled_by(kinds.size, kind => {
+      tile = kinds[kind]
+      mismatch = plain_mismatch(shades.bright, tile.high) + plain_mismatch(shades.dark, tile.low)
+      (56 * mismatch + prices[kind], kind)
+    })
+    .sorted()
+  (cost, kind) = ranked[0]
+  (kind, prices[kind] + ranked[1].0 - cost + epsilon)
+}
+
+// The plain version, with no threads, batches, vectors or heaps. It returns the winning bids.
+fn plain_auction(places: [Shades], kinds: [Tile]) -> List<Win> {
+  copies = places.size / kinds.size
+  var prices = List.filled(kinds.size, 0), wins = List<Win>(), round = 0
+  for epsilon in List.filled_by(11, phase => 1 << (21 - 2 * phase)) + [1] {
+    lowest = prices.sorted()[0]
+    prices = prices.map(price => price - lowest)
+    var held = List.filled(kinds.size, List<PlainBid>())
+    var unfilled = List.filled_by(places.size, place => place)
+    while not unfilled.is_empty() {
+      round += 1
+      for place in unfilled {
+        (kind, amount) = plain_bid(places[place], kinds, prices, epsilon)
+        held[kind].push(PlainBid { amount, place, round })
+      }
+
+      unfilled.clear()
+      for kind, edit bids in held {
+        bids.sort_by(bid => (-bid.amount, bid.place))
+        if bids.size >= copies {
+          for bid in bids.split_off(copies) { unfilled.push(bid.place) }
+          prices[kind] = bids[copies - 1].amount
+        }
+
+        for bid in bids.filter(bid => bid.round == round) {
+          wins.push(Win { round, place: u32(bid.place), kind: u8(kind), amount: i32(bid.amount) })
+        }
+      }
+    }
+  }
+
+  wins
+}
+
+fn expect_plain_wins(places: [Shades], kinds: [Tile]) {
+  (_, wins) = run_auction(places, kinds)
+  expect wins.sorted_by(win => (win.round, win.place))
+    == plain_auction(places, kinds).sorted_by(win => (win.round, win.place))
+}
+
+test "the winning bids are the plain version's" (stock: Stock, greys: Greys, seed: u32) {
+  var rng = random.new(seed)
+  kinds = rng.sample(complete_set(), stock.kinds)
+  expect_plain_wins(greys.places(stock.kinds * stock.copies, edit rng), kinds)
+}
+
+test "they still are when the bidders are split into batches" {
+  var rng = random.new(1)
+  places = each(Greys.all).places(3 * (bidders_per_batch - 100), edit rng)
+  expect_plain_wins(places, complete_set(1))
 }
