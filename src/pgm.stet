@@ -1,0 +1,97 @@
+// Netpbm's greyscale format, in its plain (P2) and binary (P5) forms.
+import ./picture { Picture }
+
+pub table Problem | message: LogLine {
+  not_pgm         | "it isn't a greyscale PGM picture (P2 or P5)"
+  bad_header      | "its width, height or white level is missing or out of range"
+  cut_short       | "it ends before its last pixel"
+  bad_pixel       | "a pixel isn't a number from 0 to its white level"
+  extra_data      | "there's more after its last pixel"
+}
+
+const blanks = ascii_set(" \t\r\n\u{b}\u{c}")
+const line_ends = ascii_set("\r\n")
+const digits = ascii_set("0123456789")
+
+type Reader { rest: [u8] }
+
+pub fn decode(file: [u8]) -> Picture {
+  is_plain = file.starts_with("P2")
+  if not is_plain and not file.starts_with("P5") { fail Problem.not_pgm }
+
+  var reader = Reader { rest: file[2..] }
+  width = reader.number() else fail Problem.bad_header
+  height = reader.number() else fail Problem.bad_header
+  white = reader.number() else fail Problem.bad_header
+  if width < 1 or height < 1 or not (1 <= white <= 65_535) { fail Problem.bad_header }
+
+  // Every pixel takes at least a byte, so a false header can't make this allocate much.
+  if width > reader.rest.size / height { fail Problem.cut_short }
+  greys = if is_plain {
+    reader.plain_greys(width * height, white)
+  } else {
+    reader.binary_greys(width * height, white)
+  }
+
+  if reader.rest.skip(0, blanks) < reader.rest.size { fail Problem.extra_data }
+  Picture { width, height, greys }
+}
+
+fn Reader.plain_greys(edit self, count: Size, white: Int) -> List<u8> {
+  var greys = List<u8>()
+  for _ in 0..count {
+    level = @number() else fail if @rest.is_empty() { Problem.cut_short } else { Problem.bad_pixel }
+    greys.push(to_grey(level, white))
+  }
+
+  @skip_blanks_and_comments()
+  greys
+}
+
+fn Reader.binary_greys(edit self, count: Size, white: Int) -> List<u8> {
+  // Just one blank ends the header, since the first pixel may look like another.
+  @skip_comment()
+  separator = @rest.first() else fail Problem.cut_short
+  if not blanks.has(separator) { fail Problem.bad_header }
+
+  is_wide = white > 255
+  end = 1 + if is_wide { 2 * count } else { count }
+  levels = @rest.slice(1, end) else fail Problem.cut_short
+  @rest = @rest[end..]
+  var greys = List<u8>.filled(count, 0)
+  for at, edit grey in greys {
+    grey = to_grey(if is_wide { Int(levels.load_be16(2 * at)) } else { Int(levels[at]) }, white)
+  }
+
+  greys
+}
+
+fn to_grey(level: Int, white: Int) -> u8 {
+  if level > white { fail Problem.bad_pixel }
+  u8((255 * level + white / 2) / white)
+}
+
+// Returns none unless blanks or comments come next, and then a number.
+fn Reader.number(edit self) -> Int? {
+  size_before = @rest.size
+  @skip_blanks_and_comments()
+  if @rest.size == size_before { return none }
+
+  end = @rest.skip(0, digits)
+  number = try @rest[..end].parse_digits(10)
+  @rest = @rest[end..]
+  number
+}
+
+fn Reader.skip_blanks_and_comments(edit self) {
+  loop {
+    @rest = @rest[@rest.skip(0, blanks)..]
+    if not @rest.starts_with("#") { return }
+    @skip_comment()
+  }
+}
+
+// Stops at the end of the comment's line.
+fn Reader.skip_comment(edit self) {
+  if @rest.starts_with("#") { @rest = @rest[(@rest.find_in(line_ends) else @rest.size)..] }
+}

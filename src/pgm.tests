@@ -1,0 +1,48 @@
+test "a plain picture, with comments" {
+  expect decode("P2 # by hand\r3 2\n# white:\n9\n0 3 9\n9 6 1 # done\n")
+    == Picture { width: 3, height: 2, greys: [0, 85, 255, 255, 170, 28] }
+}
+
+test "a binary picture's pixels may look like blanks or comments" {
+  expect decode("P5\n3 1\n255\n\n# ").greys == ['\n', '#', ' ']
+  expect decode("P5 1 1 255# note\na\n").greys == ['a']
+}
+
+test "sixteen-bit pixels are scaled to the nearest grey" {
+  expect decode(concat(["P5 3 1 65535\n", [0, 128, 0, 129, 255, 255]])).greys == [0, 1, 255]
+}
+
+test "another format, or a header with a part missing, is refused" {
+  expect decode(each("", "P6 1 1 255\nabc", "GIF89a")) fails :not_pgm
+  expect decode(each("P2", "P21 1 9 0", "P2 0 1 9", "P2 1 -1 9 0", "P2 1 1 0 0")) fails :bad_header
+}
+
+test "a header's numbers have to be in range, and end in a blank" {
+  expect decode(
+    each("P2 1 1 65536 0", "P5 1 1 255xa", "P2 99999999999999999999 1 9 0")
+  ) fails :bad_header
+}
+
+test "the pixels have to be just what the header says" {
+  expect decode("P2 2 1 9 0 ") fails :cut_short
+  expect decode("P5 2 1 255\na") fails :cut_short
+  expect decode("P5 2 1 256\nabc") fails :cut_short
+  expect decode("P5 9000000000000000000 9000000000000000000 255\na") fails :cut_short
+  expect decode("P2 2 1 9 0 10") fails :bad_pixel
+  expect decode("P2 2 1 9 0 x") fails :bad_pixel
+  expect decode("P5 1 1 9\na") fails :bad_pixel
+  expect decode("P2 1 1 9 0 0") fails :extra_data
+  expect decode("P5 1 1 255\nab") fails :extra_data
+}
+
+test "a binary picture that's cut anywhere is refused" {
+  file = "P5 # note\n2 2\n255\nabcd"
+  expect decode(file.bytes[..each(0..file.size)]) fails _
+}
+
+test "no damage causes a panic" (is_plain: Bool, changes: List<(u8, u8)>) {
+  var file =
+    copy (if is_plain { "P2 #\n2 2 300 1 20 300 4" } else { "P5 #\n2 1 65000\nabcd" }).bytes
+  for (at, byte) in changes.first_items(3) { file[Int(at) % file.size] = byte }
+  _ = decode(file) catch _ { return }
+}
