@@ -17,8 +17,17 @@ pub fn Place.second(self, columns: Size) -> Int {
 }
 
 pub fn Place.shades(self, board: Picture) -> Shades {
+  claim result == shades_under(self, board)
+
   (a, b) = (board.greys[@first], board.greys[@second(board.width)])
   Shades { bright: max(a, b), dark: min(a, b) }
+}
+
+// A spec needs a value for any place, so a cell that's off the board counts as black.
+pub spec fn shades_under(place: Place, board: Picture) -> Shades {
+  a = board.greys.get(place.first) else 0
+  b = board.greys.get(place.first + if place.direction is :down { board.width } else { 1 }) else 0
+  if a < b { Shades { bright: b, dark: a } } else { Shades { bright: a, dark: b } }
 }
 
 // The noise starts above any gain in contrast, and halves until there's none.

@@ -14,6 +14,8 @@ pub data Shades { bright: u8, dark: u8 } where dark <= bright
 
 // Returns a set in the order 0-0, 1-0, 1-1, 2-0 and so on, up to the double of `top`.
 pub fn complete_set(top: Pips = max_pips) -> List<Tile> {
+  claim every tile: Tile { result.has(tile) == (tile.high <= top) }
+
   var set = List<Tile>()
   for high in 0..=Int(top) {
     for low in 0..=high { set.push(Tile { high: u8(high), low: u8(low) }) }
