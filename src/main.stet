@@ -5,7 +5,8 @@ import io
 import ./board { Sets }
 import ./pgm
 import ./picture { Picture }
-import ./plan
+import ./plan { Plan }
+import ./preview
 
 type Threads = Int where it >= 1
 
@@ -15,6 +16,7 @@ data Options {
   sets: Sets = 1000,        // how many sets of 55 tiles to use
   seed: Int = 1,            // chooses among pairings of the cells
   threads: Threads?,        // use at most this many threads, and not one for each core
+  preview: Bool,            // print a PGM picture of the laid tiles in place of the plan
 }
 
 Options is cli.Cli { picture as "PICTURE" }
@@ -22,6 +24,11 @@ Options is cli.Cli { picture as "PICTURE" }
 fn load(file: cli.FileOrDash) -> Picture {
   reader = io.reader_or_stdin(file.path())
   pgm.decode(reader.read_all())
+}
+
+fn output(laid: Plan, is_preview: Bool) -> List<u8> {
+  if not is_preview { return laid.text().into_bytes() }
+  pgm.encode(preview.draw(laid.dominoes(), laid.board.width, laid.board.height))
 }
 
 fn main() -> u8 {
@@ -36,7 +43,7 @@ fn main() -> u8 {
   }
 
   laid = plan.arrange(board.fit(picture, options.sets), options.sets, options.seed)
-  io.with_stdout(add => add(laid.text())) catch e {
+  io.with_stdout(add => add(output(laid, options.preview))) catch e {
     return io.report(3, "dominoes: the output is incomplete: {e}")
   }
 

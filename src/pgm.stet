@@ -15,6 +15,10 @@ const digits = ascii_set("0123456789")
 
 type Reader { rest: [u8] }
 
+pub fn encode(picture: Picture) -> List<u8> {
+  concat(["P5\n{picture.width} {picture.height}\n255\n", picture.greys])
+}
+
 pub fn decode(file: [u8]) -> Picture {
   is_plain = file.starts_with("P2")
   if not is_plain and not file.starts_with("P5") { fail Problem.not_pgm }

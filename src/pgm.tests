@@ -8,6 +8,11 @@ test "a binary picture's pixels may look like blanks or comments" {
   expect decode("P5 1 1 255# note\na\n").greys == ['a']
 }
 
+test "a picture reads back as it was written" (row: List<u8>, last: u8) {
+  picture = Picture { width: row.size + 1, height: 2, greys: row + [last, last] + row }
+  expect decode(encode(picture)) == picture
+}
+
 test "sixteen-bit pixels are scaled to the nearest grey" {
   expect decode(concat(["P5 3 1 65535\n", [0, 128, 0, 129, 255, 255]])).greys == [0, 1, 255]
 }

@@ -8,6 +8,11 @@ test "$(grep -cv '^#' plan)" = 110
 cat corners.pgm | "$PROGRAM" - --sets 2 | cmp - plan
 "$PROGRAM" --help | grep -q usage
 
+# A preview has 16 pixels for each cell, and is itself a picture that the program accepts.
+"$PROGRAM" corners.pgm --sets 1 --preview > preview.pgm
+test "$(head -n 2 preview.pgm | tr '\n' ' ')" = 'P5 160 176 '
+"$PROGRAM" preview.pgm --sets 1 > plan
+
 # A plan that couldn't be written isn't reported as a success.
 if [ -e /dev/full ]; then
   code=0
