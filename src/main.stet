@@ -1,8 +1,9 @@
-// dominoes [OPTIONS] PICTURE
+// dominoes [OPTIONS] [PICTURE]
 import cli
 import cores
 import io
 import ./board { Sets }
+import ./invent
 import ./pgm
 import ./picture { Picture }
 import ./plan { Plan }
@@ -12,18 +13,25 @@ type Threads = Int where it >= 1
 
 // Arranges complete double-nine domino sets into a portrait, and prints the laying plan.
 data Options {
-  picture: cli.FileOrDash,  // a greyscale PGM picture, or - for standard input
-  sets: Sets = 1000,        // how many sets of 55 tiles to use
-  seed: Int = 1,            // chooses among pairings of the cells
-  threads: Threads?,        // use at most this many threads, and not one for each core
-  preview: Bool,            // print a PGM picture of the laid tiles in place of the plan
+  // a greyscale PGM picture, or - for standard input; without one, a face is invented
+  picture: cli.FileOrDash?,
+  sets: Sets = 1000,  // how many sets of 55 tiles to use
+  seed: Int = 1,      // chooses the pairing of the cells, and the invented face
+  threads: Threads?,  // use at most this many threads, and not one for each core
+  preview: Bool,      // print a PGM picture of the laid tiles in place of the plan
 }
 
 Options is cli.Cli { picture as "PICTURE" }
 
-fn load(file: cli.FileOrDash) -> Picture {
+// Returns a picture with a pixel for each cell of the board.
+fn board_picture(options: Options) -> Picture {
+  file = options.picture else {
+    (columns, rows) = board.shape(options.sets, invent.width_share, invent.height_share)
+    return invent.portrait(columns, rows, options.seed)
+  }
+
   reader = io.reader_or_stdin(file.path())
-  pgm.decode(reader.read_all())
+  board.fit(pgm.decode(reader.read_all()), options.sets)
 }
 
 fn output(laid: Plan, is_preview: Bool) -> List<u8> {
@@ -35,14 +43,14 @@ fn main() -> u8 {
   options = cli.read<Options>("dominoes") catch e { return cli.report(e) }
   if options.threads is some(threads) { cores.at_most(threads) }
 
-  picture = load(options.picture) catch e {
+  picture = board_picture(options) catch e {
     return match e {
       io.Error(reason) => io.report(2, "dominoes: {reason}")
       pgm.Problem(problem) => io.report(1, "dominoes: can't use the picture: {problem.message}")
     }
   }
 
-  laid = plan.arrange(board.fit(picture, options.sets), options.sets, options.seed)
+  laid = plan.arrange(picture, options.sets, options.seed)
   io.with_stdout(add => add(output(laid, options.preview))) catch e {
     return io.report(3, "dominoes: the output is incomplete: {e}")
   }

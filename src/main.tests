@@ -20,6 +20,14 @@ test "it prints a plan for a file, or for standard input" with scenarios {
   })
 }
 
+test "with no picture, it invents one" with scenarios {
+  with_tool(() => {
+    result = run_command("--sets 2")
+    expect result.exit_code == 0 and result.stderr == ""
+    expect result.stdout.starts_with("# sets: 2\n# tiles: 110\n# columns: 11\n# rows: 20\n")
+  })
+}
+
 test "a missing or damaged picture gives no plan" with scenarios {
   with_tool(() => {
     expect run_command("x")
