@@ -36,6 +36,7 @@ pub type Plan {
 // checked here, so a bug in either can't send an artist off to lay a wrong one.
 pub fn arrange(take board: Picture, sets: Sets, seed: Int) -> Plan {
   require board.greys.size == cells_per_set * sets
+  claim result.sets == sets and result.board == old board
 
   places = pair_cells(board, seed)
   if not is_exact_cover(places, board) { panic("the places don't cover each cell once") }
