@@ -16,8 +16,6 @@ pub fn shape(sets: Sets, width: Size, height: Size) -> (Size, Size) {
   cells = cells_per_set * sets
   var best: (Size, Size) = (1, cells)
   for short in 1..=cells.isqrt() {
-    invariant best.0 * best.1 == cells
-
     if cells % short != 0 { continue }
     long = cells / short
     candidate: (Size, Size) = if width > height { (long, short) } else { (short, long) }

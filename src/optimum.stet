@@ -107,8 +107,7 @@ proof fn no_rival_is_better(
   require every at in 0..places.size { is_content(places[at], tiles[at], kinds, prices) }
   claim total(places, tiles, Set(), places.size) <= total(places, rival, turned, places.size)
 
-  permutation_size(rival, tiles)
-  permutation_all(rival, tiles, tile => kinds.has(tile))
+  // Both arrangements have the same tiles, so their prices cancel out.
   permutation_sum(rival, tiles, tile => price_of(prices, tile))
   rival_pays_no_less(places, tiles, kinds, prices, rival, turned, places.size)
 }

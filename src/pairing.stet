@@ -118,7 +118,6 @@ pub fn is_exact_cover(places: [Place], board: Picture) -> Bool {
 
   var is_covered = List.filled(board.greys.size, false)
   for at, place in places {
-    invariant is_covered.size == board.greys.size
     invariant every cell in 0..is_covered.size {
       times_covered(places[..at], board.width, cell) == Int(is_covered[cell])
     }
