@@ -42,7 +42,9 @@ test "identical places start no price war, however many copies there are" {
   expect rounds[1] == rounds[0]
 }
 
-data PlainBid { amount: Int, place: Int, round: Int }
+data PlainBid { amount: Int, place: Int }
+
+fn PlainBid.rank(self) -> (Int, Int) { (@amount, -@place) }
 
 // Returns the place's cheapest kind, and the amount that it bids.
 fn plain_bid(shades: Shades, kinds: [Tile], prices: [Int], epsilon: Int) -> (Int, Int) {
@@ -57,7 +59,8 @@ fn plain_bid(shades: Shades, kinds: [Tile], prices: [Int], epsilon: Int) -> (Int
   (kind, prices[kind] + ranked[1].0 - cost + epsilon)
 }
 
-// The plain version, with no threads, batches, vectors or heaps. It returns the winning bids.
+// The plain version, with no threads, batches, vectors or heaps. It returns the winning bids, in
+// the order that the fingerprint takes them.
 fn plain_auction(places: [Shades], kinds: [Tile]) -> List<Win> {
   copies = places.size / kinds.size
   var prices = List.filled(kinds.size, 0), wins = List<Win>(), round = 0
@@ -68,20 +71,22 @@ fn plain_auction(places: [Shades], kinds: [Tile]) -> List<Win> {
     var unfilled = List.filled_by(places.size, place => place)
     while not unfilled.is_empty() {
       round += 1
+      var offers = List.filled(kinds.size, List<PlainBid>())
       for place in unfilled {
         (kind, amount) = plain_bid(places[place], kinds, prices, epsilon)
-        held[kind].push(PlainBid { amount, place, round })
+        offers[kind].push(PlainBid { amount, place })
       }
 
       unfilled.clear()
       for kind, edit bids in held {
-        bids.sort_by(bid => (-bid.amount, bid.place))
-        if bids.size >= copies {
-          for bid in bids.split_off(copies) { unfilled.push(bid.place) }
-          prices[kind] = bids[copies - 1].amount
+        // The held bids are kept in order, with the weakest first.
+        for offer in offers[kind] {
+          bids.insert(bids.partition_point(bid => bid.rank() < offer.rank()), offer)
+          if bids.size > copies { unfilled.push(bids.remove(0).place) }
         }
 
-        for bid in bids.filter(bid => bid.round == round) {
+        if bids.size == copies { prices[kind] = bids[0].amount }
+        for bid in offers[kind].filter(offer => offer.rank() >= bids[0].rank()) {
           wins.push(Win { round, place: u32(bid.place), kind: u8(kind), amount: i32(bid.amount) })
         }
       }
@@ -93,8 +98,7 @@ fn plain_auction(places: [Shades], kinds: [Tile]) -> List<Win> {
 
 fn expect_plain_wins(places: [Shades], kinds: [Tile]) {
   (_, wins) = run_auction(places, kinds)
-  expect wins.sorted_by(win => (win.round, win.place))
-    == plain_auction(places, kinds).sorted_by(win => (win.round, win.place))
+  expect wins == plain_auction(places, kinds)
 }
 
 test "the winning bids are the plain version's" (stock: Stock, greys: Greys, seed: u32) {

@@ -1,0 +1,46 @@
+#!/usr/bin/env python3
+"""An artist who has kept a picture and a seed gets the same plan again, bids and all.
+
+The digests are of what the program printed before it was first tuned.
+"""
+import hashlib
+import os
+import random
+import subprocess
+
+
+def picture(width, height, white, level_at, is_plain=False):
+    levels = [level_at(x, y) for y in range(height) for x in range(width)]
+    if is_plain:
+        return f"P2 {width} {height} {white}\n{' '.join(map(str, levels))}\n".encode()
+    pixels = b"".join(level.to_bytes(1 + (white > 255), "big") for level in levels)
+    return f"P5 {width} {height} {white}\n".encode() + pixels
+
+
+def sitter(x, y):
+    is_face = (x - 300) ** 2 + (y - 400) ** 2 < 280**2
+    return x // 5 + y // 9 + int(9 * rng.random()) if is_face else 255
+
+
+rng = random.Random(1)
+SITTER = picture(600, 800, 255, sitter)
+NOISE = picture(150, 90, 255, lambda x, y: int(256 * rng.random()))
+DEEP = picture(333, 217, 60000, lambda x, y: 100 * x + y * y // 2)
+PLAIN = picture(7, 5, 40, lambda x, y: x * y + x, is_plain=True)
+
+CASES = [
+    ("", b"", "6455995f34234d5b"),
+    ("--seed 7 --preview", b"", "a073f7ca3433aa77"),
+    ("--sets 1", b"", "25f566371cd5e6fe"),
+    ("--sets 997 --seed 3", b"", "892916898fe34d62"),
+    ("-", SITTER, "c7f197d1604fef66"),
+    ("- --sets 10000 --seed 2", SITTER, "445436ed0ddfce5d"),
+    ("- --sets 300", NOISE, "9a940c419fa1f5df"),
+    ("- --sets 37 --preview", DEEP, "ec8abf1a515f4e61"),
+    ("- --sets 120", PLAIN, "5dede9521475ba46"),
+]
+
+for arguments, file, digest in CASES:
+    command = [os.environ["PROGRAM"], *arguments.split()]
+    printed = subprocess.run(command, input=file, stdout=subprocess.PIPE, check=True).stdout
+    assert hashlib.sha256(printed).hexdigest()[:16] == digest, f"'{arguments}' has changed"
