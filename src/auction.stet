@@ -5,9 +5,10 @@
 // bids the price at which it would as soon have its second choice, plus epsilon. A phase ends when
 // every place has a tile, and the next starts over from those prices with a smaller epsilon.
 //
-// Threads share the bidders, and then the lots. Each writes only to its own part, and the parts are
-// read back in a fixed order, so nothing depends on how many threads there are.
-import ./lot { Bid, Lot, Price, max_price }
+// Threads share the bidders. Each writes only to its own part, and the parts are read back in a
+// fixed order, so nothing depends on how many threads there are.
+import masks
+import ./lot { Ledger, Lot, Price, Run, max_price }
 import ./tiles { Shades, Tile, max_cell_mismatch, tiles_per_set }
 import ./valuation { Costs, Prices, cost_scale, lanes }
 
@@ -21,7 +22,7 @@ const bidders_per_batch = 512
 // A bid that held a tile when its round ended. Rounds count from 1, across all phases.
 pub data Win { round: Int, place: u32, kind: u8, amount: Price }
 
-data Offer { kind: u8, bid: Bid }
+data Offer { kind: u8, amount: Price }
 
 type Auction {
   places: [Shades],
@@ -30,6 +31,9 @@ type Auction {
   lots: List<Lot> = [],
   prices: Prices = [0; lanes],
   unfilled: List<u32> = [],
+  losers: List<u32> = [],
+  runs: List<List<Run>> = List.filled(tiles_per_set, []),
+  ledger: Ledger = Ledger {},
   offers: List<Offer> = [],
   round: Int = 0,
 }
@@ -55,7 +59,7 @@ pub fn assign(places: [Shades], kinds: [Tile], on_win: fn(Win)) -> List<Tile> {
 
   var tiles = List.filled(places.size, kinds[0])
   for kind, lot in auction.lots {
-    for bid in lot.holders() { tiles[bid.place()] = kinds[kind] }
+    lot.each_holder(place => { tiles[place] = kinds[kind] })
   }
 
   tiles
@@ -69,40 +73,57 @@ pub fn assign(places: [Shades], kinds: [Tile], on_win: fn(Win)) -> List<Tile> {
 fn Auction.start_phase(edit self, kind_count: Size) {
   lowest = @prices[..kind_count].min() else panic("there are no kinds")
   for edit price in @prices[..kind_count] { price -= lowest }
-  @lots = List.filled_by(kind_count, kind => Lot.new(@copies, @prices[kind]))
+  @lots = List.filled_by(kind_count, kind => Lot.new(u8(kind), @copies, @prices[kind]))
   @unfilled = List.filled_by(@places.size, place => u32(place))
 }
 
 expect 3 * (cost_scale * 2 * max_cell_mismatch + first_epsilon) <= max_price
 
 fn Auction.collect_bids(edit self, epsilon: i32) {
-  @offers.grow_to(@unfilled.size, Offer { kind: 0, bid: Bid.new(0, 0) })
+  @offers.grow_to(@unfilled.size, Offer { kind: 0, amount: 0 })
   @offers.truncate(@unfilled.size)
   @offers.parallel_chunks(bidders_per_batch, (start, edit batch) => {
     for at, edit offer in batch {
       place = @unfilled[start + at]
       choice = @costs.choose(@places[place], @prices)
       amount = @prices[choice.kind] + choice.margin + epsilon
-      offer = Offer { kind: choice.kind, bid: Bid.new(place, amount) }
+      offer = Offer { kind: choice.kind, amount }
     }
   })
 }
 
 fn Auction.settle(edit self, on_win: fn(Win)) {
-  for offer in @offers { @lots[offer.kind].offer(offer.bid) }
-  if @offers.size > bidders_per_batch {
-    @lots.parallel_each((_, edit lot) => lot.settle())
-  } else {
-    for edit lot in @lots { lot.settle() }
+  var wanted = u64(0), start = 0
+  while start < @offers.size {
+    offer = @offers[start]
+    count = @offers[start..].find_where(other => other != offer) else (@offers.size - start)
+    @runs[offer.kind].push(Run { start: u32(start), count: u32(count), amount: offer.amount })
+    wanted |= u64(1) << offer.kind
+    start += count
   }
 
   @round += 1
-  @unfilled.clear()
-  for kind, lot in @lots {
-    @prices[kind] = lot.price
-    for place in lot.losers { @unfilled.push(place) }
-    for bid in lot.winners {
-      on_win(Win { round: @round, place: bid.place(), kind: u8(kind), amount: bid.amount() })
+  while wanted != 0 {
+    kind = masks.first_set_bit(wanted)
+    wanted = masks.clear_first_set_bit(wanted)
+    @lots[kind].settle(@round, @unfilled, @runs[kind], edit @losers, edit @ledger)
+    @prices[kind] = @lots[kind].price
+    @runs[kind].clear()
+  }
+
+  swap(edit @unfilled, edit @losers)
+  @losers.clear()
+  each_win(@ledger, on_win)
+  @ledger.clear()
+}
+
+fn each_win(ledger: Ledger, on_win: fn(Win)) {
+  var start = 0
+  for sale in ledger.sales {
+    for place in ledger.places[start..start + sale.count] {
+      on_win(Win { round: sale.round, place, kind: sale.kind, amount: sale.amount })
     }
+
+    start += sale.count
   }
 }

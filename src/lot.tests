@@ -1,28 +1,37 @@
-fn Lot.sell(edit self, bids: [(u32, Price)]) {
-  for (place, amount) in bids { @offer(Bid.new(place, amount)) }
-  @settle()
+import random
+
+data Outcome { winners: List<u32>, losers: List<u32> }
+
+// Neighbouring bids of the same amount go in one run.
+fn Lot.sell(edit self, bids: [(u32, Price)]) -> Outcome {
+  var runs = List<Run>(), losers = List<u32>(), ledger = Ledger {}, start = 0
+  for same in bids.chunks_by(bid => bid.1) {
+    runs.push(Run { start: u32(start), count: u32(same.size), amount: same[0].1 })
+    start += same.size
+  }
+
+  @settle(1, bids.map(bid => bid.0), runs, edit losers, edit ledger)
+  Outcome { winners: ledger.places, losers }
 }
 
-fn places_of(bids: [Bid]) -> List<u32> { bids.map(bid => bid.place()).sorted() }
-
-test "a bid keeps its place and amount" (place: u32, amount: Price) {
-  expect Bid.new(place, amount).place() == place and Bid.new(place, amount).amount() == amount
+fn Lot.holders(self) -> List<u32> {
+  var places = List<u32>()
+  @each_holder(place => places.push(place))
+  places.sorted()
 }
 
 test "the price stays put while a copy is free, and then is the lowest held bid" {
-  var lot = Lot.new(2, 5)
-  lot.sell([(0, 90)])
+  var lot = Lot.new(0, 2, 5)
+  _ = lot.sell([(0, 90)])
   expect lot.price == 5
-  lot.sell([(1, 20)])
-  expect lot.price == 20 and lot.losers.is_empty()
+  expect lot.sell([(1, 20)]).losers.is_empty() and lot.price == 20
 }
 
 test "a higher bid takes the cheapest copy" {
-  var lot = Lot.new(2, 0)
-  lot.sell([(0, 90), (1, 20)])
-  lot.sell([(2, 30), (3, 40)])
-  expect places_of(lot.holders()) == [0, 3] and lot.price == 40
-  expect places_of(lot.winners) == [3] and lot.losers.sorted() == [1, 2]
+  var lot = Lot.new(0, 2, 0)
+  _ = lot.sell([(0, 90), (1, 20)])
+  expect lot.sell([(2, 30), (3, 40)]) == Outcome { winners: [3], losers: [1, 2] }
+  expect lot.holders() == [0, 3] and lot.price == 40
 }
 
 test "the highest bids win in any order, and earlier places win ties" (
@@ -33,10 +42,33 @@ test "the highest bids win in any order, and earlier places win ties" (
   bids = List.filled_by(amounts.size, place => (u32(place), Price(i32(amounts[place] % 4))))
   ranked = bids.sorted_by(((place, amount)) => (-amount, place)).map(bid => bid.0)
   for order in [bids, bids.reversed()] {
-    var lot = Lot.new(copies, 0)
-    lot.sell(order)
-    expect places_of(lot.holders()) == ranked.first_items(copies).sorted()
-    expect places_of(lot.winners) == places_of(lot.holders())
-    expect lot.losers.sorted() == ranked[min(copies, ranked.size)..].sorted()
+    var lot = Lot.new(0, copies, 0)
+    outcome = lot.sell(order)
+    expect lot.holders() == ranked.first_items(copies).sorted()
+    expect outcome.winners.sorted() == lot.holders()
+    expect outcome.losers.sorted() == ranked[min(copies, ranked.size)..].sorted()
+  }
+}
+
+test "round after round, places win and lose in a sorted list's order" (seed: u32, spare: u8) {
+  copies = 1 + Int(spare % 40)
+  var rng = random.new(seed), lot = Lot.new(0, copies, 0), held = List<(Price, Int)>()
+  var waiting = List.filled_by(120, place => u32(place))
+  for _ in 0..12 {
+    rng.shuffle(edit waiting)
+    spread = 1 + rng.below(4)
+    bids = waiting.split_off(waiting.size - rng.below(rng.between(1, 60)))
+      .map(place => (place, Price(lot.price + i32(1 + rng.below(spread)))))
+    var losers = List<u32>()
+    for (place, amount) in bids {
+      held.push((amount, -Int(place)))
+      held.sort()
+      if held.size > copies { losers.push(u32(-held.remove(0).1)) }
+    }
+
+    winners = bids.map(bid => bid.0).filter(place => not losers.has(place))
+    expect lot.sell(bids) == Outcome { winners, losers }
+    expect lot.price == if held.size == copies { held[0].0 } else { 0 }
+    waiting.extend(losers)
   }
 }
