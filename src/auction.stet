@@ -8,7 +8,9 @@
 // Threads share the bidders. Each writes only to its own part, and the parts are read back in a
 // fixed order, so nothing depends on how many threads there are.
 import masks
-import ./lot { Ledger, Lot, Price, Run, max_price }
+import parallel
+import ./desk { Desk, Palette }
+import ./lot { Ledger, Lot, Price, max_price, pad }
 import ./tiles { Shades, Tile, max_cell_mismatch, tiles_per_set }
 import ./valuation { Costs, Prices, cost_scale, lanes }
 
@@ -17,44 +19,66 @@ const first_epsilon = 1 << 21
 const epsilon_divisor = 4
 
 // A round with no more bidders than this stays on one thread, where it's quicker.
-const bidders_per_batch = 512
+const most_bidders_alone = 4096
+const desk_count = 4
 
 // A bid that held a tile when its round ended. Rounds count from 1, across all phases.
 pub data Win { round: Int, place: u32, kind: u8, amount: Price }
 
-data Offer { kind: u8, amount: Price }
+// What one lot's settlement gave, in a round that's shared among threads.
+data Outcome { losers: List<u32> = [], ledger: Ledger = Ledger {} }
 
 type Auction {
-  places: [Shades],
+  palette: Palette,
   costs: Costs,
   copies: Size,
-  lots: List<Lot> = [],
+  desks: List<Desk>,
+  lots: List<Lot>,
+  outcomes: List<Outcome>,
   prices: Prices = [0; lanes],
+  epsilon: i32 = first_epsilon,
   unfilled: List<u32> = [],
   losers: List<u32> = [],
-  runs: List<List<Run>> = List.filled(tiles_per_set, []),
-  ledger: Ledger = Ledger {},
-  offers: List<Offer> = [],
   round: Int = 0,
 }
 
 // Returns a tile for each place, using each kind equally often, with the least total mismatch.
 // `on_win` is told of each winning bid, in order.
-pub fn assign(places: [Shades], kinds: [Tile], on_win: fn(Win)) -> List<Tile> {
+pub fn assign(
+  places: [Shades],
+  kinds: [Tile],
+  on_win: fn(Win),
+  alone_up_to: Size = most_bidders_alone,
+) -> List<Tile> {
   require 2 <= kinds.size <= tiles_per_set
   require 0 < places.size <= u32.max_value(), places.size % kinds.size == 0
 
-  var auction = Auction { places, costs: Costs.new(kinds), copies: places.size / kinds.size }
-  var epsilon = i32(first_epsilon)
+  palette = Palette.of(places)
+  var auction = Auction {
+    desks: List.filled(desk_count, Desk.new(palette)),
+    palette,
+    costs: Costs.new(kinds),
+    copies: places.size / kinds.size,
+    lots: List.filled_by(kinds.size, kind => Lot.new(u8(kind), 1, 0)),
+    outcomes: List.filled(kinds.size, Outcome {}),
+  }
+
+  var ledger = Ledger {}
   loop {
-    auction.start_phase(kinds.size)
+    auction.start_phase()
     while not auction.unfilled.is_empty() {
-      auction.collect_bids(epsilon)
-      auction.settle(on_win)
+      if auction.unfilled.size > alone_up_to {
+        auction.play_shared_round(edit ledger)
+      } else {
+        auction.play_rounds_alone(edit ledger)
+      }
+
+      each_win(ledger, on_win)
+      ledger.clear()
     }
 
-    if epsilon == 1 { break }
-    epsilon = max(epsilon / epsilon_divisor, 1)
+    if auction.epsilon == 1 { break }
+    auction.epsilon = max(auction.epsilon / epsilon_divisor, 1)
   }
 
   var tiles = List.filled(places.size, kinds[0])
@@ -70,51 +94,75 @@ pub fn assign(places: [Shades], kinds: [Tile], on_win: fn(Win)) -> List<Tile> {
 // That keeps prices in range. With D for the largest cost plus epsilon, a phase leaves no two
 // prices more than D apart. Until the next one ends, some kind has a free copy and its opening
 // price, so no other kind gets a bid above 2 D, and it gets none above 3 D.
-fn Auction.start_phase(edit self, kind_count: Size) {
-  lowest = @prices[..kind_count].min() else panic("there are no kinds")
-  for edit price in @prices[..kind_count] { price -= lowest }
-  @lots = List.filled_by(kind_count, kind => Lot.new(u8(kind), @copies, @prices[kind]))
-  @unfilled = List.filled_by(@places.size, place => u32(place))
+fn Auction.start_phase(edit self) {
+  lowest = @prices[..@lots.size].min() else panic("there are no kinds")
+  for kind, edit lot in @lots {
+    @prices[kind] -= lowest
+    lot = Lot.new(u8(kind), @copies, @prices[kind])
+  }
+
+  for edit desk in @desks { desk.start_phase() }
+  @unfilled.grow_to(@copies * @lots.size, 0)
+  for at, edit place in @unfilled { place = u32(at) }
 }
 
 expect 3 * (cost_scale * 2 * max_cell_mismatch + first_epsilon) <= max_price
 
-fn Auction.collect_bids(edit self, epsilon: i32) {
-  @offers.grow_to(@unfilled.size, Offer { kind: 0, amount: 0 })
-  @offers.truncate(@unfilled.size)
-  @offers.parallel_chunks(bidders_per_batch, (start, edit batch) => {
-    for at, edit offer in batch {
-      place = @unfilled[start + at]
-      choice = @costs.choose(@places[place], @prices)
-      amount = @prices[choice.kind] + choice.margin + epsilon
-      offer = Offer { kind: choice.kind, amount }
+const wins_per_ledger = 16_384
+
+// Plays until the phase ends or the ledger is full.
+simd fn Auction.play_rounds_alone(edit self, edit ledger: Ledger) {
+  edit desk = @desks[0]
+  while not @unfilled.is_empty() and ledger.places.size < wins_per_ledger {
+    var wanted = desk.collect(@unfilled, 0, @palette, @costs, @prices, @epsilon)
+    pad(edit @unfilled)
+    @round += 1
+    while wanted != 0 {
+      kind = masks.first_set_bit(wanted)
+      wanted = masks.clear_first_set_bit(wanted)
+      edit lot = @lots[kind]
+      lot.settle(@round, @unfilled, desk.runs[kind], edit @losers, edit ledger)
+      @prices[kind] = lot.price
+      desk.runs[kind].clear()
     }
-  })
+
+    swap(edit @unfilled, edit @losers)
+    @losers.clear()
+  }
 }
 
-fn Auction.settle(edit self, on_win: fn(Win)) {
-  var wanted = u64(0), start = 0
-  while start < @offers.size {
-    offer = @offers[start]
-    count = @offers[start..].find_where(other => other != offer) else (@offers.size - start)
-    @runs[offer.kind].push(Run { start: u32(start), count: u32(count), amount: offer.amount })
-    wanted |= u64(1) << offer.kind
-    start += count
-  }
+fn Auction.play_shared_round(edit self, edit ledger: Ledger) {
+  count = @unfilled.size
+  @desks.parallel_each((index, edit desk) => {
+    (start, end) = (count * index / desk_count, count * (index + 1) / desk_count)
+    for edit runs in desk.runs { runs.clear() }
+    _ = desk.collect(@unfilled[..end], start, @palette, @costs, @prices, @epsilon)
+  })
 
   @round += 1
-  while wanted != 0 {
-    kind = masks.first_set_bit(wanted)
-    wanted = masks.clear_first_set_bit(wanted)
-    @lots[kind].settle(@round, @unfilled, @runs[kind], edit @losers, edit @ledger)
-    @prices[kind] = @lots[kind].price
-    @runs[kind].clear()
-  }
+  edit lots = @lots[..]
+  edit outcomes = @outcomes[..]
+  (desks, bidders, round) = (@desks[..], @unfilled[..], @round)
+  parallel.each_index(lots.size, kind => {
+    edit lot = lots[kind]
+    edit outcome = outcomes[kind]
+    for desk in desks { lot.take_runs(bidders, desk.runs[kind], edit outcome.losers) }
+    lot.end_round()
+    for desk in desks {
+      lot.enter_winners(round, bidders, desk.runs[kind], edit outcome.ledger)
+    }
+  })
 
-  swap(edit @unfilled, edit @losers)
-  @losers.clear()
-  each_win(@ledger, on_win)
-  @ledger.clear()
+  @unfilled.clear()
+  for kind, edit outcome in @outcomes {
+    @prices[kind] = @lots[kind].price
+    @unfilled.extend(outcome.losers)
+    ledger.sales.extend(outcome.ledger.sales)
+    ledger.places.extend(outcome.ledger.places)
+    outcome.losers.clear()
+    outcome.ledger.clear()
+    @desks[0].runs[kind].clear()
+  }
 }
 
 fn each_win(ledger: Ledger, on_win: fn(Win)) {

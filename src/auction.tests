@@ -96,9 +96,14 @@ fn plain_auction(places: [Shades], kinds: [Tile]) -> List<Win> {
   wins
 }
 
+// It makes no difference which rounds are shared among threads.
 fn expect_plain_wins(places: [Shades], kinds: [Tile]) {
-  (_, wins) = run_auction(places, kinds)
-  expect wins == plain_auction(places, kinds)
+  expected = plain_auction(places, kinds)
+  for alone_up_to in [0, 5, 100, most_bidders_alone] {
+    var wins = List<Win>()
+    _ = assign(places, kinds, win => wins.push(win), alone_up_to)
+    expect wins == expected
+  }
 }
 
 test "the winning bids are the plain version's" (stock: Stock, greys: Greys, seed: u32) {
@@ -107,8 +112,8 @@ test "the winning bids are the plain version's" (stock: Stock, greys: Greys, see
   expect_plain_wins(greys.places(stock.kinds * stock.copies, edit rng), kinds)
 }
 
-test "they still are when the bidders are split into batches" {
+test "they still are when there are hundreds of copies" {
   var rng = random.new(1)
-  places = each(Greys.all).places(3 * (bidders_per_batch - 100), edit rng)
+  places = each(Greys.all).places(3 * 412, edit rng)
   expect_plain_wins(places, complete_set(1))
 }

@@ -4,7 +4,9 @@
 //
 // Thousands of places bid the same few amounts, so bids are held in a level for each amount. Only
 // the lowest level can lose a copy, and so only that one is sorted.
+import hint
 import sorted/numbers
+import ./levels { Levels }
 
 // An auction's prices stay below this. See `Auction.start_phase`.
 pub const max_price = 1 << 29
@@ -36,12 +38,10 @@ pub type Lot {
   // Places that have joined the lowest level since it was sorted.
   late: Heap<u32> = Heap(),
   // The places that hold a copy at each other amount, in no order.
-  levels: Map<Price, List<u32>> = Map(),
-  amounts: Heap<Price> = Heap(),
+  levels: Levels = Levels.new(),
 }
 
 fn is_later(a: u32, b: u32) -> Bool { a > b }
-fn is_less(a: Price, b: Price) -> Bool { a < b }
 
 pub fn Lot.new(kind: u8, copies: Size, price: Price) -> Lot {
   require copies > 0
@@ -51,15 +51,13 @@ pub fn Lot.new(kind: u8, copies: Size, price: Price) -> Lot {
 
 pub fn Lot.each_holder(self, visit: fn(u32)) {
   for place in @lowest[@outbid..] { visit(place) }
-  for _, level in @levels {
-    for place in level { visit(place) }
-  }
+  @levels.each_place(visit)
 }
 
 // Takes the bids one after another. Once no copy is free, each adds one place to `losers`: the
 // weakest holder, or the bidder if it's weaker still. Those that hold a copy at the end are entered
 // in the ledger.
-pub fn Lot.settle(
+pub inline fn Lot.settle(
   edit self,
   round: Int,
   bidders: [u32],
@@ -67,9 +65,62 @@ pub fn Lot.settle(
   edit losers: List<u32>,
   edit ledger: Ledger,
 ) {
-  for run in runs { @take_bids(run.places(bidders), run.amount, edit losers) }
-  if not @late.is_empty() { @sort_in_late() }
+  var count = 0
+  for run in runs { count += run.count }
+  if count >= @lowest.size - @outbid {
+    return @settle_in_turn(round, bidders, runs, edit losers, edit ledger)
+  }
 
+  // The lowest level has a holder to spare for every bid, so all of them win and the price stays.
+  for run in runs {
+    copy_places(edit @levels.at(run.amount), bidders, run.start, run.count)
+    copy_places(edit ledger.places, bidders, run.start, run.count)
+    ledger.sales.push(Sale { round, amount: run.amount, count: run.count, kind: @kind })
+  }
+
+  copy_places(edit losers, @lowest, @outbid, count)
+  @outbid += count
+}
+
+const block = 16
+
+// Lets a list's last places be copied as quickly as the rest.
+pub inline fn pad(edit places: List<u32>) { places.extend([u32(0); block]) }
+
+// Most runs are short, and copying a whole block is quicker than choosing how much to copy.
+inline fn copy_places(edit to: List<u32>, from: [u32], start: Size, count: Size) {
+  if count <= block and start + block <= from.size {
+    size = to.size + count
+    to.extend(from[start..start + block])
+    to.truncate(size)
+  } else {
+    to.extend(from[start..start + count])
+  }
+}
+
+fn Lot.settle_in_turn(
+  edit self,
+  round: Int,
+  bidders: [u32],
+  runs: [Run],
+  edit losers: List<u32>,
+  edit ledger: Ledger,
+) {
+  hint.no_inline()
+  @take_runs(bidders, runs, edit losers)
+  @end_round()
+  @enter_winners(round, bidders, runs, edit ledger)
+}
+
+pub fn Lot.take_runs(edit self, bidders: [u32], runs: [Run], edit losers: List<u32>) {
+  for run in runs { @take_bids(run.places(bidders), run.amount, edit losers) }
+}
+
+pub fn Lot.end_round(edit self) {
+  if not @late.is_empty() { @sort_in_late() }
+}
+
+pub fn Lot.enter_winners(self, round: Int, bidders: [u32], runs: [Run], edit ledger: Ledger) {
   for run in runs {
     size_before = ledger.places.size
     if @free > 0 or run.amount > @price {
@@ -94,7 +145,7 @@ fn Lot.take_bids(edit self, places: [u32], amount: Price, edit losers: List<u32>
   var rest = places
   if @free > 0 {
     count = min(@free, rest.size)
-    @hold(rest[..count], amount)
+    @levels.at(amount).extend(rest[..count])
     @free -= count
     rest = rest[count..]
     if @free == 0 { @open_lowest_level() }
@@ -102,7 +153,7 @@ fn Lot.take_bids(edit self, places: [u32], amount: Price, edit losers: List<u32>
 
   while not rest.is_empty() and amount > @price {
     count = if @late.is_empty() { min(rest.size, @lowest.size - @outbid) } else { 1 }
-    @hold(rest[..count], amount)
+    @levels.at(amount).extend(rest[..count])
     rest = rest[count..]
     if @late.is_empty() {
       losers.extend(@lowest[@outbid..@outbid + count])
@@ -116,12 +167,6 @@ fn Lot.take_bids(edit self, places: [u32], amount: Price, edit losers: List<u32>
 
   if rest.is_empty() { return }
   if amount == @price { @break_ties(rest, edit losers) } else { losers.extend(rest) }
-}
-
-fn Lot.hold(edit self, places: [u32], amount: Price) {
-  edit level = @levels.get_or_insert(amount, [])
-  if level.is_empty() { @amounts.push(amount, is_less) }
-  level.extend(places)
 }
 
 // Takes bids of just the price.
@@ -146,8 +191,7 @@ fn Lot.remove_weakest(edit self) -> u32 {
 }
 
 fn Lot.open_lowest_level(edit self) {
-  @price = @amounts.pop(is_less) else panic("no bid is held")
-  @lowest = @levels.swap_remove(@price) else panic("an amount has no level")
+  (@price, @lowest) = @levels.remove_lowest()
   @outbid = 0
   sort_weakest_first(edit @lowest)
 }

@@ -1,4 +1,5 @@
 // What each kind of tile would cost a place, counting both its mismatch and its price.
+import masks
 import ./lot { Price, max_price }
 import ./tiles { Shades, Tile, cell_mismatch, tiles_per_set }
 
@@ -8,7 +9,7 @@ import ./tiles { Shades, Tile, cell_mismatch, tiles_per_set }
 pub const cost_scale = tiles_per_set + 1
 
 // One lane for each kind, padded to whole vectors. A spare lane costs too much to be chosen.
-pub const lanes = 56
+pub const lanes = 64
 
 type Cost = i32 where 0 <= it <= max_price
 pub type Prices = [Price; lanes]
@@ -17,8 +18,9 @@ pub type Prices = [Price; lanes]
 pub type Costs { of_high_end: List<[Cost; lanes]>, of_low_end: List<[Cost; lanes]> }
   where of_high_end.size == 256, of_low_end.size == 256
 
-// A place's cheapest kind, and how much more the next cheapest would cost it.
-pub data Choice { kind: u8, margin: i32 }
+// A place's cheapest kind, the next cheapest, and how much less mismatch the first has. That's
+// negative if the first is only cheaper for its price.
+pub data Choice { kind: u8, rival: u8, saving: i32 }
 
 pub fn Costs.new(kinds: [Tile]) -> Costs {
   require 2 <= kinds.size <= tiles_per_set
@@ -39,16 +41,15 @@ pub simd fn Costs.choose(self, shades: Shades, prices: Prices) -> Choice {
   high = @of_high_end[shades.bright]
   low = @of_low_end[shades.dark]
   var totals = [i32(0); lanes], best = i32.max_value(), next_best = i32.max_value()
-  var kind = i32(lanes)
   for lane in 0..lanes { totals[lane] = high[lane] + low[lane] + prices[lane] }
   for lane in 0..lanes { best = min(best, totals[lane]) }
+  kind = masks.first_set_bit(masks.bitmask_x64(lane => totals[lane] == best))
   for lane in 0..lanes {
-    kind = min(kind, if totals[lane] == best { i32(lane) } else { lanes })
+    next_best = min(next_best, if i32(lane) == i32(kind) { i32.max_value() } else { totals[lane] })
   }
 
-  for lane in 0..lanes {
-    next_best = min(next_best, if i32(lane) == kind { i32.max_value() } else { totals[lane] })
-  }
-
-  Choice { kind: u8(kind), margin: next_best - best }
+  rival =
+    masks.first_set_bit(masks.bitmask_x64(lane => totals[lane] == next_best) & ~(u64(1) << kind))
+  saving = (high[rival] + low[rival] - high[kind] - low[kind]) / cost_scale
+  Choice { kind: u8(kind), rival: u8(rival), saving }
 }

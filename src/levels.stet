@@ -1,0 +1,78 @@
+// A lot's held bids, in a list of places for each amount. It's a hash table with linear probing.
+import hint
+import ./lot { Price }
+
+const unused = -1
+
+data Level { amount: i32 = unused, places: List<u32> = [] }
+
+pub type Levels {
+  // The size is a power of two. A removed level keeps its slot until the table is rebuilt.
+  slots: List<Level>,
+  used: Size,
+  amounts: Heap<Price>,
+}
+
+fn is_less(a: Price, b: Price) -> Bool { a < b }
+
+pub fn Levels.new() -> Levels {
+  Levels { slots: List.filled(16, Level {}), used: 0, amounts: Heap() }
+}
+
+fn Levels.home(self, amount: i32) -> Size {
+  Int((u64(u32.wrap(amount) *% 0x9e37_79b9) * u64(u32.wrap(@slots.size))) >> 32)
+}
+
+fn Levels.slot_for(self, amount: i32) -> Size {
+  var slot = @home(amount)
+  while @slots[slot].amount != amount and @slots[slot].amount != unused {
+    slot = (slot + 1) & (@slots.size - 1)
+  }
+
+  slot
+}
+
+// Returns the places at an amount, which has to be above any that was removed.
+pub inline fn Levels.at(edit self, amount: Price) -> edit List<u32> {
+  var slot = @home(amount)
+  if @slots[slot].amount != amount { slot = @find_or_add(amount) }
+  @slots[slot].places
+}
+
+fn Levels.find_or_add(edit self, amount: Price) -> Size {
+  hint.no_inline()
+  var slot = @slot_for(amount)
+  if @slots[slot].amount == amount { return slot }
+
+  if 2 * @used >= @slots.size {
+    @rebuild()
+    slot = @slot_for(amount)
+  }
+
+  @slots[slot].amount = amount
+  @used += 1
+  @amounts.push(amount, is_less)
+  slot
+}
+
+fn Levels.rebuild(edit self) {
+  @used = @amounts.size
+  size = max(@slots.size, 1 << (3 * @used).bit_width())
+  for level in take replace(edit @slots, List.filled(size, Level {})) {
+    if level.places.is_empty() { continue }
+    slot = @slot_for(level.amount)
+    @slots[slot] = level
+  }
+}
+
+pub fn Levels.remove_lowest(edit self) -> (Price, List<u32>) {
+  amount = @amounts.pop(is_less) else panic("no bid is held")
+  slot = @slot_for(amount)
+  (amount, @slots[slot].places.take())
+}
+
+pub fn Levels.each_place(self, visit: fn(u32)) {
+  for level in @slots {
+    for place in level.places { visit(place) }
+  }
+}

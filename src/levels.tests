@@ -1,0 +1,20 @@
+import random
+
+test "levels come out from the lowest, with their places in order" (seed: u32, spread: u8) {
+  var rng = random.new(seed), levels = Levels.new(), held = List<(Price, u32)>(), floor = 0
+  for place in 0..300 {
+    amount = Price(i32(floor + 1 + rng.below(1 + Int(spread))))
+    levels.at(amount).push(u32(place))
+    held.push((amount, u32(place)))
+    if not rng.chance(0.2) { continue }
+
+    lowest = held.sorted()[0].0
+    expect levels.remove_lowest() == (lowest, held.filter(bid => bid.0 == lowest).map(bid => bid.1))
+    held.retain(bid => bid.0 != lowest)
+    floor = lowest
+  }
+
+  var left = List<u32>()
+  levels.each_place(place => left.push(place))
+  expect left.sorted() == held.map(bid => bid.1)
+}
