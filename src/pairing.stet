@@ -3,6 +3,8 @@
 // The ends of most tiles differ by several pips, and such a tile only suits a place whose cells
 // differ too. So the pairing looks for contrast, by turning pairs of places that make a square.
 // Where there's none to find it's random, because a regular pattern would show in the portrait.
+import hint
+import masks
 import random
 import ./picture { Picture }
 import ./tiles { Shades }
@@ -39,66 +41,139 @@ const sweeps_per_noise = 4
 pub fn pair_cells(board: Picture, seed: Int) -> List<Place> {
   require board.greys.size % 2 == 0, board.greys.size <= u32.max_value()
 
-  var rng = random.new(seed), starts = regular_pairing(board), noise = first_noise
+  var rng = random.new(seed), layout = Layout.regular(board), noise = first_noise
   while noise > 0 {
-    for _ in 0..sweeps_per_noise {
-      _ = sweep(edit starts, board, () => rng.between(-noise, noise))
-    }
-
+    for _ in 0..sweeps_per_noise { layout.noisy_sweep(edit rng, noise) }
     noise /= 2
   }
 
   // Without noise, every turn adds contrast, so this ends.
-  while sweep(edit starts, board, () => 0) {}
+  while layout.sweep(() => 0) {}
 
-  var places = List<Place>()
-  for cell, start in starts {
-    if start is some(direction) { places.push(Place { first: u32(cell), direction }) }
-  }
-
+  var places = layout.places()
   rng.shuffle(edit places)
   places
 }
 
-// Returns, for each cell, the direction of the place that starts there.
-fn regular_pairing(board: Picture) -> List<Direction?> {
-  List<Direction?>.filled_by(board.greys.size, cell => {
-    if board.width % 2 == 0 {
-      if cell % 2 == 0 { :across } else { none }
-    } else {
-      if cell / board.width % 2 == 0 { :down } else { none }
-    }
-  })
+// For 64 cells of a row, a bit for each where a place starts that lies in that direction.
+data Starts { across: u64, down: u64 }
+
+type Layout {
+  columns: Size,
+  rows: Size,
+  words_per_row: Size,
+  starts: List<Starts>,
+  // For the square at each corner, how much more contrast it has if its places lie down.
+  gains: List<i32>,
 }
 
-// Turns each square of two places for which the gain in contrast, plus noise, is positive. Returns
-// whether it turned any.
-fn sweep(edit starts: [Direction?], board: Picture, noise: fn() -> Int) -> Bool {
-  var has_turned = false
-  for row in 0..board.height - 1 {
-    for corner in row * board.width..(row + 1) * board.width - 1 {
-      (right, below) = (corner + 1, corner + board.width)
-      if starts[corner] == :across and starts[below] == :across {
-        if noise() + gain_from_down(board, corner) <= 0 { continue }
-        (starts[corner], starts[right], starts[below]) = (:down, :down, none)
-        has_turned = true
-      } else if starts[corner] == :down and starts[right] == :down {
-        if noise() - gain_from_down(board, corner) <= 0 { continue }
-        (starts[corner], starts[right], starts[below]) = (:across, none, :across)
-        has_turned = true
+fn Layout.regular(board: Picture) -> Layout {
+  (columns, rows) = (board.width, board.height)
+  words_per_row = columns.ceil_div(64)
+  starts = List.filled_by(rows * words_per_row, word => {
+    cells = u64.max_value() >> max(64 * (word % words_per_row + 1) - columns, 0)
+    if columns % 2 == 0 {
+      Starts { across: cells & 0x5555_5555_5555_5555, down: 0 }
+    } else {
+      Starts { across: 0, down: if word / words_per_row % 2 == 0 { cells } else { 0 } }
+    }
+  })
+
+  Layout { columns, rows, words_per_row, starts, gains: gains_from_down(board) }
+}
+
+// With a and b over c and d, (a - c)² + (b - d)² - (a - b)² - (c - d)² is 2 (a - d) (b - c).
+simd fn gains_from_down(board: Picture) -> List<i32> {
+  var gains = List.filled(board.greys.size + 64, i32(0))
+  if board.height == 1 { return gains }
+
+  (upper, lower) = (board.greys[..], board.greys[board.width..])
+  for at in 0..lower.size - 1 {
+    gains[at] = 2 * (i32(upper[at]) - lower[at + 1]) * (i32(upper[at + 1]) - lower[at])
+  }
+
+  gains
+}
+
+fn Layout.noisy_sweep(edit self, edit rng: random.Rng, noise: Int) {
+  hint.no_inline()
+  _ = @sweep(() => rng.between(-noise, noise))
+}
+
+// Goes through the squares of two places in reading order, and turns each for which the gain in
+// contrast, plus noise, is positive. Returns whether it turned any.
+inline fn Layout.sweep(edit self, noise: fn() -> Int) -> Bool {
+  var any_turned = u64(0)
+  for row in 0..@rows - 1 {
+    for word in 0..@words_per_row {
+      (at, is_last) = (row * @words_per_row + word, word == @words_per_row - 1)
+      (here, below) = (@starts[at], @starts[at + @words_per_row])
+      down_to_right = (here.down >> 1) | if is_last { 0 } else { @starts[at + 1].down <<% 63 }
+      corner = row * @columns + 64 * word
+      turned = turn_squares(
+        here.across & below.across,
+        here.down,
+        down_to_right,
+        @gains[corner..corner + 64],
+        noise,
+      )
+      @starts[at] = Starts {
+        across: here.across ^ turned,
+        down: here.down ^ turned ^ (turned <<% 1),
       }
+
+      @starts[at + @words_per_row].across ^= turned
+      if not is_last { @starts[at + 1].down ^= turned >> 63 }
+      any_turned |= turned
     }
   }
 
-  has_turned
+  any_turned != 0
 }
 
-// How much more contrast the square at this corner has if its places lie down, and not across.
-fn gain_from_down(board: Picture, corner: Int) -> Int {
-  below = corner + board.width
-  (a, b) = (Int(board.greys[corner]), Int(board.greys[corner + 1]))
-  (c, d) = (Int(board.greys[below]), Int(board.greys[below + 1]))
-  (a - c) * (a - c) + (b - d) * (b - d) - (a - b) * (a - b) - (c - d) * (c - d)
+// Returns a bit for each corner whose square turns. A turn makes or breaks a square at the next
+// corner, if a place lies down beyond it. No branch depends on the noise, as none could be
+// foreseen.
+inline fn turn_squares(
+  across: u64,
+  down: u64,
+  down_to_right: u64,
+  gains: [i32],
+  noise: fn() -> Int,
+) -> u64 {
+  require gains.size == 64
+
+  var squares = across | (down & down_to_right), turned = u64(0)
+  while squares != 0 {
+    at = masks.first_set_bit(squares)
+    rest = masks.clear_first_set_bit(squares)
+    square = squares ^ rest
+
+    // Each of these is all ones for true. A square that lies down has its gain negated.
+    is_down = Int((across >> at) & 1) - 1
+    is_turned = u64.wrap((is_down - noise() - (Int(gains[at]) ^ is_down)) >> 63)
+    turned |= is_turned & square
+    squares = rest ^ (is_turned & ((square <<% 1) & down_to_right))
+  }
+
+  turned
+}
+
+fn Layout.places(self) -> List<Place> {
+  var places = List<Place>()
+  places.reserve_exact(@columns * @rows / 2)
+  for word, starts in @starts {
+    first_cell = word / @words_per_row * @columns + word % @words_per_row * 64
+    var left = starts.across | starts.down
+    while left != 0 {
+      at = masks.first_set_bit(left)
+      left = masks.clear_first_set_bit(left)
+      direction = Direction.all[Int((starts.down >> at) & 1)]
+      places.push(Place { first: u32(first_cell + at), direction })
+    }
+  }
+
+  places
 }
 
 // No place sticks out of the board or wraps around its edge, and every cell is in just one place.
