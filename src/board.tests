@@ -1,3 +1,5 @@
+import random
+
 type Side = Int where 1 <= it <= 40
 type FewSets = Int where 1 <= it <= 6
 
@@ -42,4 +44,44 @@ test "the margins are cropped evenly" {
 
 test "an even grey stays even at any size" (width: Side, height: Side, sets: FewSets, grey: u8) {
   expect fit(drawn(width, height, (_, _) => grey), sets).greys == List.filled(110 * sets, grey)
+}
+
+// The plain version, which weighs every pixel of every cell.
+fn plain_fit(picture: Picture, sets: Sets) -> Picture {
+  (columns, rows) = shape(sets, picture.width, picture.height)
+
+  // Lengths are in a unit that makes a pixel, a cell and the margins whole numbers.
+  is_too_wide = picture.width * rows > picture.height * columns
+  pixel = 2 * if is_too_wide { rows } else { columns }
+  cell = 2 * if is_too_wide { picture.height } else { picture.width }
+  left = (picture.width * pixel - columns * cell) / 2
+  top = (picture.height * pixel - rows * cell) / 2
+
+  greys = List.filled_by(columns * rows, at => {
+    var sum = 0
+    each_overlap(top + at / columns * cell, cell, pixel, (y, height) => {
+      each_overlap(left + at % columns * cell, cell, pixel, (x, width) => {
+        sum += width * height * picture.greys[y * picture.width + x]
+      })
+    })
+
+    u8((sum + cell * cell / 2) / (cell * cell))
+  })
+
+  Picture { width: columns, height: rows, greys }
+}
+
+// Visits each pixel along one side of a cell, with the length that they share.
+fn each_overlap(start: Int, cell: Int, pixel: Int, visit: fn(Int, Int)) {
+  end = start + cell
+  for index in start / pixel..end.ceil_div(pixel) {
+    visit(index, min(end, (index + 1) * pixel) - max(start, index * pixel))
+  }
+}
+
+test "the greys are the plain version's" (width: Side, height: Side, sets: FewSets, seed: u32) {
+  var rng = random.new(seed)
+  (across, down) = (width * rng.between(1, 4), height * rng.between(1, 4))
+  picture = Picture { width: across, height: down, greys: rng.bytes(across * down) }
+  expect fit(picture, sets) == plain_fit(picture, sets)
 }

@@ -5,6 +5,7 @@ import io
 import ./board { Sets }
 import ./invent
 import ./pgm
+import ./photo
 import ./picture { Picture }
 import ./plan { Plan }
 import ./preview
@@ -30,8 +31,7 @@ fn board_picture(options: Options) -> Picture {
     return invent.portrait(columns, rows, options.seed)
   }
 
-  reader = io.reader_or_stdin(file.path())
-  board.fit(pgm.decode(reader.read_all()), options.sets)
+  photo.read_board(file.path(), options.sets)
 }
 
 fn output(laid: Plan, is_preview: Bool) -> List<u8> {

@@ -1,5 +1,6 @@
 // These tests run the real main on a simulated machine.
-import server/scenarios { CommandResult, run_command, start_command }
+import random
+import server/scenarios { CommandResult, run_command, start_command, write_file }
 
 const corners = "P2 2 2 9  0 3  6 9"
 
@@ -17,6 +18,17 @@ test "it prints a plan for a file, or for standard input" with scenarios {
     expect run_command("- --sets 1", input: corners) == result
     expect run_command("corners.pgm --sets 1 --threads 3") == result
     expect run_command("corners.pgm --sets 1 --seed 2").stdout != result.stdout
+  })
+}
+
+test "a binary file gives the same plan in bands as it does read whole" with scenarios {
+  with_tool(() => {
+    var rng = random.new(1)
+    file = concat(["P5 700 900 255\n", rng.bytes(700 * 900)])
+    write_file("bands.pgm", file)
+    write_file("whole.pgm", concat([file, "\n"]))
+    result = run_command("bands.pgm --sets 2")
+    expect result.exit_code == 0 and result == run_command("whole.pgm --sets 2")
   })
 }
 

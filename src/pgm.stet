@@ -24,10 +24,7 @@ pub fn decode(file: [u8]) -> Picture {
   if not is_plain and not file.starts_with("P5") { fail Problem.not_pgm }
 
   var reader = Reader { rest: file[2..] }
-  width = reader.number() else fail Problem.bad_header
-  height = reader.number() else fail Problem.bad_header
-  white = reader.number() else fail Problem.bad_header
-  if width < 1 or height < 1 or not (1 <= white <= 65_535) { fail Problem.bad_header }
+  (width, height, white) = reader.header() else fail Problem.bad_header
 
   // Every pixel takes at least a byte, so a false header can't make this allocate much.
   if width > reader.rest.size / height { fail Problem.cut_short }
@@ -39,6 +36,29 @@ pub fn decode(file: [u8]) -> Picture {
 
   if reader.rest.skip(0, blanks) < reader.rest.size { fail Problem.extra_data }
   Picture { width, height, greys }
+}
+
+// A picture that needs no decoding: from `start` on, each of the file's bytes is a grey.
+pub data Raster { width: Size, height: Size, start: Size } where width > 0, height > 0
+
+// Looks at the beginning of a file of this size, and returns none unless it's sure to be a raster
+// with nothing after it. Only `decode` can say what any other file holds, or what's wrong with it.
+pub fn find_raster(head: [u8], file_size: Size) -> Raster? {
+  var reader = Reader { rest: try head.strip_prefix("P5") }
+  (width, height, white) = try reader.header()
+  reader.skip_comment()
+  if white != 255 or not blanks.has(try reader.rest.first()) { return none }
+
+  start = head.size - reader.rest.size + 1
+  if width.checked_mul(height) != file_size - start { return none }
+  Raster { width, height, start }
+}
+
+// Returns the width, the height and the white level.
+fn Reader.header(edit self) -> (Int, Int, Int)? {
+  (width, height, white) = (try @number(), try @number(), try @number())
+  if width < 1 or height < 1 or not (1 <= white <= 65_535) { return none }
+  (width, height, white)
 }
 
 fn Reader.plain_greys(edit self, count: Size, white: Int) -> List<u8> {
@@ -62,6 +82,8 @@ fn Reader.binary_greys(edit self, count: Size, white: Int) -> List<u8> {
   end = 1 + if is_wide { 2 * count } else { count }
   levels = @rest.slice(1, end) else fail Problem.cut_short
   @rest = @rest[end..]
+  if white == 255 { return copy levels }
+
   var greys = List<u8>.filled(count, 0)
   for at, edit grey in greys {
     grey = to_grey(if is_wide { Int(levels.load_be16(2 * at)) } else { Int(levels[at]) }, white)

@@ -51,3 +51,19 @@ test "no damage causes a panic" (is_plain: Bool, changes: List<(u8, u8)>) {
   for (at, byte) in changes.first_items(3) { file[Int(at) % file.size] = byte }
   _ = decode(file) catch _ { return }
 }
+
+test "a raster is found only where decoding gives the same greys" (
+  changes: List<(u8, u8)>,
+  cut: u8,
+) {
+  var file = copy "P5 #\n2 2 255#\n\n b#".bytes
+  for (at, byte) in changes.first_items(2) { file[Int(at) % file.size] = byte }
+  Raster { width, height, start } = find_raster(file.first_items(cut % 24), file.size) else return
+  expect decode(file) == Picture { width, height, greys: copy file[start..] }
+}
+
+test "a raster has eight bits a pixel, and just as many as its header says" {
+  expect find_raster("P5\n3 2\n255\nab", 17) == Raster { width: 3, height: 2, start: 11 }
+  expect find_raster("P5\n3 2\n255\nab", each(16, 18)) is none
+  expect find_raster(each("P5\n3 2\n254\nab", "P2\n3 2\n255\n1 ", "P5\n3 2\n255"), 17) is none
+}

@@ -13,6 +13,15 @@ cat corners.pgm | "$PROGRAM" - --sets 2 | cmp - plan
 test "$(head -n 2 preview.pgm | tr '\n' ' ')" = 'P5 160 176 '
 "$PROGRAM" preview.pgm --sets 1 > plan
 
+# A binary picture is read in bands from a file, and whole from a pipe.
+"$PROGRAM" --sets 100 --preview > large.pgm
+"$PROGRAM" large.pgm --sets 30 > plan
+"$PROGRAM" - --sets 30 < large.pgm | cmp - plan
+cat large.pgm | "$PROGRAM" - --sets 30 | cmp - plan
+mkfifo pipe
+cat large.pgm > pipe &
+"$PROGRAM" pipe --sets 30 | cmp - plan
+
 # A plan that couldn't be written isn't reported as a success.
 if [ -e /dev/full ]; then
   code=0
