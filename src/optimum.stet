@@ -2,10 +2,13 @@
 //
 // It looks for a price for each kind at which every place has the cheapest tile that it could get.
 // Any other arrangement of the same tiles pays the same in prices, so it can't save on mismatch.
-import ./tiles { Shades, Tile, cell_mismatch, complete_set, mismatch, tiles_per_set }
+import ./tiles { Pips, Shades, Tile, cell_mismatch, complete_set, mismatch, tiles_per_set }
 
 // Indexed by a tile's high end and then its low end.
 type ByTile = [[Int; 10]; 10]
+
+// A tile on a place of these shades.
+data Holding { shades: Shades, tile: Tile }
 
 // True if no order of these tiles has less mismatch, whichever way around each one is turned.
 pub spec fn is_unbeatable(places: [Shades], tiles: [Tile]) -> Bool {
@@ -30,11 +33,12 @@ spec fn total(places: [Shades], tiles: [Tile], turned: Set<Int>, count: Int) -> 
 
 pub fn is_optimal(places: [Shades], tiles: [Tile]) -> Bool {
   require tiles.size == places.size
-  claim if result { is_unbeatable(places, tiles) }
+  tested claim if result { is_unbeatable(places, tiles) }
 
-  kinds = Set.of(tiles).keys()
-  prices = propose_prices(places, tiles, kinds)
-  if not all_are_content(places, tiles, kinds, prices) { return false }
+  holdings = different_holdings(places, tiles)
+  kinds = Set.of(holdings.map(holding => holding.tile)).keys()
+  prices = propose_prices(holdings, kinds)
+  if not all_are_content(holdings, kinds, prices) { return false }
 
   prove every rival: List<Tile>, turned: Set<Int> {
     if is_permutation(rival, tiles) {
@@ -47,6 +51,16 @@ pub fn is_optimal(places: [Shades], tiles: [Tile]) -> Bool {
   true
 }
 
+// Most places are just like some other, and only one of them has to be looked at.
+fn different_holdings(places: [Shades], tiles: [Tile]) -> List<Holding> {
+  require tiles.size == places.size
+  claim every at in 0..places.size { result.has(Holding { shades: places[at], tile: tiles[at] }) }
+
+  var holdings = Set<Holding>()
+  for at, shades in places { holdings.add(Holding { shades, tile: tiles[at] }) }
+  holdings.keys()
+}
+
 fn price_of(prices: ByTile, tile: Tile) -> Int { prices[tile.high][tile.low] }
 
 spec fn is_content(shades: Shades, tile: Tile, kinds: [Tile], prices: ByTile) -> Bool {
@@ -56,14 +70,14 @@ spec fn is_content(shades: Shades, tile: Tile, kinds: [Tile], prices: ByTile) ->
   }
 }
 
-fn all_are_content(places: [Shades], tiles: [Tile], kinds: [Tile], prices: ByTile) -> Bool {
-  require tiles.size == places.size
+fn all_are_content(holdings: [Holding], kinds: [Tile], prices: ByTile) -> Bool {
   claim if result {
-    every at in 0..places.size { is_content(places[at], tiles[at], kinds, prices) }
+    every holding in holdings { is_content(holding.shades, holding.tile, kinds, prices) }
   }
 
-  for at, shades in places {
-    paid = mismatch(shades, tiles[at]) + price_of(prices, tiles[at])
+  for holding in holdings {
+    Holding { shades, tile } = holding
+    paid = mismatch(shades, tile) + price_of(prices, tile)
     if kinds.any(other => mismatch(shades, other) + price_of(prices, other) < paid) { return false }
   }
 
@@ -72,25 +86,34 @@ fn all_are_content(places: [Shades], tiles: [Tile], kinds: [Tile], prices: ByTil
 
 // Raises each kind's price until no holder of another kind prefers it, by Bellman and Ford's
 // method. If the assignment is optimal, that takes no more passes than there are kinds.
-fn propose_prices(places: [Shades], tiles: [Tile], kinds: [Tile]) -> ByTile {
-  // For each kind, the most that one of its holders would gain from each of the kinds.
-  var gains = Map<Tile, List<Int>>()
-  for at, shades in places {
-    own = mismatch(shades, tiles[at])
-    edit best = gains.get_or_insert_by(tiles[at], () => List.filled(kinds.size, Int.min_value()))
-    for kind, other in kinds { best[kind] = max(best[kind], own - mismatch(shades, other)) }
+simd fn propose_prices(holdings: [Holding], kinds: [Tile]) -> ByTile {
+  var highs = [Pips(0); 64], lows = [Pips(0); 64], positions: ByTile = [[0; 10]; 10]
+  for kind, tile in kinds {
+    (highs[kind], lows[kind], positions[tile.high][tile.low]) = (tile.high, tile.low, kind)
   }
 
-  var prices: ByTile = [[0; 10]; 10]
-  for _ in kinds {
-    for held, best in gains {
-      for kind, other in kinds {
-        needed = price_of(prices, held) + best[kind]
-        prices[other.high][other.low] = max(price_of(prices, other), needed)
-      }
+  // For each kind, the most that one of its holders would gain from each of the kinds.
+  var gains = List.filled(kinds.size, [i32.min_value(); 64])
+  for holding in holdings {
+    Holding { shades, tile } = holding
+    own = i32(mismatch(shades, tile))
+    edit best = gains[positions[tile.high][tile.low]]
+    for kind in 0..64 {
+      bright_gap = 85 * i32(highs[kind]) - 3 * i32(shades.bright)
+      dark_gap = 85 * i32(lows[kind]) - 3 * i32(shades.dark)
+      best[kind] = max(best[kind], own - bright_gap * bright_gap - dark_gap * dark_gap)
     }
   }
 
+  var by_kind = [0; 64], prices: ByTile = [[0; 10]; 10]
+  for _ in kinds {
+    for held, best in gains {
+      price = by_kind[held]
+      for kind in 0..64 { by_kind[kind] = max(by_kind[kind], price + best[kind]) }
+    }
+  }
+
+  for kind, tile in kinds { prices[tile.high][tile.low] = by_kind[kind] }
   prices
 }
 

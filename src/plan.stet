@@ -54,7 +54,16 @@ pub fn arrange(take board: Picture, sets: Sets, seed: Int) -> Plan {
 fn is_whole_sets(tiles: [Tile], sets: Sets) -> Bool {
   claim result == every tile: Tile { tiles.count(laid => laid == tile) == sets }
 
-  complete_set().all(tile => tiles.count(laid => laid == tile) == sets)
+  var counts = [[0; 10]; 10]
+  for at, tile in tiles {
+    invariant every kind: Tile {
+      counts[kind.high][kind.low] == tiles[..at].count(laid => laid == kind)
+    }
+
+    counts[tile.high][tile.low] += 1
+  }
+
+  complete_set().all(tile => counts[tile.high][tile.low] == sets)
 }
 
 // A tile as it lies. Its first end is the left or top one, and rows and columns count from 0.
