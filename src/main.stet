@@ -7,7 +7,7 @@ import ./invent
 import ./pgm
 import ./photo
 import ./picture { Picture }
-import ./plan { Plan }
+import ./plan
 import ./preview
 
 type Threads = Int where it >= 1
@@ -34,11 +34,6 @@ fn board_picture(options: Options) -> Picture {
   photo.read_board(file.path(), options.sets)
 }
 
-fn output(laid: Plan, is_preview: Bool) -> List<u8> {
-  if not is_preview { return laid.text().into_bytes() }
-  pgm.encode(preview.draw(laid.dominoes(), laid.board.width, laid.board.height))
-}
-
 fn main() -> u8 {
   options = cli.read<Options>("dominoes") catch e { return cli.report(e) }
   if options.threads is some(threads) { cores.at_most(threads) }
@@ -51,7 +46,13 @@ fn main() -> u8 {
   }
 
   laid = plan.arrange(picture, options.sets, options.seed)
-  io.with_stdout(add => add(output(laid, options.preview))) catch e {
+  io.with_stdout(add => {
+    if options.preview {
+      preview.write(laid.ends(), laid.board.width, add)
+    } else {
+      laid.write(add)
+    }
+  }) catch e {
     return io.report(3, "dominoes: the output is incomplete: {e}")
   }
 

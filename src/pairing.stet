@@ -9,7 +9,13 @@ import random
 import ./picture { Picture }
 import ./tiles { Shades }
 
-pub type Direction = across | down
+// Which cell of its place a cell is.
+pub type Half = left | top | right | bottom
+
+pub table Direction | first_half: Half | second_half: Half {
+  across            | :left            | :right
+  down              | :top             | :bottom
+}
 
 // A cell, and the one to its right or below it. Cells are numbered row by row.
 pub data Place { first: u32, direction: Direction }

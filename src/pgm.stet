@@ -15,9 +15,8 @@ const digits = ascii_set("0123456789")
 
 type Reader { rest: [u8] }
 
-pub fn encode(picture: Picture) -> List<u8> {
-  concat(["P5\n{picture.width} {picture.height}\n255\n", picture.greys])
-}
+// Returns what goes before a picture's greys, to make a file of them.
+pub fn header(width: Size, height: Size) -> Text { "P5\n{width} {height}\n255\n" }
 
 pub fn decode(file: [u8]) -> Picture {
   is_plain = file.starts_with("P2")

@@ -2,7 +2,7 @@
 import ./auction { Win }
 import ./board { Sets, cells_per_set }
 import ./optimum { is_optimal, is_unbeatable }
-import ./pairing { Direction, Place, covers_once, is_exact_cover, pair_cells, shades_under }
+import ./pairing { Direction, Half, Place, covers_once, is_exact_cover, pair_cells, shades_under }
 import ./picture { Picture }
 import ./tiles { Pips, Shades, Tile, complete_set, mismatch }
 
@@ -66,23 +66,22 @@ fn is_whole_sets(tiles: [Tile], sets: Sets) -> Bool {
   complete_set().all(tile => counts[tile.high][tile.low] == sets)
 }
 
-// A tile as it lies. Its first end is the left or top one, and rows and columns count from 0.
-pub data Domino { row: Size, column: Size, direction: Direction, first: Pips, second: Pips }
+pub data End { half: Half, pips: Pips }
 
-// Returns the dominoes in reading order, which is the order to lay them in.
-pub fn Plan.dominoes(self) -> List<Domino> {
-  columns = @board.width
-  var dominoes = List<Domino>()
+// Returns what lies on each cell, row by row.
+pub fn Plan.ends(self) -> List<End> {
+  var ends = List.filled(@board.greys.size, End { half: :left, pips: 0 })
   for at, place in @places {
-    tile = @tiles[at]
-    is_high_first = @board.greys[place.first] >= @board.greys[place.second(columns)]
-    (first, second) = if is_high_first { (tile.high, tile.low) } else { (tile.low, tile.high) }
-    (row, column) = (place.first / columns, place.first % columns)
-    dominoes.push(Domino { row, column, direction: place.direction, first, second })
+    (tile, second) = (@tiles[at], place.second(@board.width))
+
+    // The higher end goes on the brighter cell, or on the first if they're the same.
+    pips = [tile.high, tile.low]
+    turn = Int(@board.greys[place.first] < @board.greys[second])
+    ends[place.first] = End { half: place.direction.first_half, pips: pips[turn] }
+    ends[second] = End { half: place.direction.second_half, pips: pips[1 - turn] }
   }
 
-  dominoes.sort_by_int(domino => domino.row * columns + domino.column)
-  dominoes
+  ends
 }
 
 fn Plan.total_mismatch(self) -> Int {
@@ -91,8 +90,10 @@ fn Plan.total_mismatch(self) -> Int {
   total
 }
 
-pub fn Plan.text(self) -> Text {
-  var text = """
+// Passes the plan's text to `add`, a row at a time. The tiles are in reading order, which is the
+// order to lay them in.
+pub fn Plan.write<E>(self, add: fn([u8]) fails E) {
+  add("""
     # sets: {@sets}
     # tiles: {@tiles.size}
     # columns: {@board.width}
@@ -103,11 +104,45 @@ pub fn Plan.text(self) -> Text {
     # fingerprint of the winning bids: {@bidding.fingerprint.hex(16)}
     # row column direction pips
 
-    """
-  for domino in @dominoes() {
-    text.add("{domino.row + 1} {domino.column + 1} {domino.direction.name} ")
-    text.add("{domino.first}-{domino.second}\n")
-  }
+    """)
 
-  text
+  (ends, columns) = (@ends(), @board.width)
+  column_words = List.filled_by(columns, column => Word.of("{column + 1} "))
+  var lines = List<u8>()
+  for row in 0..@board.height {
+    row_word = Word.of("{row + 1} ")
+    for column, column_word in column_words {
+      cell = row * columns + column
+      end = ends[cell]
+      if end.half is :right | :bottom { continue }
+
+      is_down = Int(end.half is :top)
+      other = ends[cell + 1 + is_down * (columns - 1)]
+      row_word.add_to(edit lines)
+      column_word.add_to(edit lines)
+      tile_words[100 * is_down + 10 * Int(end.pips) + other.pips].add_to(edit lines)
+    }
+
+    add(lines)
+    lines.clear()
+  }
 }
+
+// A piece of a line. It's padded, because copying a fixed number of bytes is quicker.
+data Word { bytes: [u8; 15], size: u8 }
+
+fn Word.of(text: Str) -> Word {
+  var bytes = [u8(0); 15]
+  bytes[..text.size].copy_from(text.bytes)
+  Word { bytes, size: u8(text.size) }
+}
+
+inline fn Word.add_to(self, edit line: List<u8>) {
+  size = line.size + @size
+  line.extend(@bytes)
+  line.truncate(size)
+}
+
+// The rest of a line, for each direction and each two ends.
+const tile_words: List<Word> =
+  List.filled_by(200, at => Word.of("{Direction.all[at / 100].name} {at / 10 % 10}-{at % 10}\n"))

@@ -13,7 +13,9 @@ test "laying the printed plan uses each tile, fills the board and has the stated
   seed: u16,
 ) {
   board = random_board(sets, seed)
-  text = arrange(board, sets, seed).text()
+  var printed = List<u8>()
+  arrange(board, sets, seed).write(piece => printed.extend(piece))
+  text = printed.utf8_lossy()
   var used = Map<(Int, Int), Int>(), covered = List<Int>(), starts = List<Int>(), total = 0
   for line in text.lines().filter(line => not line.starts_with("#")) {
     [row, column, direction, pips] = line.words().list() else panic("a bad line")

@@ -1,6 +1,7 @@
 // Draws the finished portrait, pip by pip.
-import ./picture { Picture }
-import ./plan { Domino }
+import ./pairing { Half }
+import ./pgm
+import ./plan { End }
 import ./tiles { Pips }
 
 const cell_pixels = 16
@@ -25,33 +26,46 @@ const faces: [[Str; 3]; 10] = [
   ["ooo", "ooo", "ooo"],
 ]
 
-pub fn draw(dominoes: [Domino], columns: Size, rows: Size) -> Picture {
-  width = columns * cell_pixels
-  height = rows * cell_pixels
-  var greys = List<u8>.filled(width * height, 0)
-  for domino in dominoes {
-    corner = (domino.row * width + domino.column) * cell_pixels
-    (length_step, width_step) = if domino.direction is :down { (width, 1) } else { (1, width) }
-    for along in 0..2 * cell_pixels {
-      for aside in 0..cell_pixels {
-        greys[corner + along * length_step + aside * width_step] = tile_grey(domino, along, aside)
-      }
+// Passes a PGM picture of the board's cells to `add`, a row of cells at a time.
+pub fn write<E>(ends: [End], columns: Size, add: fn([u8]) fails E) {
+  require columns > 0
+
+  add(pgm.header(columns * cell_pixels, ends.size / columns * cell_pixels))
+  var band = List<u8>.filled(columns * cell_pixels * cell_pixels, 0)
+  for row in ends.chunks(columns) {
+    draw_row(row, edit band)
+    add(band)
+  }
+}
+
+fn draw_row(row: [End], edit band: [u8]) {
+  width = row.size * cell_pixels
+  for column, end in row {
+    sprite = sprites[10 * Int(end.half) + end.pips]
+    for y in 0..cell_pixels {
+      at = y * width + column * cell_pixels
+      band[at..at + cell_pixels].copy_from(sprite[y])
+    }
+  }
+}
+
+type Sprite = [[u8; cell_pixels]; cell_pixels]
+
+// A cell's pixels, for each half of a tile and each number of pips.
+const sprites: List<Sprite> = List.filled_by(40, at => sprite_of(Half.all[at / 10], u8(at % 10)))
+
+fn sprite_of(half: Half, pips: Pips) -> Sprite {
+  var sprite: Sprite = [[0; cell_pixels]; cell_pixels]
+  outer_edge = if half is :left | :top { 0 } else { cell_pixels - 1 }
+  for y in 0..cell_pixels {
+    for x in 0..cell_pixels {
+      (along, aside) = if half is :top | :bottom { (y, x) } else { (x, y) }
+      is_outline = along == outer_edge or aside == 0 or aside == cell_pixels - 1
+      sprite[y][x] = if is_outline { outline_grey } else { face_grey(pips, along, aside) }
     }
   }
 
-  Picture { width, height, greys }
-}
-
-fn tile_grey(domino: Domino, along: Int, aside: Int) -> u8 {
-  if along == 0 or along == 2 * cell_pixels - 1 or aside == 0 or aside == cell_pixels - 1 {
-    return outline_grey
-  }
-
-  face_grey(
-    if along < cell_pixels { domino.first } else { domino.second },
-    along % cell_pixels,
-    aside,
-  )
+  sprite
 }
 
 fn face_grey(pips: Pips, along: Int, aside: Int) -> u8 {
