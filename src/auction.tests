@@ -1,12 +1,7 @@
 import random
 import ./exhaustive { Greys, Stock, least_mismatch, plain_mismatch, total_mismatch }
 import ./tiles { complete_set }
-
-fn run_auction(places: [Shades], kinds: [Tile]) -> (List<Tile>, List<Win>) {
-  var wins = List<Win>()
-  tiles = assign(places, kinds, win => wins.push(win))
-  (tiles, wins)
-}
+import ./wins { Win, run_auction }
 
 test "exhaustive search finds nothing better" (stock: Stock, greys: Greys, seed: u32) {
   var rng = random.new(seed)
@@ -28,7 +23,7 @@ test "two places bid against the same prices, and the loser bids again" {
   kinds = [Tile { high: 0, low: 0 }, Tile { high: 1, low: 0 }]
   (_, wins) = run_auction(List.filled(2, Shades { bright: 0, dark: 0 }), kinds)
   margin = 56 * 85 * 85
-  expect wins[0] == Win { round: 1, place: 0, kind: 0, amount: i32(margin + first_epsilon) }
+  expect wins[0] == Win { round: 1, place: 0, kind: 0, amount: u32(margin + first_epsilon) }
   expect wins[1] == Win { round: 2, place: 1, kind: 1, amount: 2 * first_epsilon }
 }
 
@@ -87,7 +82,7 @@ fn plain_auction(places: [Shades], kinds: [Tile]) -> List<Win> {
 
         if bids.size == copies { prices[kind] = bids[0].amount }
         for bid in offers[kind].filter(offer => offer.rank() >= bids[0].rank()) {
-          wins.push(Win { round, place: u32(bid.place), kind: u8(kind), amount: i32(bid.amount) })
+          wins.push(Win { round, place: u32(bid.place), kind: u8(kind), amount: u32(bid.amount) })
         }
       }
     }
@@ -96,13 +91,16 @@ fn plain_auction(places: [Shades], kinds: [Tile]) -> List<Win> {
   wins
 }
 
-// It makes no difference which rounds are shared among threads.
+// It makes no difference how the work is cut up.
 fn expect_plain_wins(places: [Shades], kinds: [Tile]) {
   expected = plain_auction(places, kinds)
-  for alone_up_to in [0, 5, 100, most_bidders_alone] {
-    var wins = List<Win>()
-    _ = assign(places, kinds, win => wins.push(win), alone_up_to)
-    expect wins == expected
+  for batching in [
+    Batching {},
+    Batching { most_alone: 0 },
+    Batching { most_alone: 5, slice: 3, page: 1 },
+    Batching { most_alone: 100, slice: 500, page: 300 },
+  ] {
+    expect run_auction(places, kinds, batching).1 == expected
   }
 }
 

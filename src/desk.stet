@@ -3,9 +3,10 @@
 // A photograph's places have only a few thousand different shades, and a price changes only once in
 // hundreds of bids. So a desk remembers its last choice for each shade, for as long as that holds.
 import arrays
-import ./lot { Price, Run }
+import hint
+import ./lot { Run }
 import ./tiles { Shades }
-import ./valuation { Choice, Costs, Prices, cost_scale, lanes }
+import ./valuation { Choice, Market, cost_scale, lanes }
 
 // Numbers the different shades that the places have.
 pub type Palette { shades: List<Shades>, index_by_place: List<u16> }
@@ -28,38 +29,29 @@ pub fn Palette.of(places: [Shades]) -> Palette {
 // A choice, and its rival's price at the time. Prices only rise during a phase, so the choice holds
 // until the rival's price changes or the chosen kind becomes the dearer of the two.
 //
-// It's one word, so that bidders with the same quote can be found quickly. From the top, it has 30
-// bits for the rival's price, 22 for the saving, and 6 each for the rival and the kind.
-type Quote { bits: u64 }
+// It's one word, so that bidders with the same quote can be found quickly. From the top, it has 22
+// bits for the saving, 30 for the rival's price, and 6 each for the rival and the kind.
+type Quote { bits: Int }
 
-const no_quote = Quote { bits: u64.max_value() }
-const saving_offset = 1 << 21
+// No price is as high as this one's rival's.
+const no_quote = Quote { bits: -1 }
 
-inline fn Quote.new(choice: Choice, prices: Prices) -> Quote {
-  Quote {
-    bits: (u64(prices[choice.rival]) << 34)
-      | (u64(choice.saving + saving_offset) << 12)
-      | (u64(choice.rival) << 6)
-      | u64(choice.kind),
-  }
+fn Quote.new(market: Market, shades: Shades) -> Quote {
+  hint.no_inline()
+  Choice { kind, rival, saving } = market.choose(shades)
+  Quote { bits: (saving << 42) | (Int(market.prices[rival]) << 12) | (Int(rival) << 6) | Int(kind) }
 }
 
-fn Quote.kind(self) -> Int { Int(@bits & 63) }
-fn Quote.rival(self) -> Int { Int((@bits >> 6) & 63) }
-fn Quote.rival_price(self) -> Int { Int(@bits >> 34) }
+fn Quote.kind(self) -> Int { @bits & 63 }
+fn Quote.rival(self) -> Int { (@bits >> 6) & 63 }
+fn Quote.rival_price(self) -> Int { (@bits >> 12) & 0x3fff_ffff }
 
 // The price at which a place would as soon have the rival.
-fn Quote.limit(self) -> Int {
-  @rival_price() + cost_scale * (Int((@bits >> 12) & 0x3f_ffff) - saving_offset)
-}
-
-inline fn Quote.holds(self, prices: Prices) -> Bool {
-  @rival_price() == prices[@rival()] and prices[@kind()] + Int(@kind() > @rival()) <= @limit()
-}
+fn Quote.limit(self) -> Int { @rival_price() + cost_scale * (@bits >> 42) }
 
 pub type Desk {
   quotes: List<Quote>,
-  // The bids for each kind. `wanted` has a bit for each kind that has any.
+  // The bids for each kind.
   pub runs: [List<Run>; lanes],
 }
 
@@ -69,34 +61,46 @@ pub fn Desk.new(palette: Palette) -> Desk {
 
 pub fn Desk.start_phase(edit self) { @quotes.fill(no_quote) }
 
+// What the bids depend on.
+pub data Terms { palette: Palette, market: Market, epsilon: u32 }
+
+// Returns the kind that `bidders[start]` bids for, the amount, and how far the same bid goes on. A
+// bidder whose quote is out of date ends the run early, which changes no bid.
+pub inline fn Desk.next_run(
+  edit self,
+  terms: Terms,
+  bidders: [u32],
+  start: Size,
+) -> (Int, u32, Size) {
+  edit quotes = @quotes[..]
+  (indexes, prices) = (terms.palette.index_by_place[..], terms.market.prices[..])
+  index = indexes[bidders[start]]
+  var quote = quotes[index], kind = quote.kind(), limit = quote.limit()
+  price = Int(prices[kind])
+  if quote.rival_price() != prices[quote.rival()]
+      or (price >= limit and (price > limit or kind > quote.rival())) {
+    quote = Quote.new(terms.market, terms.palette.shades[index])
+    quotes[index] = quote
+    (kind, limit) = (quote.kind(), quote.limit())
+  }
+
+  var end = start + 1
+  while end < bidders.size and quotes[indexes[bidders[end]]] == quote { end += 1 }
+  (kind, u32(limit + terms.epsilon), end)
+}
+
 // Adds the bids of `bidders[first..]` to the runs, and returns a bit for each kind that they're
 // for.
-pub inline fn Desk.collect(
-  edit self,
-  bidders: [u32],
-  first: Size,
-  palette: Palette,
-  costs: Costs,
-  prices: Prices,
-  epsilon: i32,
-) -> u64 {
-  edit quotes = @quotes[..]
-  indexes = palette.index_by_place[..]
-  var wanted = u64(0), at = first
-  while at < bidders.size {
-    index = indexes[bidders[at]]
-    var quote = quotes[index]
-    if not quote.holds(prices) {
-      quote = Quote.new(costs.choose(palette.shades[index], prices), prices)
-      quotes[index] = quote
-    }
+pub fn Desk.collect(edit self, terms: Terms, bidders: [u32], first: Size) -> u64 {
+  require bidders.size <= u32.max_value()
 
-    start = at
-    at += 1
-    while at < bidders.size and quotes[indexes[bidders[at]]] == quote { at += 1 }
-    amount = i32(quote.limit() + epsilon)
-    @runs[quote.kind()].push(Run { start: u32(start), count: u32(at - start), amount })
-    wanted |= u64(1) << quote.kind()
+  hint.no_inline()
+  var wanted = u64(0), start = first
+  while start < bidders.size {
+    (kind, amount, end) = @next_run(terms, bidders, start)
+    @runs[kind].push(Run { start: u32(start), count: u32(end - start), amount })
+    wanted |= u64(1) << kind
+    start = end
   }
 
   wanted

@@ -1,29 +1,28 @@
 // A lot's held bids, in a list of places for each amount. It's a hash table with linear probing.
 import hint
-import ./lot { Price }
 
-const unused = -1
+const unused = 0
 
-data Level { amount: i32 = unused, places: List<u32> = [] }
+data Level { amount: u32 = unused, places: List<u32> = [] }
 
 pub type Levels {
   // The size is a power of two. A removed level keeps its slot until the table is rebuilt.
   slots: List<Level>,
   used: Size,
-  amounts: Heap<Price>,
+  amounts: Heap<u32>,
 }
 
-fn is_less(a: Price, b: Price) -> Bool { a < b }
+fn is_less(a: u32, b: u32) -> Bool { a < b }
 
 pub fn Levels.new() -> Levels {
   Levels { slots: List.filled(16, Level {}), used: 0, amounts: Heap() }
 }
 
-fn Levels.home(self, amount: i32) -> Size {
-  Int((u64(u32.wrap(amount) *% 0x9e37_79b9) * u64(u32.wrap(@slots.size))) >> 32)
+fn Levels.home(self, amount: u32) -> Size {
+  Int((u64(amount *% 0x9e37_79b9) * u64(u32.wrap(@slots.size))) >> 32)
 }
 
-fn Levels.slot_for(self, amount: i32) -> Size {
+fn Levels.slot_for(self, amount: u32) -> Size {
   var slot = @home(amount)
   while @slots[slot].amount != amount and @slots[slot].amount != unused {
     slot = (slot + 1) & (@slots.size - 1)
@@ -33,13 +32,20 @@ fn Levels.slot_for(self, amount: i32) -> Size {
 }
 
 // Returns the places at an amount, which has to be above any that was removed.
-pub inline fn Levels.at(edit self, amount: Price) -> edit List<u32> {
+pub inline fn Levels.at(edit self, amount: u32) -> edit List<u32> {
   var slot = @home(amount)
-  if @slots[slot].amount != amount { slot = @find_or_add(amount) }
+  while @slots[slot].amount != amount {
+    slot = if @slots[slot].amount == unused {
+      @find_or_add(amount)
+    } else {
+      (slot + 1) & (@slots.size - 1)
+    }
+  }
+
   @slots[slot].places
 }
 
-fn Levels.find_or_add(edit self, amount: Price) -> Size {
+fn Levels.find_or_add(edit self, amount: u32) -> Size {
   hint.no_inline()
   var slot = @slot_for(amount)
   if @slots[slot].amount == amount { return slot }
@@ -65,7 +71,7 @@ fn Levels.rebuild(edit self) {
   }
 }
 
-pub fn Levels.remove_lowest(edit self) -> (Price, List<u32>) {
+pub fn Levels.remove_lowest(edit self) -> (u32, List<u32>) {
   amount = @amounts.pop(is_less) else panic("no bid is held")
   slot = @slot_for(amount)
   (amount, @slots[slot].places.take())
@@ -75,4 +81,10 @@ pub fn Levels.each_place(self, visit: fn(u32)) {
   for level in @slots {
     for place in level.places { visit(place) }
   }
+}
+
+pub fn Levels.clear(edit self) {
+  for edit level in @slots { level = Level {} }
+  @used = 0
+  @amounts.clear()
 }

@@ -1,9 +1,9 @@
 import random
 
 test "levels come out from the lowest, with their places in order" (seed: u32, spread: u8) {
-  var rng = random.new(seed), levels = Levels.new(), held = List<(Price, u32)>(), floor = 0
+  var rng = random.new(seed), levels = Levels.new(), held = List<(u32, u32)>(), floor = 0
   for place in 0..300 {
-    amount = Price(i32(floor + 1 + rng.below(1 + Int(spread))))
+    amount = u32(floor + 1 + rng.below(1 + Int(spread)))
     levels.at(amount).push(u32(place))
     held.push((amount, u32(place)))
     if not rng.chance(0.2) { continue }

@@ -6,47 +6,37 @@
 // the lowest level can lose a copy, and so only that one is sorted.
 import hint
 import sorted/numbers
+import ./ledger { Page, bid_of }
 import ./levels { Levels }
 
-// An auction's prices stay below this. See `Auction.start_phase`.
-pub const max_price = 1 << 29
-
-pub type Price = i32 where 0 <= it <= max_price
-
 // Bidders that follow each other in a round, and all bid the same amount for the same lot.
-pub data Run { start: u32, count: u32, amount: Price }
-
-// Winning bids that differ only in their places.
-pub data Sale { round: Int, amount: Price, count: u32, kind: u8 }
-
-// Winning bids in their order. Each sale is to the next `count` of the places.
-pub data Ledger { sales: List<Sale> = [], places: List<u32> = [] }
-
-pub fn Ledger.clear(edit self) {
-  @sales.clear()
-  @places.clear()
-}
+pub data Run { start: u32, count: u32, amount: u32 }
 
 pub type Lot {
-  kind: u8,
-  free: Size,
-  pub readonly price: Price,
+  free: Size = 0,
+  pub readonly price: u32 = 0,
   // Once no copy is free, these places hold one at the price, with the weakest first. Those before
   // `outbid` have lost theirs.
   lowest: List<u32> = [],
   outbid: Size = 0,
-  // Places that have joined the lowest level since it was sorted.
+  // Places that have joined the lowest level in this round.
   late: Heap<u32> = Heap(),
-  // The places that hold a copy at each other amount, in no order.
+  // The places that hold a copy at each other amount.
   levels: Levels = Levels.new(),
+  // Whether a bid that was entered in this round may have been outbid since.
+  has_doubt: Bool = false,
 }
 
 fn is_later(a: u32, b: u32) -> Bool { a > b }
 
-pub fn Lot.new(kind: u8, copies: Size, price: Price) -> Lot {
+pub fn Lot.new() -> Lot { Lot {} }
+
+// Takes every copy back.
+pub fn Lot.restock(edit self, copies: Size, price: u32) {
   require copies > 0
 
-  Lot { kind, free: copies, price }
+  (@free, @price, @lowest, @outbid) = (copies, price, [], 0)
+  @levels.clear()
 }
 
 pub fn Lot.each_holder(self, visit: fn(u32)) {
@@ -54,101 +44,71 @@ pub fn Lot.each_holder(self, visit: fn(u32)) {
   @levels.each_place(visit)
 }
 
-// Takes the bids one after another. Once no copy is free, each adds one place to `losers`: the
-// weakest holder, or the bidder if it's weaker still. Those that hold a copy at the end are entered
-// in the ledger.
-pub inline fn Lot.settle(
+// Takes bids one after another, each of which is above the price that the round began with. Once no
+// copy is free, each adds one place to `losers`: the weakest holder, or the bidder if it's weaker
+// still. Each bid that gets a copy is added to the page's entry.
+pub inline fn Lot.take_runs(
   edit self,
-  round: Int,
   bidders: [u32],
   runs: [Run],
   edit losers: List<u32>,
-  edit ledger: Ledger,
+  edit page: Page,
 ) {
-  var count = 0
-  for run in runs { count += run.count }
-  if count >= @lowest.size - @outbid {
-    return @settle_in_turn(round, bidders, runs, edit losers, edit ledger)
-  }
-
-  // The lowest level has a holder to spare for every bid, so all of them win and the price stays.
   for run in runs {
-    copy_places(edit @levels.at(run.amount), bidders, run.start, run.count)
-    copy_places(edit ledger.places, bidders, run.start, run.count)
-    ledger.sales.push(Sale { round, amount: run.amount, count: run.count, kind: @kind })
+    (start, count) = (Int(run.start), Int(run.count))
+    if count < @free {
+      @hold(bidders, run, edit page)
+      @free -= count
+    } else if run.amount < @price {
+      copy_places(edit losers, bidders, start, count)
+    } else if run.amount > @price and count < @lowest.size - @outbid and @late.is_empty() {
+      @hold(bidders, run, edit page)
+      copy_places(edit losers, @lowest, @outbid, count)
+      @outbid += count
+    } else {
+      @take_bids(bidders[start..start + count], run.amount, edit losers, edit page)
+    }
   }
-
-  copy_places(edit losers, @lowest, @outbid, count)
-  @outbid += count
 }
 
-const block = 16
+// Leaves the page's entry with just the bids that still hold a copy.
+pub inline fn Lot.end_round(edit self, edit page: Page) {
+  if @has_doubt {
+    if not @late.is_empty() { @sort_in_late() }
+    page.drop_below(bid_of(@price, @lowest[@outbid]))
+    @has_doubt = false
+  }
 
-// Lets a list's last places be copied as quickly as the rest.
-pub inline fn pad(edit places: List<u32>) { places.extend([u32(0); block]) }
+  page.end_entry()
+}
 
-// Most runs are short, and copying a whole block is quicker than choosing how much to copy.
-inline fn copy_places(edit to: List<u32>, from: [u32], start: Size, count: Size) {
-  if count <= block and start + block <= from.size {
-    size = to.size + count
-    to.extend(from[start..start + block])
-    to.truncate(size)
+inline fn Lot.hold(edit self, bidders: [u32], run: Run, edit page: Page) {
+  edit level = @levels.at(run.amount)
+  if run.count == 1 {
+    place = bidders[run.start]
+    level.push(place)
+    page.add(run.amount, [place])
   } else {
-    to.extend(from[start..start + count])
+    places = bidders[run.start..Int(run.start) + run.count]
+    level.extend(places)
+    page.add(run.amount, places)
   }
 }
 
-fn Lot.settle_in_turn(
-  edit self,
-  round: Int,
-  bidders: [u32],
-  runs: [Run],
-  edit losers: List<u32>,
-  edit ledger: Ledger,
-) {
+inline fn copy_places(edit to: List<u32>, from: [u32], start: Size, count: Size) {
+  if count == 1 { to.push(from[start]) } else { to.extend(from[start..start + count]) }
+}
+
+// Takes bids that may change the price, or that tie with it.
+fn Lot.take_bids(edit self, places: [u32], amount: u32, edit losers: List<u32>, edit page: Page) {
   hint.no_inline()
-  @take_runs(bidders, runs, edit losers)
-  @end_round()
-  @enter_winners(round, bidders, runs, edit ledger)
-}
-
-pub fn Lot.take_runs(edit self, bidders: [u32], runs: [Run], edit losers: List<u32>) {
-  for run in runs { @take_bids(run.places(bidders), run.amount, edit losers) }
-}
-
-pub fn Lot.end_round(edit self) {
-  if not @late.is_empty() { @sort_in_late() }
-}
-
-pub fn Lot.enter_winners(self, round: Int, bidders: [u32], runs: [Run], edit ledger: Ledger) {
-  for run in runs {
-    size_before = ledger.places.size
-    if @free > 0 or run.amount > @price {
-      ledger.places.extend(run.places(bidders))
-    } else if run.amount == @price {
-      weakest = @lowest[@outbid]
-      for place in run.places(bidders) {
-        if place <= weakest { ledger.places.push(place) }
-      }
-    }
-
-    count = u32(ledger.places.size - size_before)
-    if count > 0 {
-      ledger.sales.push(Sale { round, amount: run.amount, count, kind: @kind })
-    }
-  }
-}
-
-fn Run.places(self, bidders: [u32]) -> [u32] { bidders[@start..Int(@start) + @count] }
-
-fn Lot.take_bids(edit self, places: [u32], amount: Price, edit losers: List<u32>) {
+  @has_doubt = true
   var rest = places
   if @free > 0 {
-    count = min(@free, rest.size)
-    @levels.at(amount).extend(rest[..count])
-    @free -= count
-    rest = rest[count..]
-    if @free == 0 { @open_lowest_level() }
+    @levels.at(amount).extend(rest[..@free])
+    rest = rest[@free..]
+    @free = 0
+    @open_lowest_level()
   }
 
   while not rest.is_empty() and amount > @price {
@@ -165,18 +125,20 @@ fn Lot.take_bids(edit self, places: [u32], amount: Price, edit losers: List<u32>
     if @outbid == @lowest.size and @late.is_empty() { @open_lowest_level() }
   }
 
-  if rest.is_empty() { return }
-  if amount == @price { @break_ties(rest, edit losers) } else { losers.extend(rest) }
+  page.add(amount, places[..places.size - rest.size])
+  start = losers.size
+  losers.extend(rest)
+  if amount == @price { @break_ties(edit losers[start..], edit page) }
 }
 
-// Takes bids of just the price.
-fn Lot.break_ties(edit self, places: [u32], edit losers: List<u32>) {
-  start = losers.size
-  losers.extend(places)
+// Each of these places has bid just the price. It's replaced by the weakest holder, if it's
+// earlier.
+fn Lot.break_ties(edit self, edit losers: [u32], edit page: Page) {
   var weakest = @weakest()
-  for edit loser in losers[start..] {
+  for edit loser in losers {
     if loser > weakest { continue }
     @late.push(loser, is_later)
+    page.add(@price, [loser])
     loser = @remove_weakest()
     weakest = @weakest()
   }

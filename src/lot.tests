@@ -1,17 +1,28 @@
 import random
+import ./wins { Win, add_wins }
 
 data Outcome { winners: List<u32>, losers: List<u32> }
 
 // Neighbouring bids of the same amount go in one run.
-fn Lot.sell(edit self, bids: [(u32, Price)]) -> Outcome {
-  var runs = List<Run>(), losers = List<u32>(), ledger = Ledger {}, start = 0
+fn Lot.sell(edit self, bids: [(u32, u32)]) -> Outcome {
+  var runs = List<Run>(), losers = List<u32>(), page = Page.new(), start = 0
   for same in bids.chunks_by(bid => bid.1) {
     runs.push(Run { start: u32(start), count: u32(same.size), amount: same[0].1 })
     start += same.size
   }
 
-  @settle(1, bids.map(bid => bid.0), runs, edit losers, edit ledger)
-  Outcome { winners: ledger.places, losers }
+  page.begin_entry(1, 0)
+  @take_runs(bids.map(bid => bid.0), runs, edit losers, edit page)
+  @end_round(edit page)
+  var wins = List<Win>()
+  add_wins(edit wins, page)
+  Outcome { winners: wins.map(win => win.place), losers }
+}
+
+fn stocked(copies: Size, price: u32) -> Lot {
+  var lot = Lot.new()
+  lot.restock(copies, price)
+  lot
 }
 
 fn Lot.holders(self) -> List<u32> {
@@ -21,14 +32,14 @@ fn Lot.holders(self) -> List<u32> {
 }
 
 test "the price stays put while a copy is free, and then is the lowest held bid" {
-  var lot = Lot.new(0, 2, 5)
+  var lot = stocked(2, 5)
   _ = lot.sell([(0, 90)])
   expect lot.price == 5
   expect lot.sell([(1, 20)]).losers.is_empty() and lot.price == 20
 }
 
 test "a higher bid takes the cheapest copy" {
-  var lot = Lot.new(0, 2, 0)
+  var lot = stocked(2, 0)
   _ = lot.sell([(0, 90), (1, 20)])
   expect lot.sell([(2, 30), (3, 40)]) == Outcome { winners: [3], losers: [1, 2] }
   expect lot.holders() == [0, 3] and lot.price == 40
@@ -39,10 +50,10 @@ test "the highest bids win in any order, and earlier places win ties" (
   spare: u8,
 ) {
   copies = 1 + Int(spare % 4)
-  bids = List.filled_by(amounts.size, place => (u32(place), Price(i32(amounts[place] % 4))))
-  ranked = bids.sorted_by(((place, amount)) => (-amount, place)).map(bid => bid.0)
+  bids = List.filled_by(amounts.size, place => (u32(place), u32(1 + amounts[place] % 4)))
+  ranked = bids.sorted_by(((place, amount)) => (-Int(amount), place)).map(bid => bid.0)
   for order in [bids, bids.reversed()] {
-    var lot = Lot.new(0, copies, 0)
+    var lot = stocked(copies, 0)
     outcome = lot.sell(order)
     expect lot.holders() == ranked.first_items(copies).sorted()
     expect outcome.winners.sorted() == lot.holders()
@@ -52,13 +63,13 @@ test "the highest bids win in any order, and earlier places win ties" (
 
 test "round after round, places win and lose in a sorted list's order" (seed: u32, spare: u8) {
   copies = 1 + Int(spare % 40)
-  var rng = random.new(seed), lot = Lot.new(0, copies, 0), held = List<(Price, Int)>()
+  var rng = random.new(seed), lot = stocked(copies, 0), held = List<(u32, Int)>()
   var waiting = List.filled_by(120, place => u32(place))
   for _ in 0..12 {
     rng.shuffle(edit waiting)
     spread = 1 + rng.below(4)
     bids = waiting.split_off(waiting.size - rng.below(rng.between(1, 60)))
-      .map(place => (place, Price(lot.price + i32(1 + rng.below(spread)))))
+      .map(place => (place, lot.price + u32(1 + rng.below(spread))))
     var losers = List<u32>()
     for (place, amount) in bids {
       held.push((amount, -Int(place)))

@@ -1,12 +1,12 @@
 import random
-import ./auction
 import ./exhaustive { Greys, Stock, least_mismatch, total_mismatch }
 import ./tiles { complete_set }
+import ./wins { run_auction }
 
 test "it agrees with exhaustive search" (stock: Stock, greys: Greys, seed: u32, swaps: u8) {
   var rng = random.new(seed)
   places = greys.places(stock.kinds * stock.copies, edit rng)
-  var tiles = auction.assign(places, rng.sample(complete_set(), stock.kinds), _ => {})
+  var tiles = run_auction(places, rng.sample(complete_set(), stock.kinds)).0
   for _ in 0..Int(swaps % 3) { tiles.swap(rng.below(tiles.size), rng.below(tiles.size)) }
   is_least = total_mismatch(places, tiles) == least_mismatch(places, tiles)
   expect is_optimal(places, tiles) == is_least
@@ -15,7 +15,7 @@ test "it agrees with exhaustive search" (stock: Stock, greys: Greys, seed: u32, 
 test "it refuses the smallest slip in a whole set" {
   var rng = random.new(1)
   places = Greys.nearly_flat.places(3 * 55, edit rng)
-  var tiles = auction.assign(places, complete_set(), _ => {})
+  var tiles = run_auction(places, complete_set()).0
   expect is_optimal(places, tiles)
 
   // Of the swaps that add to the mismatch, make the one that adds least.

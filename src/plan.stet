@@ -1,24 +1,11 @@
 // A laying plan: which tile goes where, and which way around.
-import ./auction { Win }
+import ./auction
 import ./board { Sets, cells_per_set }
+import ./ledger { Bidding }
 import ./optimum { is_optimal, is_unbeatable }
 import ./pairing { Direction, Half, Place, covers_once, is_exact_cover, pair_cells, shades_under }
 import ./picture { Picture }
 import ./tiles { Pips, Shades, Tile, complete_set, mismatch }
-
-// A record of the winning bids. A run has millions, so it keeps a hash of them in their order.
-pub data Bidding { rounds: Int = 0, wins: Int = 0, fingerprint: u64 = 0 }
-
-fn Bidding.record(edit self, win: Win) {
-  @rounds = win.round
-  @wins += 1
-  @mix((u64(win.round) << 8) | u64(win.kind))
-  @mix((u64(win.amount) << 32) | u64(win.place))
-}
-
-fn Bidding.mix(edit self, word: u64) {
-  @fingerprint = (@fingerprint.rotate_left(27) ^ word) *% 0x9e37_79b9_7f4a_7c15
-}
 
 // `tiles[i]` lies on `places[i]`.
 pub type Plan {
@@ -44,7 +31,7 @@ pub fn arrange(take board: Picture, sets: Sets, seed: Int) -> Plan {
   shades = places.map(place => place.shades(board))
   prove shades == places.map(place => shades_under(place, board))
   var bidding = Bidding {}
-  tiles = auction.assign(shades, complete_set(), win => bidding.record(win))
+  tiles = auction.assign(shades, complete_set(), edit bidding, Bidding.record)
   if not is_whole_sets(tiles, sets) { panic("the tiles don't make complete sets") }
   if not is_optimal(shades, tiles) { panic("the auction missed the least mismatch") }
 

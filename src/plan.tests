@@ -43,21 +43,3 @@ test "the check refuses a missing tile, or one in place of another" {
   expect not is_whole_sets(set[1..], 1)
   expect not is_whole_sets(set[1..] + [set[1]], 1)
 }
-
-fn fingerprint(wins: [Win]) -> u64 {
-  var bidding = Bidding {}
-  for win in wins { bidding.record(win) }
-  bidding.fingerprint
-}
-
-test "the fingerprint depends on each part of a bid, and on their order" {
-  win = Win { round: 1, place: 2, kind: 3, amount: 4 }
-  other = each(
-    Win { ..win, round: 2 },
-    Win { ..win, place: 3 },
-    Win { ..win, kind: 4 },
-    Win { ..win, amount: 5 },
-  )
-  expect fingerprint([win]) != fingerprint([other])
-  expect fingerprint([win, other]) != fingerprint([other, win])
-}
