@@ -11,10 +11,10 @@ import hint
 import masks
 import parallel
 import ./desk { Desk, Palette, Terms }
-import ./ledger { Page }
+import ./ledger { Bid, Entry, Page }
 import ./lot { Lot }
 import ./tiles { Shades, Tile, max_cell_mismatch, tiles_per_set }
-import ./valuation { Market, cost_scale, max_price }
+import ./valuation { Market, cost_scale, lanes, max_price }
 
 // These were chosen by timing. The first epsilon is about a thirtieth of the largest cost.
 const first_epsilon = 1 << 21
@@ -33,7 +33,7 @@ pub data Batching {
 } where slice > 0, page > 0
 
 // A lot's part in a round that's shared among threads.
-data Outcome { losers: List<u32> = [], page: Page = Page.new() }
+data Outcome { losers: List<u32> = [], won: List<Bid> = [] }
 
 type Auction {
   terms: Terms,
@@ -67,16 +67,10 @@ pub fn assign<Log: Owned>(
   }
 
   auction.start_phase()
-  var pages = auction.play()
-  while not pages.is_empty() {
-    (next, _) = parallel.both_complete(
-      () => auction.play(),
-      () => {
-        for page in pages { record(edit log, page) }
-      },
-    )
-
-    pages = next
+  var played = auction.play()
+  while played is some(page) {
+    (next, _) = parallel.both_complete(() => auction.play(), () => record(edit log, page))
+    played = next
   }
 
   var tiles = List.filled(places.size, kinds[0])
@@ -87,24 +81,15 @@ pub fn assign<Log: Owned>(
   tiles
 }
 
-// Plays one or more rounds, and returns their winning bids. There are no pages once it's all over.
-fn Auction.play(edit self) -> List<Page> {
+// Plays one or more rounds, and returns their winning bids. It's none once all are over.
+fn Auction.play(edit self) -> Page? {
   if @unfilled.is_empty() {
-    if @terms.epsilon == 1 { return [] }
+    if @terms.epsilon == 1 { return none }
     @terms.epsilon = max(@terms.epsilon / epsilon_divisor, 1)
     @start_phase()
   }
 
-  if @unfilled.size > @batching.most_alone { return @play_shared_round() }
-
-  var page = Page.new(), losers = List<u32>()
-  while not @unfilled.is_empty() and page.size() < @batching.page {
-    @play_round_alone(edit losers, edit page)
-    swap(edit @unfilled, edit losers)
-    losers.clear()
-  }
-
-  [page]
+  if @unfilled.size > @batching.most_alone { @play_shared_round() } else { @play_rounds_alone() }
 }
 
 // Takes every tile back. Only the differences between prices matter, so the lowest is reset to 0.
@@ -125,69 +110,77 @@ fn Auction.start_phase(edit self) {
 
 expect 3 * (cost_scale * 2 * max_cell_mismatch + first_epsilon) <= max_price
 
-simd fn Auction.play_round_alone(edit self, edit losers: List<u32>, edit page: Page) {
+// Plays until the phase ends or a page is full. The first desk's lists become the page's.
+simd fn Auction.play_rounds_alone(edit self) -> Page {
   hint.no_inline()
-  @round += 1
   edit desk = @desks[0]
-  var wanted = desk.collect(@terms, @unfilled, 0)
-  while wanted != 0 {
-    kind = masks.first_set_bit(wanted)
-    wanted = masks.clear_first_set_bit(wanted)
-    edit lot = @lots[kind]
-    page.begin_entry(@round, u8(kind))
-    lot.take_runs(@unfilled, desk.runs[kind], edit losers, edit page)
-    lot.end_round(edit page)
-    desk.runs[kind].clear()
-    if lot.price != @terms.market.prices[kind] { @terms.market.set_price(kind, lot.price) }
+  edit lots = @lots[..]
+  var entries = List<Entry>(), losers = List<u32>(), settled = [Size(0); lanes], bid_count = 0
+  while not @unfilled.is_empty() and bid_count < @batching.page {
+    @round += 1
+    bid_count += @unfilled.size
+    var wanted = desk.collect(@terms, @unfilled)
+    while wanted != 0 {
+      kind = masks.first_set_bit(wanted)
+      wanted = masks.clear_first_set_bit(wanted)
+      edit lot = lots[kind]
+      edit won = desk.bids[kind]
+      start = settled[kind]
+      if not lot.try_exchange(won.size - start, edit losers) {
+        lot.take_bids(won.split_off(start), edit won, edit losers)
+        lot.end_round(edit won, start)
+        @terms.market.set_price(kind, lot.price)
+      }
+
+      entries.push(Entry { round: @round, count: u32(won.size - start), kind: u32(kind) })
+      settled[kind] = won.size
+    }
+
+    swap(edit @unfilled, edit losers)
+    losers.clear()
   }
+
+  for kind, edit lot in lots { lot.end_page(desk.bids[kind]) }
+  Page { entries, bids: List.filled_by(lots.size, kind => desk.bids[kind].take()) }
 }
 
-fn Auction.play_shared_round(edit self) -> List<Page> {
+fn Auction.play_shared_round(edit self) -> Page {
   @round += 1
   var outcomes = List.filled(@lots.size, Outcome {})
-  for kind, edit outcome in outcomes { outcome.page.begin_entry(@round, u8(kind)) }
-
-  slices = @unfilled.size.ceil_div(@batching.slice)
-  for slice, bidders in @unfilled.chunks(@unfilled.size.ceil_div(slices)) {
+  count = @unfilled.size
+  slices = count.ceil_div(@batching.slice)
+  batch = count.ceil_div(slices * desk_count)
+  for slice in 0..slices {
     @desks.parallel_each((index, edit desk) => {
-      (start, end) = (bidders.size * index / desk_count, bidders.size * (index + 1) / desk_count)
-      _ = desk.collect(@terms, bidders[..end], start)
+      start = min((slice * desk_count + index) * batch, count)
+      desk.collect_batch(@terms, @unfilled[start..].first_items(batch))
     })
 
     edit lots = @lots[..]
     desks = @desks[..]
     parallel.each_index(lots.size, kind => {
-      settle(edit lots[kind], kind, desks, bidders, slice == slices - 1, edit outcomes[kind])
+      edit lot = lots[kind]
+      edit outcome = outcomes[kind]
+      for desk in desks {
+        lot.take_bids(desk.bids[kind], edit outcome.won, edit outcome.losers)
+      }
+
+      if slice == slices - 1 {
+        lot.end_round(edit outcome.won, 0)
+        lot.end_page(outcome.won)
+      }
     })
-
-    for edit desk in @desks {
-      for edit runs in desk.runs { runs.clear() }
-    }
   }
 
+  for edit bids in @desks[0].bids { bids.clear() }
   @unfilled.clear()
-  var pages = List<Page>()
+  var page = Page { entries: [], bids: [] }
   for kind, outcome in take outcomes {
-    price = @lots[kind].price
-    if price != @terms.market.prices[kind] { @terms.market.set_price(kind, price) }
+    @terms.market.set_price(kind, @lots[kind].price)
     @unfilled.extend(outcome.losers)
-    pages.push(outcome.page)
+    page.entries.push(Entry { round: @round, count: u32(outcome.won.size), kind: u32(kind) })
+    page.bids.push(outcome.won)
   }
 
-  pages
-}
-
-simd fn settle(
-  edit lot: Lot,
-  kind: Size,
-  desks: [Desk],
-  bidders: [u32],
-  is_last: Bool,
-  edit outcome: Outcome,
-) {
-  for desk in desks {
-    lot.take_runs(bidders, desk.runs[kind], edit outcome.losers, edit outcome.page)
-  }
-
-  if is_last { lot.end_round(edit outcome.page) }
+  page
 }

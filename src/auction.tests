@@ -82,7 +82,7 @@ fn plain_auction(places: [Shades], kinds: [Tile]) -> List<Win> {
 
         if bids.size == copies { prices[kind] = bids[0].amount }
         for bid in offers[kind].filter(offer => offer.rank() >= bids[0].rank()) {
-          wins.push(Win { round, place: u32(bid.place), kind: u8(kind), amount: u32(bid.amount) })
+          wins.push(Win { round, place: u32(bid.place), kind: u32(kind), amount: u32(bid.amount) })
         }
       }
     }

@@ -4,7 +4,7 @@
 // hundreds of bids. So a desk remembers its last choice for each shade, for as long as that holds.
 import arrays
 import hint
-import ./lot { Run }
+import ./ledger { Bid, bid_of }
 import ./tiles { Shades }
 import ./valuation { Choice, Market, cost_scale, lanes }
 
@@ -52,11 +52,11 @@ fn Quote.limit(self) -> Int { @rival_price() + cost_scale * (@bits >> 42) }
 pub type Desk {
   quotes: List<Quote>,
   // The bids for each kind.
-  pub runs: [List<Run>; lanes],
+  pub bids: [List<Bid>; lanes],
 }
 
 pub fn Desk.new(palette: Palette) -> Desk {
-  Desk { quotes: List.filled(palette.shades.size, no_quote), runs: arrays.filled_by(_ => []) }
+  Desk { quotes: List.filled(palette.shades.size, no_quote), bids: arrays.filled_by(_ => []) }
 }
 
 pub fn Desk.start_phase(edit self) { @quotes.fill(no_quote) }
@@ -64,44 +64,37 @@ pub fn Desk.start_phase(edit self) { @quotes.fill(no_quote) }
 // What the bids depend on.
 pub data Terms { palette: Palette, market: Market, epsilon: u32 }
 
-// Returns the kind that `bidders[start]` bids for, the amount, and how far the same bid goes on. A
-// bidder whose quote is out of date ends the run early, which changes no bid.
-pub inline fn Desk.next_run(
-  edit self,
-  terms: Terms,
-  bidders: [u32],
-  start: Size,
-) -> (Int, u32, Size) {
+// Adds each bid to its kind's list, and returns a bit for each kind that got any.
+pub inline fn Desk.collect(edit self, terms: Terms, bidders: [u32]) -> u64 {
   edit quotes = @quotes[..]
   (indexes, prices) = (terms.palette.index_by_place[..], terms.market.prices[..])
-  index = indexes[bidders[start]]
-  var quote = quotes[index], kind = quote.kind(), limit = quote.limit()
-  price = Int(prices[kind])
-  if quote.rival_price() != prices[quote.rival()]
-      or (price >= limit and (price > limit or kind > quote.rival())) {
-    quote = Quote.new(terms.market, terms.palette.shades[index])
-    quotes[index] = quote
-    (kind, limit) = (quote.kind(), quote.limit())
-  }
+  var wanted = u64(0), at = 0
+  while at < bidders.size {
+    index = indexes[bidders[at]]
+    var quote = quotes[index], kind = quote.kind(), limit = quote.limit()
+    price = Int(prices[kind])
+    if quote.rival_price() != prices[quote.rival()]
+        or (price >= limit and (price > limit or kind > quote.rival())) {
+      quote = Quote.new(terms.market, terms.palette.shades[index])
+      quotes[index] = quote
+      (kind, limit) = (quote.kind(), quote.limit())
+    }
 
-  var end = start + 1
-  while end < bidders.size and quotes[indexes[bidders[end]]] == quote { end += 1 }
-  (kind, u32(limit + terms.epsilon), end)
-}
-
-// Adds the bids of `bidders[first..]` to the runs, and returns a bit for each kind that they're
-// for.
-pub fn Desk.collect(edit self, terms: Terms, bidders: [u32], first: Size) -> u64 {
-  require bidders.size <= u32.max_value()
-
-  hint.no_inline()
-  var wanted = u64(0), start = first
-  while start < bidders.size {
-    (kind, amount, end) = @next_run(terms, bidders, start)
-    @runs[kind].push(Run { start: u32(start), count: u32(end - start), amount })
     wanted |= u64(1) << kind
-    start = end
+    amount = u32(limit + terms.epsilon)
+    edit bids = @bids[kind]
+    loop {
+      bids.push(bid_of(amount, bidders[at]))
+      at += 1
+      if at >= bidders.size or quotes[indexes[bidders[at]]] != quote { break }
+    }
   }
 
   wanted
+}
+
+// Replaces the desk's bids with those of a batch.
+pub fn Desk.collect_batch(edit self, terms: Terms, bidders: [u32]) {
+  for edit bids in @bids { bids.clear() }
+  _ = @collect(terms, bidders)
 }

@@ -1,27 +1,18 @@
-import ./wins { Win, add_wins }
-
-fn page_of(wins: [Win]) -> Page {
-  var page = Page.new()
-  for win in wins {
-    page.begin_entry(win.round, win.kind)
-    page.add(win.amount, [win.place])
-    page.end_entry()
-  }
-
-  page
-}
+import ./wins { Win }
 
 fn fingerprint(wins: [Win]) -> u64 {
-  var bidding = Bidding {}
-  bidding.record(page_of(wins))
+  var page = Page { entries: [], bids: List.filled(55, []) }, bidding = Bidding {}
+  for win in wins {
+    page.entries.push(Entry { round: win.round, count: 1, kind: win.kind })
+    page.bids[win.kind].push(bid_of(win.amount, win.place))
+  }
+
+  bidding.record(page)
   bidding.fingerprint
 }
 
-test "a bid keeps its place and amount" (place: u32, amount: u32, round: u32, kind: u8) {
-  win = Win { round, place, kind: kind % 55, amount }
-  var wins = List<Win>()
-  add_wins(edit wins, page_of([win, win]))
-  expect wins == [win, win]
+test "a bid keeps its place and amount" (place: u32, amount: u32) {
+  expect place_of(bid_of(amount, place)) == place and amount_of(bid_of(amount, place)) == amount
 }
 
 test "the fingerprint depends on each part of a bid, and on their order" {

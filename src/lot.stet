@@ -3,14 +3,17 @@
 // bids, the earlier place's is the stronger.
 //
 // Thousands of places bid the same few amounts, so bids are held in a level for each amount. Only
-// the lowest level can lose a copy, and so only that one is sorted.
+// the lowest level can lose a copy, and so only that one is sorted. A bid that gets a copy is first
+// just added to `won`, which is the lot's list in the ledger's page. It's filed in its level when
+// the lowest runs out, or when the page is full.
 import hint
+import masks
 import sorted/numbers
-import ./ledger { Page, bid_of }
+import ./ledger { Bid, amount_of, bid_of, place_of, rank_of }
 import ./levels { Levels }
 
-// Bidders that follow each other in a round, and all bid the same amount for the same lot.
-pub data Run { start: u32, count: u32, amount: u32 }
+// Where this many bids in a row go the same way, they're handled as a vector.
+const block = 8
 
 pub type Lot {
   free: Size = 0,
@@ -21,10 +24,9 @@ pub type Lot {
   outbid: Size = 0,
   // Places that have joined the lowest level in this round.
   late: Heap<u32> = Heap(),
-  // The places that hold a copy at each other amount.
+  // The places that hold a copy at each other amount, and how many of `won` are among them.
   levels: Levels = Levels.new(),
-  // Whether a bid that was entered in this round may have been outbid since.
-  has_doubt: Bool = false,
+  filed: Size = 0,
 }
 
 fn is_later(a: u32, b: u32) -> Bool { a > b }
@@ -44,115 +46,214 @@ pub fn Lot.each_holder(self, visit: fn(u32)) {
   @levels.each_place(visit)
 }
 
+// Settles a round's bids, which are the last `count` of `won`, if that leaves the price as it is.
+// They then all win, and as many of the weakest holders lose.
+pub inline fn Lot.try_exchange(edit self, count: Size, edit losers: List<u32>) -> Bool {
+  start = @outbid
+  left = @lowest.size - start
+  if count <= block and block < left {
+    // Copying a whole block is quicker than choosing how much to copy.
+    size = losers.size + count
+    losers.extend(@lowest[start..start + block])
+    losers.truncate(size)
+  } else if count < left {
+    losers.extend(@lowest[start..start + count])
+  } else {
+    return false
+  }
+
+  @outbid = start + count
+  true
+}
+
 // Takes bids one after another, each of which is above the price that the round began with. Once no
 // copy is free, each adds one place to `losers`: the weakest holder, or the bidder if it's weaker
-// still. Each bid that gets a copy is added to the page's entry.
-pub inline fn Lot.take_runs(
-  edit self,
-  bidders: [u32],
-  runs: [Run],
-  edit losers: List<u32>,
-  edit page: Page,
-) {
-  for run in runs {
-    (start, count) = (Int(run.start), Int(run.count))
-    if count < @free {
-      @hold(bidders, run, edit page)
-      @free -= count
-    } else if run.amount < @price {
-      copy_places(edit losers, bidders, start, count)
-    } else if run.amount > @price and count < @lowest.size - @outbid and @late.is_empty() {
-      @hold(bidders, run, edit page)
-      copy_places(edit losers, @lowest, @outbid, count)
-      @outbid += count
-    } else {
-      @take_bids(bidders[start..start + count], run.amount, edit losers, edit page)
-    }
-  }
-}
-
-// Leaves the page's entry with just the bids that still hold a copy.
-pub inline fn Lot.end_round(edit self, edit page: Page) {
-  if @has_doubt {
-    if not @late.is_empty() { @sort_in_late() }
-    page.drop_below(bid_of(@price, @lowest[@outbid]))
-    @has_doubt = false
-  }
-
-  page.end_entry()
-}
-
-inline fn Lot.hold(edit self, bidders: [u32], run: Run, edit page: Page) {
-  edit level = @levels.at(run.amount)
-  if run.count == 1 {
-    place = bidders[run.start]
-    level.push(place)
-    page.add(run.amount, [place])
-  } else {
-    places = bidders[run.start..Int(run.start) + run.count]
-    level.extend(places)
-    page.add(run.amount, places)
-  }
-}
-
-inline fn copy_places(edit to: List<u32>, from: [u32], start: Size, count: Size) {
-  if count == 1 { to.push(from[start]) } else { to.extend(from[start..start + count]) }
-}
-
-// Takes bids that may change the price, or that tie with it.
-fn Lot.take_bids(edit self, places: [u32], amount: u32, edit losers: List<u32>, edit page: Page) {
-  hint.no_inline()
-  @has_doubt = true
-  var rest = places
+// still. Each bid that gets a copy is added to `won`.
+pub simd fn Lot.take_bids(edit self, bids: [Bid], edit won: List<Bid>, edit losers: List<u32>) {
+  var rest = bids
   if @free > 0 {
-    @levels.at(amount).extend(rest[..@free])
-    rest = rest[@free..]
-    @free = 0
-    @open_lowest_level()
+    count = min(@free, rest.size)
+    won.extend(rest[..count])
+    rest = rest[count..]
+    @free -= count
+    if @free == 0 { @open_lowest_level(won) }
   }
 
-  while not rest.is_empty() and amount > @price {
-    count = if @late.is_empty() { min(rest.size, @lowest.size - @outbid) } else { 1 }
-    @levels.at(amount).extend(rest[..count])
-    rest = rest[count..]
+  first_loser = losers.size
+  losers.grow_by(rest.size, 0)
+  var done = 0
+  while done < rest.size {
+    edit lost = losers[first_loser + done..]
     if @late.is_empty() {
-      losers.extend(@lowest[@outbid..@outbid + count])
-      @outbid += count
+      count = outbid_in_order(rest[done..], @price, @lowest[@outbid..], edit won, edit lost)
+      done += count.0
+      @outbid += count.1
+      if @outbid < @lowest.size and done < rest.size {
+        done += @outbid_with_late(rest[done..], edit won, edit lost[count.0..])
+      }
     } else {
-      losers.push(@remove_weakest())
+      done += @outbid_with_late(rest[done..], edit won, edit lost)
     }
 
-    if @outbid == @lowest.size and @late.is_empty() { @open_lowest_level() }
+    if @outbid == @lowest.size and @late.is_empty() { @open_lowest_level(won) }
   }
-
-  page.add(amount, places[..places.size - rest.size])
-  start = losers.size
-  losers.extend(rest)
-  if amount == @price { @break_ties(edit losers[start..], edit page) }
 }
 
-// Each of these places has bid just the price. It's replaced by the weakest holder, if it's
-// earlier.
-fn Lot.break_ties(edit self, edit losers: [u32], edit page: Page) {
-  var weakest = @weakest()
-  for edit loser in losers {
-    if loser > weakest { continue }
-    @late.push(loser, is_later)
-    page.add(@price, [loser])
-    loser = @remove_weakest()
+// Takes bids until the holders run out, or until one would join them. Returns how many bids it
+// took, and how many holders lost.
+inline fn outbid_in_order(
+  bids: [Bid],
+  price: u32,
+  holders: [u32],
+  edit won: List<Bid>,
+  edit losers: [u32],
+) -> (Size, Size) {
+  require losers.size == bids.size
+
+  var at = 0, outbid = 0
+  while at < bids.size and outbid < holders.size {
+    if at + block <= bids.size {
+      next = bids[at..at + block]
+      if count_below(next, rank_of(bid_of(price, holders[outbid]))) == block {
+        for lane in 0..block { losers[at + lane] = place_of(next[lane]) }
+        at += block
+        continue
+      }
+
+      if outbid + block <= holders.size and count_below(next, u64(price + 1) << 32) == 0 {
+        won.extend(next)
+        losers[at..at + block].copy_from(holders[outbid..outbid + block])
+        (at, outbid) = (at + block, outbid + block)
+        continue
+      }
+    }
+
+    // Whether a bid wins is too hard to foresee for a branch.
+    count = min(min(block, bids.size - at), holders.size - outbid)
+    var size = won.size
+    won.extend([Bid(0); block])
+    for bid in bids[at..at + count] {
+      weakest = holders[outbid]
+      if rank_of(bid) -% rank_of(bid_of(price, weakest)) <= u64(weakest) {
+        won.truncate(size)
+        return (at, outbid)
+      }
+
+      wins = Int(amount_of(bid) > price)
+      won[size] = bid
+      losers[at] = [place_of(bid), weakest][wins]
+      (at, outbid, size) = (at + 1, outbid + wins, size + wins)
+    }
+
+    won.truncate(size)
+  }
+
+  (at, outbid)
+}
+
+inline fn count_below(bids: [Bid], rank: u64) -> Int {
+  require bids.size == block
+
+  var count = 0
+  for lane in 0..block { count += Int(rank_of(bids[lane]) < rank) }
+  count
+}
+
+// Takes at least one bid, and goes on while any holder is late. Returns how many it took.
+inline fn Lot.outbid_with_late(
+  edit self,
+  bids: [Bid],
+  edit won: List<Bid>,
+  edit losers: [u32],
+) -> Size {
+  var weakest = @weakest(), at = 0
+  while at < bids.size {
+    limit = rank_of(bid_of(@price, weakest))
+    if at + block <= bids.size and count_below(bids[at..at + block], limit) == block {
+      for lane in 0..block { losers[at + lane] = place_of(bids[at + lane]) }
+      at += block
+      continue
+    }
+
+    bid = bids[at]
+    at += 1
+    if rank_of(bid) < limit {
+      losers[at - 1] = place_of(bid)
+      continue
+    }
+
+    won.push(bid)
+    losers[at - 1] = weakest
+    if @late.peek() == weakest { @late.pop(is_later) } else { @outbid += 1 }
+    if amount_of(bid) == @price { @late.push(place_of(bid), is_later) }
+    if @late.is_empty() { break }
     weakest = @weakest()
   }
+
+  at
 }
 
 fn Lot.weakest(self) -> u32 { max(@lowest.get(@outbid) else 0, @late.peek() else 0) }
 
-fn Lot.remove_weakest(edit self) -> u32 {
-  weakest = @weakest()
-  if @late.peek() == weakest { @late.pop(is_later) } else { @outbid += 1 }
-  weakest
+// Of the round's bids, which are `won[start..]`, keeps those that still hold a copy.
+pub simd fn Lot.end_round(edit self, edit won: List<Bid>, start: Size) {
+  if @free > 0 { return }
+  if not @late.is_empty() { @sort_in_late() }
+  limit = rank_of(bid_of(@price, @lowest[@outbid]))
+  if won[start..].count(bid => rank_of(bid) < limit) == 0 { return }
+
+  @file(won)
+  var size = start
+  for at in start..won.size {
+    bid = won[at]
+    won[size] = bid
+    size += Int(rank_of(bid) >= limit)
+  }
+
+  won.truncate(size)
+  @filed = size
 }
 
-fn Lot.open_lowest_level(edit self) {
+// After this, `won` has to start again from empty.
+pub fn Lot.end_page(edit self, won: [Bid]) {
+  @file(won)
+  @filed = 0
+}
+
+simd fn Lot.file(edit self, won: [Bid]) {
+  hint.no_inline()
+  var at = replace(edit @filed, won.size)
+  while at < won.size {
+    amount = amount_of(won[at])
+    if amount == @price {
+      at += 1  // It's in the lowest level already.
+      continue
+    }
+
+    edit level = @levels.at(amount)
+    if at + 16 > won.size {
+      level.push(place_of(won[at]))
+      at += 1
+      continue
+    }
+
+    loop {
+      var places = [u32(0); 16], amounts = [u32(0); 16]
+      for lane in 0..16 { places[lane] = place_of(won[at + lane]) }
+      for lane in 0..16 { amounts[lane] = amount_of(won[at + lane]) }
+      count = masks.bitmask_x16(lane => amounts[lane] != amount).trailing_zeros()
+      size = level.size + count
+      level.extend(places)
+      level.truncate(size)
+      at += count
+      if count < 16 or at + 16 > won.size { break }
+    }
+  }
+}
+
+fn Lot.open_lowest_level(edit self, won: [Bid]) {
+  hint.no_inline()
+  @file(won)
   (@price, @lowest) = @levels.remove_lowest()
   @outbid = 0
   sort_weakest_first(edit @lowest)

@@ -1,22 +1,19 @@
 import random
-import ./wins { Win, add_wins }
 
 data Outcome { winners: List<u32>, losers: List<u32> }
 
-// Neighbouring bids of the same amount go in one run.
-fn Lot.sell(edit self, bids: [(u32, u32)]) -> Outcome {
-  var runs = List<Run>(), losers = List<u32>(), page = Page.new(), start = 0
-  for same in bids.chunks_by(bid => bid.1) {
-    runs.push(Run { start: u32(start), count: u32(same.size), amount: same[0].1 })
-    start += same.size
+fn Lot.sell(edit self, offers: [(u32, u32)]) -> Outcome {
+  var won = List<Bid>(), losers = List<u32>()
+  bids = offers.map(((place, amount)) => bid_of(amount, place))
+  if @try_exchange(bids.size, edit losers) {
+    won = bids
+  } else {
+    @take_bids(bids, edit won, edit losers)
+    @end_round(edit won, 0)
   }
 
-  page.begin_entry(1, 0)
-  @take_runs(bids.map(bid => bid.0), runs, edit losers, edit page)
-  @end_round(edit page)
-  var wins = List<Win>()
-  add_wins(edit wins, page)
-  Outcome { winners: wins.map(win => win.place), losers }
+  @end_page(won)
+  Outcome { winners: won.map(place_of), losers }
 }
 
 fn stocked(copies: Size, price: u32) -> Lot {

@@ -58,6 +58,8 @@ pub fn Market.new(kinds: [Tile]) -> Market {
 }
 
 pub simd fn Market.set_price(edit self, kind: Size, price: Price) {
+  if price == @prices[kind] { return }
+
   (before, after) = (@remainders[kind], price % cost_scale * lanes + u32(kind))
   var new_rank = u32(0)
   for lane in 0..lanes { new_rank += u32(@remainders[lane] < after) }

@@ -3,14 +3,18 @@ import ./auction { Batching }
 import ./ledger { Page }
 import ./tiles { Shades, Tile }
 
-pub data Win { round: Int, place: u32, kind: u8, amount: u32 }
+pub data Win { round: Int, place: u32, kind: u32, amount: u32 }
 
-pub fn add_wins(edit wins: List<Win>, page: Page) {
-  _ = page.fold(0, (_, heading, bid) => {
-    (round, kind) = (Int(heading >> 8), u8.wrap(heading))
-    wins.push(Win { round, place: u32.wrap(bid), kind, amount: u32(bid >> 32) })
-    0
-  })
+fn add_wins(edit wins: List<Win>, page: Page) {
+  var read_so_far = List.filled(page.bids.size, 0)
+  for entry in page.entries {
+    (round, kind) = (entry.round, entry.kind)
+    for bid in page.bids[kind][read_so_far[kind]..][..entry.count] {
+      wins.push(Win { round, place: ledger.place_of(bid), kind, amount: ledger.amount_of(bid) })
+    }
+
+    read_so_far[kind] += entry.count
+  }
 }
 
 pub fn run_auction(
