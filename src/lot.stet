@@ -8,9 +8,9 @@
 // the lowest runs out, or when the page is full.
 import hint
 import masks
-import sorted/numbers
 import ./ledger { Bid, amount_of, bid_of, place_of, rank_of }
 import ./levels { Levels }
+import ./merging { sort_latest_first }
 
 // Where this many bids in a row go the same way, they're handled as a vector.
 const block = 8
@@ -256,7 +256,7 @@ fn Lot.open_lowest_level(edit self, won: [Bid]) {
   @file(won)
   (@price, @lowest) = @levels.remove_lowest()
   @outbid = 0
-  sort_weakest_first(edit @lowest)
+  sort_latest_first(edit @lowest)
 }
 
 fn Lot.sort_in_late(edit self) {
@@ -264,10 +264,5 @@ fn Lot.sort_in_late(edit self) {
   @outbid = 0
   @lowest.extend(@late.unordered())
   @late.clear()
-  sort_weakest_first(edit @lowest)
-}
-
-fn sort_weakest_first(edit places: [u32]) {
-  numbers.sort_u32s(edit places)
-  places.reverse()
+  sort_latest_first(edit @lowest)
 }
