@@ -10,9 +10,10 @@
 import hint
 import masks
 import parallel
-import ./desk { Desk, Palette, Terms }
+import ./desk { Desk, Terms }
 import ./ledger { Bid, Entry, Page }
 import ./lot { Lot }
+import ./palette { Palette, TagBits, Ticket }
 import ./tiles { Shades, Tile, max_cell_mismatch, tiles_per_set }
 import ./valuation { Market, cost_scale, lanes, max_price }
 
@@ -30,10 +31,11 @@ pub data Batching {
   slice: Size = 32_768,
   // About how many winning bids are handed over at once.
   page: Size = 16_384,
+  most_tag_bits: TagBits = 16,
 } where slice > 0, page > 0
 
 // A lot's part in a round that's shared among threads.
-data Outcome { losers: List<u32> = [], won: List<Bid> = [] }
+data Outcome { losers: List<Ticket> = [], won: List<Bid> = [] }
 
 type Auction {
   terms: Terms,
@@ -41,7 +43,7 @@ type Auction {
   batching: Batching,
   desks: List<Desk>,
   lots: List<Lot>,
-  unfilled: List<u32> = [],
+  unfilled: List<Ticket> = [],
   round: Size = 0,
 }
 
@@ -57,7 +59,7 @@ pub fn assign<Log: Owned>(
   require 2 <= kinds.size <= tiles_per_set
   require 0 < places.size <= u32.max_value(), places.size % kinds.size == 0
 
-  palette = Palette.of(places)
+  palette = Palette.of(places, batching.most_tag_bits)
   var auction = Auction {
     desks: List.filled(desk_count, Desk.new(palette)),
     terms: Terms { palette, market: Market.new(kinds), epsilon: first_epsilon },
@@ -73,9 +75,10 @@ pub fn assign<Log: Owned>(
     played = next
   }
 
+  tag_bits = auction.terms.palette.tag_bits
   var tiles = List.filled(places.size, kinds[0])
   for kind, lot in auction.lots {
-    lot.each_holder(place => { tiles[place] = kinds[kind] })
+    lot.each_holder(ticket => { tiles[ticket >> tag_bits] = kinds[kind] })
   }
 
   tiles
@@ -105,7 +108,7 @@ fn Auction.start_phase(edit self) {
   }
 
   for edit desk in @desks { desk.start_phase() }
-  @unfilled = List.filled_by(@copies * @lots.size, place => u32(place))
+  @unfilled = @terms.palette.tickets()
 }
 
 expect 3 * (cost_scale * 2 * max_cell_mismatch + first_epsilon) <= max_price
@@ -115,7 +118,7 @@ simd fn Auction.play_rounds_alone(edit self) -> Page {
   hint.no_inline()
   edit desk = @desks[0]
   edit lots = @lots[..]
-  var entries = List<Entry>(), losers = List<u32>(), settled = [Size(0); lanes], bid_count = 0
+  var entries = List<Entry>(), losers = List<Ticket>(), settled = [Size(0); lanes], bid_count = 0
   while not @unfilled.is_empty() and bid_count < @batching.page {
     @round += 1
     bid_count += @unfilled.size
@@ -141,7 +144,11 @@ simd fn Auction.play_rounds_alone(edit self) -> Page {
   }
 
   for kind, edit lot in lots { lot.end_page(desk.bids[kind]) }
-  Page { entries, bids: List.filled_by(lots.size, kind => desk.bids[kind].take()) }
+  Page {
+    tag_bits: @terms.palette.tag_bits,
+    entries,
+    bids: List.filled_by(lots.size, kind => desk.bids[kind].take()),
+  }
 }
 
 fn Auction.play_shared_round(edit self) -> Page {
@@ -174,7 +181,7 @@ fn Auction.play_shared_round(edit self) -> Page {
 
   for edit bids in @desks[0].bids { bids.clear() }
   @unfilled.clear()
-  var page = Page { entries: [], bids: [] }
+  var page = Page { tag_bits: @terms.palette.tag_bits, entries: [], bids: [] }
   for kind, outcome in take outcomes {
     @terms.market.set_price(kind, @lots[kind].price)
     @unfilled.extend(outcome.losers)

@@ -97,8 +97,8 @@ fn expect_plain_wins(places: [Shades], kinds: [Tile]) {
   for batching in [
     Batching {},
     Batching { most_alone: 0 },
-    Batching { most_alone: 5, slice: 3, page: 1 },
-    Batching { most_alone: 100, slice: 500, page: 300 },
+    Batching { most_alone: 5, slice: 3, page: 1, most_tag_bits: 0 },
+    Batching { most_alone: 100, slice: 500, page: 300, most_tag_bits: 2 },
   ] {
     expect run_auction(places, kinds, batching).1 == expected
   }

@@ -1,4 +1,5 @@
 // The winning bids, in their order. The auction fills pages, and another thread reads them.
+import ./palette { TagBits }
 
 // A bid's amount is in the top half, and its place is in the bottom.
 pub type Bid = u64
@@ -14,7 +15,12 @@ pub fn rank_of(bid: Bid) -> u64 { bid ^ 0xffff_ffff }
 pub data Entry { round: Size, count: u32, kind: u32 }
 
 // There's a list of bids for each kind.
-pub data Page { entries: List<Entry>, bids: List<List<Bid>> }
+pub data Page { tag_bits: TagBits, entries: List<Entry>, bids: List<List<Bid>> }
+
+// Returns the bid with its place's number in the bottom half.
+pub fn Page.untagged(self, bid: Bid) -> Bid {
+  (bid & (u64.max_value() <<% 32)) | u64(place_of(bid) >> @tag_bits)
+}
 
 // A record of the winning bids. A run has millions, so it keeps a hash of them in their order.
 pub data Bidding { rounds: Int = 0, wins: Int = 0, fingerprint: u64 = 0 }
@@ -24,7 +30,10 @@ pub fn Bidding.record(edit self, page: Page) {
   for entry in page.entries {
     heading = (u64(entry.round) << 8) | u64(entry.kind)
     bids = unread[entry.kind]
-    for bid in bids[..entry.count] { fingerprint = mix(mix(fingerprint, heading), bid) }
+    for bid in bids[..entry.count] {
+      fingerprint = mix(mix(fingerprint, heading), page.untagged(bid))
+    }
+
     unread[entry.kind] = bids[entry.count..]
   }
 

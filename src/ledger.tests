@@ -1,7 +1,7 @@
 import ./wins { Win }
 
 fn fingerprint(wins: [Win]) -> u64 {
-  var page = Page { entries: [], bids: List.filled(55, []) }, bidding = Bidding {}
+  var page = Page { tag_bits: 0, entries: [], bids: List.filled(55, []) }, bidding = Bidding {}
   for win in wins {
     page.entries.push(Entry { round: win.round, count: 1, kind: win.kind })
     page.bids[win.kind].push(bid_of(win.amount, win.place))

@@ -10,7 +10,12 @@ fn add_wins(edit wins: List<Win>, page: Page) {
   for entry in page.entries {
     (round, kind) = (entry.round, entry.kind)
     for bid in page.bids[kind][read_so_far[kind]..][..entry.count] {
-      wins.push(Win { round, place: ledger.place_of(bid), kind, amount: ledger.amount_of(bid) })
+      wins.push(Win {
+        round,
+        place: ledger.place_of(page.untagged(bid)),
+        kind,
+        amount: ledger.amount_of(bid),
+      })
     }
 
     read_so_far[kind] += entry.count
