@@ -5,6 +5,7 @@
 // Where there's none to find it's random, because a regular pattern would show in the portrait.
 import hint
 import masks
+import parallel
 import random
 import ./picture { Picture }
 import ./tiles { Shades }
@@ -47,14 +48,14 @@ const sweeps_per_noise = 4
 pub fn pair_cells(board: Picture, seed: Int) -> List<Place> {
   require board.greys.size % 2 == 0, board.greys.size <= u32.max_value()
 
-  var rng = random.new(seed), layout = Layout.regular(board), noise = first_noise
+  var rng = random.new(seed), layout = Layout.regular(board), noise = i32(first_noise)
   while noise > 0 {
-    for _ in 0..sweeps_per_noise { layout.noisy_sweep(edit rng, noise) }
+    layout.noisy_sweeps(edit rng, noise)
     noise /= 2
   }
 
   // Without noise, every turn adds contrast, so this ends.
-  while layout.sweep(() => 0) {}
+  while layout.quiet_sweep() {}
 
   var places = layout.places()
   rng.shuffle(edit places)
@@ -101,68 +102,114 @@ simd fn gains_from_down(board: Picture) -> List<i32> {
   gains
 }
 
-fn Layout.noisy_sweep(edit self, edit rng: random.Rng, noise: Int) {
-  hint.no_inline()
-  _ = @sweep(() => rng.between(-noise, noise))
-}
+const draws_per_batch = 8192
 
-// Goes through the squares of two places in reading order, and turns each for which the gain in
-// contrast, plus noise, is positive. Returns whether it turned any.
-inline fn Layout.sweep(edit self, noise: fn() -> Int) -> Bool {
-  var any_turned = u64(0)
-  for row in 0..@rows - 1 {
-    for word in 0..@words_per_row {
-      (at, is_last) = (row * @words_per_row + word, word == @words_per_row - 1)
-      (here, below) = (@starts[at], @starts[at + @words_per_row])
-      down_to_right = (here.down >> 1) | if is_last { 0 } else { @starts[at + 1].down <<% 63 }
-      corner = row * @columns + 64 * word
-      turned = turn_squares(
-        here.across & below.across,
-        here.down,
-        down_to_right,
-        @gains[corner..corner + 64],
-        noise,
-      )
-      @starts[at] = Starts {
-        across: here.across ^ turned,
-        down: here.down ^ turned ^ (turned <<% 1),
-      }
+// Sweeps the board several times with this much noise. Each square takes the next random number, so
+// the squares can't be shared out, but another thread can draw the numbers a batch ahead.
+fn Layout.noisy_sweeps(edit self, edit rng: random.Rng, noise: i32) {
+  words = (@rows - 1) * @words_per_row
+  if words == 0 { return }
 
-      @starts[at + @words_per_row].across ^= turned
-      if not is_last { @starts[at + 1].down ^= turned >> 63 }
-      any_turned |= turned
-    }
+  var draws = List<i32>(), fresh = List.filled(min(draws_per_batch, 64 * words), i32(0))
+  var sweep = Sweep {}, finished = 0, before = [rng, rng, rng]
+  while finished < sweeps_per_noise {
+    before = [before[1], before[2], rng]
+    _ = parallel.both_complete(
+      () => {
+        while finished < sweeps_per_noise and @go_on(edit sweep, draws) {
+          sweep = Sweep { drawn: sweep.drawn }
+          finished += 1
+        }
+      },
+      () => draw(edit rng, noise, edit fresh),
+    )
+
+    draws.remove_range(0, sweep.drawn)
+    sweep.drawn = 0
+    if finished < sweeps_per_noise { draws.extend(fresh) }
   }
 
-  any_turned != 0
+  // The generator is put back to just after the last number that was used.
+  used = 2 * fresh.size - draws.size
+  rng = before[used / fresh.size]
+  draw(edit rng, noise, edit fresh[..used % fresh.size])
 }
 
-// Returns a bit for each corner whose square turns. A turn makes or breaks a square at the next
-// corner, if a place lies down beyond it. No branch depends on the noise, as none could be
-// foreseen.
-inline fn turn_squares(
+fn draw(edit rng: random.Rng, noise: i32, edit draws: [i32]) {
+  for edit number in draws { number = i32(rng.between(-noise, noise)) }
+}
+
+fn Layout.quiet_sweep(edit self) -> Bool {
+  var sweep = Sweep {}
+  silence = [i32(0); 4096]
+  while not @go_on(edit sweep, silence) { sweep.drawn = 0 }
+  sweep.has_turned
+}
+
+// How far a sweep has got, and how many random numbers it has taken.
+data Sweep { row: Size = 0, word: Size = 0, drawn: Size = 0, has_turned: Bool = false }
+
+// Goes through the squares of two places in reading order, and turns each for which the gain in
+// contrast, plus a draw, is positive. Returns false if it had to stop for more draws.
+fn Layout.go_on(edit self, edit sweep: Sweep, draws: [i32]) -> Bool {
+  hint.no_inline()
+  while sweep.row < @rows - 1 {
+    if sweep.drawn + 64 > draws.size { return false }
+
+    (at, is_last) = (sweep.row * @words_per_row + sweep.word, sweep.word == @words_per_row - 1)
+    (here, below) = (@starts[at], @starts[at + @words_per_row])
+    down_to_right = (here.down >> 1) | if is_last { 0 } else { @starts[at + 1].down <<% 63 }
+    corner = sweep.row * @columns + 64 * sweep.word
+    (turned, drawn) = turn_squares(
+      here.across & below.across,
+      here.down,
+      down_to_right,
+      @gains[corner..corner + 64],
+      draws[sweep.drawn..sweep.drawn + 64],
+    )
+    @starts[at] = Starts { across: here.across ^ turned, down: here.down ^ turned ^ (turned <<% 1) }
+    @starts[at + @words_per_row].across ^= turned
+    if not is_last { @starts[at + 1].down ^= turned >> 63 }
+    sweep.drawn += drawn
+    sweep.has_turned |= turned != 0
+    (sweep.row, sweep.word) = if is_last { (sweep.row + 1, 0) } else { (sweep.row, sweep.word + 1) }
+  }
+
+  true
+}
+
+// Returns a bit for each corner whose square turns, and the number of draws that were used.
+//
+// A turn makes or breaks a square at the next corner, if a place lies down beyond it. So this
+// visits each corner that might have a square, which doesn't wait for the turns, and no branch
+// depends on the noise.
+fn turn_squares(
   across: u64,
   down: u64,
   down_to_right: u64,
   gains: [i32],
-  noise: fn() -> Int,
-) -> u64 {
-  require gains.size == 64
+  draws: [i32],
+) -> (u64, Size) {
+  require gains.size == 64, draws.size == 64
 
-  var squares = across | (down & down_to_right), turned = u64(0)
-  while squares != 0 {
-    at = masks.first_set_bit(squares)
-    rest = masks.clear_first_set_bit(squares)
-    square = squares ^ rest
+  hint.no_inline()
+  first_squares = across | (down & down_to_right)
+  var corners = first_squares | ((across <<% 1) & down_to_right), squares = first_squares, drawn = 0
+  var turned = u64(0)
+  while corners != 0 {
+    at = masks.first_set_bit(corners)
+    square = squares & (corners ^ masks.clear_first_set_bit(corners))
+    corners = masks.clear_first_set_bit(corners)
 
     // Each of these is all ones for true. A square that lies down has its gain negated.
     is_down = Int((across >> at) & 1) - 1
-    is_turned = u64.wrap((is_down - noise() - (Int(gains[at]) ^ is_down)) >> 63)
-    turned |= is_turned & square
-    squares = rest ^ (is_turned & ((square <<% 1) & down_to_right))
+    is_gain = u64.wrap((is_down - (Int(gains[at]) ^ is_down) - draws[drawn]) >> 63)
+    turned |= square & is_gain
+    squares ^= (square & is_gain) <<% 1
+    drawn += Int(square != 0)
   }
 
-  turned
+  (turned, drawn)
 }
 
 fn Layout.places(self) -> List<Place> {
