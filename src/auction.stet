@@ -26,9 +26,9 @@ const desk_count = 4
 // How the work is cut up, which changes no bid. Tests make these small.
 pub data Batching {
   // A round with no more bidders than this stays on one thread, where it's quicker.
-  most_alone: Size = 4096,
+  most_alone: Size = 8192,
   // A larger round is taken this many bidders at a time, to save memory.
-  slice: Size = 32_768,
+  slice: Size = 16_384,
   // About how many winning bids are handed over at once.
   page: Size = 16_384,
   most_tag_bits: TagBits = 16,
@@ -164,7 +164,7 @@ fn Auction.play_shared_round(edit self) -> Page {
     })
 
     edit lots = @lots[..]
-    desks = @desks[..]
+    (desks, copies) = (@desks[..], @copies)
     parallel.each_index(lots.size, kind => {
       edit lot = lots[kind]
       edit outcome = outcomes[kind]
@@ -180,7 +180,8 @@ fn Auction.play_shared_round(edit self) -> Page {
   }
 
   for edit bids in @desks[0].bids { bids.clear() }
-  @unfilled.clear()
+  @unfilled = []
+  @unfilled.reserve_exact(outcomes.sum(outcome => outcome.losers.size))
   var page = Page { tag_bits: @terms.palette.tag_bits, entries: [], bids: [] }
   for kind, outcome in take outcomes {
     @terms.market.set_price(kind, @lots[kind].price)

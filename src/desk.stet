@@ -87,6 +87,10 @@ fn requote(edit quotes: [Quote], terms: Terms, ticket: Ticket) -> Quote {
 
 // Replaces the desk's bids with those of a batch.
 pub fn Desk.collect_batch(edit self, terms: Terms, bidders: [Ticket]) {
-  for edit bids in @bids { bids.clear() }
+  // A crowd of bidders moves from kind to kind, and mustn't leave a large list behind at each.
+  for edit bids in @bids {
+    if bids.size < 32 { bids = [] } else { bids.clear() }
+  }
+
   _ = @collect(terms, bidders)
 }
