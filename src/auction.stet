@@ -21,6 +21,7 @@ import ./valuation { Market, cost_scale, lanes, max_price }
 const first_epsilon = 1 << 21
 const epsilon_divisor = 4
 
+// A large round's bidders are split this many ways, however many threads there are.
 const desk_count = 4
 
 // How the work is cut up, which changes no bid. Tests make these small.
@@ -31,6 +32,7 @@ pub data Batching {
   slice: Size = 16_384,
   // About how many winning bids are handed over at once.
   page: Size = 16_384,
+  // Fewer are used if the places' numbers need the room.
   most_tag_bits: TagBits = 16,
 } where slice > 0, page > 0
 
@@ -151,6 +153,7 @@ simd fn Auction.play_rounds_alone(edit self) -> Page {
   }
 }
 
+// The desks work out a slice of the bids side by side, and then the lots take them side by side.
 fn Auction.play_shared_round(edit self) -> Page {
   @round += 1
   var outcomes = List.filled(@lots.size, Outcome {})
@@ -164,7 +167,7 @@ fn Auction.play_shared_round(edit self) -> Page {
     })
 
     edit lots = @lots[..]
-    (desks, copies) = (@desks[..], @copies)
+    desks = @desks[..]
     parallel.each_index(lots.size, kind => {
       edit lot = lots[kind]
       edit outcome = outcomes[kind]
@@ -179,6 +182,7 @@ fn Auction.play_shared_round(edit self) -> Page {
     })
   }
 
+  // Rounds on one thread start from empty lists.
   for edit bids in @desks[0].bids { bids.clear() }
   @unfilled = []
   @unfilled.reserve_exact(outcomes.sum(outcome => outcome.losers.size))

@@ -1,5 +1,6 @@
 import random
 import ./exhaustive { Greys, Stock, least_mismatch, plain_mismatch, total_mismatch }
+import ./ledger { Bidding }
 import ./tiles { complete_set }
 import ./wins { Win, run_auction }
 
@@ -114,4 +115,21 @@ test "they still are when there are hundreds of copies" {
   var rng = random.new(1)
   places = each(Greys.all).places(3 * 412, edit rng)
   expect_plain_wins(places, complete_set(1))
+}
+
+test "they still are for whole sets, and so is their fingerprint" {
+  set_time_limit(120s)
+  var rng = random.new(1), bidding = Bidding {}, fingerprint = u64(0)
+  (places, kinds) = (Greys.all_greys.places(2 * 55, edit rng), complete_set())
+  wins = plain_auction(places, kinds)
+  expect run_auction(places, kinds).1 == wins
+
+  for win in wins {
+    for word in [u64(256 * win.round + win.kind), (u64(win.amount) << 32) + win.place] {
+      fingerprint = (fingerprint.rotate_left(27) ^ word) *% 0x9e37_79b9_7f4a_7c15
+    }
+  }
+
+  _ = assign(places, kinds, edit bidding, Bidding.record)
+  expect bidding == Bidding { rounds: wins[wins.size - 1].round, wins: wins.size, fingerprint }
 }

@@ -1,7 +1,7 @@
 // The winning bids, in their order. The auction fills pages, and another thread reads them.
 import ./palette { TagBits }
 
-// A bid's amount is in the top half, and its place is in the bottom.
+// A bid's amount is in the top half, and its place's ticket is in the bottom.
 pub type Bid = u64
 
 pub fn bid_of(amount: u32, place: u32) -> Bid { (u64(amount) << 32) | u64(place) }
@@ -25,6 +25,7 @@ pub fn Page.untagged(self, bid: Bid) -> Bid {
 // A record of the winning bids. A run has millions, so it keeps a hash of them in their order.
 pub data Bidding { rounds: Int = 0, wins: Int = 0, fingerprint: u64 = 0 }
 
+// Each step of the hash waits for the last, so this can't be shared among threads.
 pub fn Bidding.record(edit self, page: Page) {
   var fingerprint = @fingerprint, unread = page.bids.map(bids => bids[..])
   for entry in page.entries {

@@ -1,6 +1,7 @@
 // A lot's held bids, in a list of places for each amount. It's a hash table with linear probing.
 import hint
 
+// Every bid is above a price, and so above 0.
 const unused = 0
 
 data Level { amount: u32 = unused, places: List<u32> = [] }
@@ -19,42 +20,33 @@ pub fn Levels.new() -> Levels {
 }
 
 fn Levels.home(self, amount: u32) -> Size {
-  Int((u64(amount *% 0x9e37_79b9) * u64(u32.wrap(@slots.size))) >> 32)
+  Int((u64(amount *% 0x9e37_79b9) * u64(@slots.size)) >> 32)
 }
+
+fn Levels.after(self, slot: Size) -> Size { (slot + 1) & (@slots.size - 1) }
 
 fn Levels.slot_for(self, amount: u32) -> Size {
   var slot = @home(amount)
-  while @slots[slot].amount != amount and @slots[slot].amount != unused {
-    slot = (slot + 1) & (@slots.size - 1)
-  }
+  while @slots[slot].amount != amount and @slots[slot].amount != unused { slot = @after(slot) }
 
   slot
 }
 
-// Returns the places at an amount, which has to be above any that was removed.
+// Returns the places at an amount, which has to be above any that was removed. The caller has to
+// add one if there are none.
 pub inline fn Levels.at(edit self, amount: u32) -> edit List<u32> {
   var slot = @home(amount)
   while @slots[slot].amount != amount {
-    slot = if @slots[slot].amount == unused {
-      @find_or_add(amount)
-    } else {
-      (slot + 1) & (@slots.size - 1)
-    }
+    slot = if @slots[slot].amount == unused { @add(amount) } else { @after(slot) }
   }
 
   @slots[slot].places
 }
 
-fn Levels.find_or_add(edit self, amount: u32) -> Size {
+fn Levels.add(edit self, amount: u32) -> Size {
   hint.no_inline()
-  var slot = @slot_for(amount)
-  if @slots[slot].amount == amount { return slot }
-
-  if 2 * @used >= @slots.size {
-    @rebuild()
-    slot = @slot_for(amount)
-  }
-
+  if 2 * @used >= @slots.size { @rebuild() }
+  slot = @slot_for(amount)
   @slots[slot].amount = amount
   @used += 1
   @amounts.push(amount, is_less)

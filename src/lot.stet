@@ -11,25 +11,27 @@ import masks
 import ./ledger { Bid, amount_of, bid_of, place_of, rank_of }
 import ./levels { Levels }
 import ./merging { sort_latest_first }
+import ./palette { Ticket }
 
 // Where this many bids in a row go the same way, they're handled as a vector.
 const block = 8
+const filing_block = 16
 
 pub type Lot {
   free: Size = 0,
   pub readonly price: u32 = 0,
   // Once no copy is free, these places hold one at the price, with the weakest first. Those before
   // `outbid` have lost theirs.
-  lowest: List<u32> = [],
+  lowest: List<Ticket> = [],
   outbid: Size = 0,
   // Places that have joined the lowest level in this round.
-  late: Heap<u32> = Heap(),
+  late: Heap<Ticket> = Heap(),
   // The places that hold a copy at each other amount, and how many of `won` are among them.
   levels: Levels = Levels.new(),
   filed: Size = 0,
 }
 
-fn is_later(a: u32, b: u32) -> Bool { a > b }
+fn is_later(a: Ticket, b: Ticket) -> Bool { a > b }
 
 pub fn Lot.new() -> Lot { Lot {} }
 
@@ -41,14 +43,14 @@ pub fn Lot.restock(edit self, copies: Size, price: u32) {
   @levels.clear()
 }
 
-pub fn Lot.each_holder(self, visit: fn(u32)) {
+pub fn Lot.each_holder(self, visit: fn(Ticket)) {
   for place in @lowest[@outbid..] { visit(place) }
   @levels.each_place(visit)
 }
 
 // Settles a round's bids, which are the last `count` of `won`, if that leaves the price as it is.
 // They then all win, and as many of the weakest holders lose.
-pub inline fn Lot.try_exchange(edit self, count: Size, edit losers: List<u32>) -> Bool {
+pub inline fn Lot.try_exchange(edit self, count: Size, edit losers: List<Ticket>) -> Bool {
   start = @outbid
   left = @lowest.size - start
   if count <= block and block < left {
@@ -69,7 +71,7 @@ pub inline fn Lot.try_exchange(edit self, count: Size, edit losers: List<u32>) -
 // Takes bids one after another, each of which is above the price that the round began with. Once no
 // copy is free, each adds one place to `losers`: the weakest holder, or the bidder if it's weaker
 // still. Each bid that gets a copy is added to `won`.
-pub simd fn Lot.take_bids(edit self, bids: [Bid], edit won: List<Bid>, edit losers: List<u32>) {
+pub simd fn Lot.take_bids(edit self, bids: [Bid], edit won: List<Bid>, edit losers: List<Ticket>) {
   var rest = bids
   if @free > 0 {
     count = min(@free, rest.size)
@@ -85,11 +87,12 @@ pub simd fn Lot.take_bids(edit self, bids: [Bid], edit won: List<Bid>, edit lose
   while done < rest.size {
     edit lost = losers[first_loser + done..]
     if @late.is_empty() {
-      count = outbid_in_order(rest[done..], @price, @lowest[@outbid..], edit won, edit lost)
-      done += count.0
-      @outbid += count.1
+      (taken, outbid) =
+        outbid_in_order(rest[done..], @price, @lowest[@outbid..], edit won, edit lost)
+      done += taken
+      @outbid += outbid
       if @outbid < @lowest.size and done < rest.size {
-        done += @outbid_with_late(rest[done..], edit won, edit lost[count.0..])
+        done += @outbid_with_late(rest[done..], edit won, edit lost[taken..])
       }
     } else {
       done += @outbid_with_late(rest[done..], edit won, edit lost)
@@ -104,9 +107,9 @@ pub simd fn Lot.take_bids(edit self, bids: [Bid], edit won: List<Bid>, edit lose
 inline fn outbid_in_order(
   bids: [Bid],
   price: u32,
-  holders: [u32],
+  holders: [Ticket],
   edit won: List<Bid>,
-  edit losers: [u32],
+  edit losers: [Ticket],
 ) -> (Size, Size) {
   require losers.size == bids.size
 
@@ -134,6 +137,8 @@ inline fn outbid_in_order(
     won.extend([Bid(0); block])
     for bid in bids[at..at + count] {
       weakest = holders[outbid]
+
+      // This is true of a bid of just the price, by an earlier place. A weaker bid wraps around.
       if rank_of(bid) -% rank_of(bid_of(price, weakest)) <= u64(weakest) {
         won.truncate(size)
         return (at, outbid)
@@ -164,7 +169,7 @@ inline fn Lot.outbid_with_late(
   edit self,
   bids: [Bid],
   edit won: List<Bid>,
-  edit losers: [u32],
+  edit losers: [Ticket],
 ) -> Size {
   var weakest = @weakest(), at = 0
   while at < bids.size {
@@ -193,7 +198,8 @@ inline fn Lot.outbid_with_late(
   at
 }
 
-fn Lot.weakest(self) -> u32 { max(@lowest.get(@outbid) else 0, @late.peek() else 0) }
+// Either list may be empty, but not both.
+fn Lot.weakest(self) -> Ticket { max(@lowest.get(@outbid) else 0, @late.peek() else 0) }
 
 // Of the round's bids, which are `won[start..]`, keeps those that still hold a copy.
 pub simd fn Lot.end_round(edit self, edit won: List<Bid>, start: Size) {
@@ -220,6 +226,7 @@ pub fn Lot.end_page(edit self, won: [Bid]) {
   @filed = 0
 }
 
+// Adds the places of the bids that haven't been filed yet to their levels.
 simd fn Lot.file(edit self, won: [Bid]) {
   hint.no_inline()
   var at = replace(edit @filed, won.size)
@@ -231,22 +238,23 @@ simd fn Lot.file(edit self, won: [Bid]) {
     }
 
     edit level = @levels.at(amount)
-    if at + 16 > won.size {
+    if at + filing_block > won.size {
       level.push(place_of(won[at]))
       at += 1
       continue
     }
 
+    // A whole block is copied, and then cut off where the amount changes.
     loop {
-      var places = [u32(0); 16], amounts = [u32(0); 16]
-      for lane in 0..16 { places[lane] = place_of(won[at + lane]) }
-      for lane in 0..16 { amounts[lane] = amount_of(won[at + lane]) }
+      var places = [u32(0); filing_block], amounts = [u32(0); filing_block]
+      for lane in 0..filing_block { places[lane] = place_of(won[at + lane]) }
+      for lane in 0..filing_block { amounts[lane] = amount_of(won[at + lane]) }
       count = masks.bitmask_x16(lane => amounts[lane] != amount).trailing_zeros()
       size = level.size + count
       level.extend(places)
       level.truncate(size)
       at += count
-      if count < 16 or at + 16 > won.size { break }
+      if count < filing_block or at + filing_block > won.size { break }
     }
   }
 }

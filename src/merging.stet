@@ -80,6 +80,7 @@ fn merge(edit places: [u32], middle: Size, edit scratch: List<u32>) {
 
   // Each run is padded with zeros, which sort to the end.
   scratch.clear()
+  scratch.reserve(places.size + 4 * width)
   scratch.extend(places[start..middle])
   scratch.extend([u32(0); 2 * width])
   second = scratch.size

@@ -129,7 +129,8 @@ fn Layout.noisy_sweeps(edit self, edit rng: random.Rng, noise: i32) {
     if finished < sweeps_per_noise { draws.extend(fresh) }
   }
 
-  // The generator is put back to just after the last number that was used.
+  // The generator is put back to just after the last number that was used. `before` has its state
+  // before each of the last three batches, and `draws` has what's left of the first two.
   used = 2 * fresh.size - draws.size
   rng = before[used / fresh.size]
   draw(edit rng, noise, edit fresh[..used % fresh.size])

@@ -36,7 +36,7 @@ pub fn Palette.of(places: [Shades], most_tag_bits: TagBits) -> Palette {
 
 pub fn Palette.tag_mask(self) -> u32 { (u32(1) << @tag_bits) - 1 }
 
-pub fn Palette.tickets(self) -> List<Ticket> {
+pub simd fn Palette.tickets(self) -> List<Ticket> {
   (bits, spare) = (@tag_bits, @tag_mask())
   var tickets = List.filled(@index_by_place.size, u32(0))
   for place, index in @index_by_place {
