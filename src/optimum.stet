@@ -33,7 +33,7 @@ spec fn total(places: [Shades], tiles: [Tile], turned: Set<Int>, count: Int) -> 
 
 pub fn is_optimal(places: [Shades], tiles: [Tile]) -> Bool {
   require tiles.size == places.size
-  tested claim if result { is_unbeatable(places, tiles) }
+  claim if result { is_unbeatable(places, tiles) }
 
   holdings = different_holdings(places, tiles)
   kinds = Set.of(holdings.map(holding => holding.tile)).keys()
