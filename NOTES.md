@@ -14,10 +14,11 @@
 
 ## Other rules
 - The picture is cropped evenly from both sides, and each cell takes the mean grey of the area that it covers. Greys are used as they're stored, with no gamma correction.
+- A picture, a number of sets and a seed give the same output from one version to the next, down to the fingerprint.
 - A square picture gets an upright board.
 - A number of sets with few factors gets a narrow board: 997 sets make 110 by 997 cells.
 - A PGM file holds one picture. Anything but blanks after its last pixel is refused, apart from comments in a plain file.
 - If a place's two cells are the same grey, the tile's higher end goes on the left or on top.
 - `--threads` only lowers the number of threads, from one for each core. The variable STET_CORES sets the number of cores.
-- `--sets` goes up to 39,045,157, because cells are numbered in 32 bits. Memory, at about 5 KB a set, will usually run out first.
+- `--sets` goes up to 39,045,157, because cells are numbered in 32 bits. Memory, at 2 to 3 KB a set, will usually run out first.
 - A preview has 16 by 16 pixels for each cell.

@@ -8,7 +8,7 @@ import subprocess
 SETS, COLUMNS, ROWS = 1000, 275, 400
 TILES = [(high, low) for high in range(10) for low in range(high + 1)]
 
-# A run takes a second or two. This leaves room for a slow machine, but not for a price war.
+# A run takes well under a second. This leaves room for a slow machine, but not for a price war.
 SECONDS_ALLOWED = 30
 
 rng = random.Random(1)
