@@ -26,7 +26,7 @@ That tile has its 9 in row 1, column 3, counting from 1 at the top left, and its
 - **Threads** share the bidders and then the lots, in rounds of more than 8,192 bids. They also share the reading of a picture, and one takes the fingerprint while the auction goes on.
 
 ## Speed
-On four cores, a thousand sets from a photograph of 3000 by 4000 pixels take about 0.07 s and 11 MB, with or without `--preview`. Ten thousand sets take 0.5 s and 33 MB, and a hundred thousand take 10 s and 220 MB. Threads save only about a quarter, because most rounds are small and each waits for the last. bench/load.sh times an artist's run of trials, which takes 2 s.
+On four cores, a thousand sets from a photograph of 3000 by 4000 pixels take about 0.07 s and 11 MB, with or without `--preview`. Ten thousand sets take 0.5 s and 33 MB, and a hundred thousand take 8 s and 225 MB. Threads save only about a quarter, because most rounds are small and each waits for the last. bench/load.sh times an artist's run of trials, which takes 2 s.
 
 - A binary file whose white is 255 is read in bands (src/photo.stet). Any other picture, or one from a pipe, is held whole.
 - The choice for a pair of shades is kept until a price that it rests on changes (src/desk.stet).

@@ -7,7 +7,6 @@
 //
 // Threads share the bidders, and then the lots. Each writes only to its own part, and the parts are
 // read back in a fixed order, so nothing depends on how many threads there are.
-import hint
 import masks
 import parallel
 import ./desk { Desk, Terms }
@@ -117,7 +116,6 @@ expect 3 * (cost_scale * 2 * max_cell_mismatch + first_epsilon) <= max_price
 
 // Plays until the phase ends or a page is full. The first desk's lists become the page's.
 simd fn Auction.play_rounds_alone(edit self) -> Page {
-  hint.no_inline()
   edit desk = @desks[0]
   edit lots = @lots[..]
   var entries = List<Entry>(), losers = List<Ticket>(), settled = [Size(0); lanes], bid_count = 0

@@ -2,8 +2,6 @@
 //
 // A photograph's places have only a few thousand different shades, and a price changes only once in
 // hundreds of bids. So a desk remembers its last choice for each shade, for as long as that holds.
-import arrays
-import hint
 import ./ledger { Bid, bid_of }
 import ./palette { Palette, Ticket }
 import ./tiles { Shades }
@@ -47,7 +45,7 @@ pub type Desk {
 pub data Terms { palette: Palette, market: Market, epsilon: u32 }
 
 pub fn Desk.new(palette: Palette) -> Desk {
-  Desk { quotes: List.filled(palette.shades.size, no_quote), bids: arrays.filled_by(_ => []) }
+  Desk { quotes: List.filled(palette.shades.size, no_quote), bids: [List<Bid>(); lanes] }
 }
 
 pub fn Desk.start_phase(edit self) { @quotes.fill(no_quote) }
@@ -76,7 +74,6 @@ pub inline fn Desk.collect(edit self, terms: Terms, bidders: [Ticket]) -> u64 {
 
 // Every ticket with the spare tag comes here, even if its quote holds.
 fn requote(edit quotes: [Quote], terms: Terms, ticket: Ticket) -> Quote {
-  hint.no_inline()
   index = terms.palette.index_of(ticket)
   if index < terms.palette.tag_mask() or not quotes[index].holds(terms.market) {
     quotes[index] = Quote.new(terms.market, terms.palette.shades[index])

@@ -1,5 +1,4 @@
 // A lot's held bids, in a list of places for each amount. It's a hash table with linear probing.
-import hint
 
 // Every bid is above a price, and so above 0.
 const unused = 0
@@ -44,7 +43,6 @@ pub inline fn Levels.at(edit self, amount: u32) -> edit List<u32> {
 }
 
 fn Levels.add(edit self, amount: u32) -> Size {
-  hint.no_inline()
   if 2 * @used >= @slots.size { @rebuild() }
   slot = @slot_for(amount)
   @slots[slot].amount = amount

@@ -6,7 +6,6 @@
 // the lowest level can lose a copy, and so only that one is sorted. A bid that gets a copy is first
 // just added to `won`, which is the lot's list in the ledger's page. It's filed in its level when
 // the lowest runs out, or when the page is full.
-import hint
 import masks
 import ./ledger { Bid, amount_of, bid_of, place_of, rank_of }
 import ./levels { Levels }
@@ -228,7 +227,6 @@ pub fn Lot.end_page(edit self, won: [Bid]) {
 
 // Adds the places of the bids that haven't been filed yet to their levels.
 simd fn Lot.file(edit self, won: [Bid]) {
-  hint.no_inline()
   var at = replace(edit @filed, won.size)
   while at < won.size {
     amount = amount_of(won[at])
@@ -260,7 +258,6 @@ simd fn Lot.file(edit self, won: [Bid]) {
 }
 
 fn Lot.open_lowest_level(edit self, won: [Bid]) {
-  hint.no_inline()
   @file(won)
   (@price, @lowest) = @levels.remove_lowest()
   @outbid = 0

@@ -3,7 +3,6 @@
 // The ends of most tiles differ by several pips, and such a tile only suits a place whose cells
 // differ too. So the pairing looks for contrast, by turning pairs of places that make a square.
 // Where there's none to find it's random, because a regular pattern would show in the portrait.
-import hint
 import masks
 import parallel
 import random
@@ -153,7 +152,6 @@ data Sweep { row: Size = 0, word: Size = 0, drawn: Size = 0, has_turned: Bool = 
 // Goes through the squares of two places in reading order, and turns each for which the gain in
 // contrast, plus a draw, is positive. Returns false if it had to stop for more draws.
 fn Layout.go_on(edit self, edit sweep: Sweep, draws: [i32]) -> Bool {
-  hint.no_inline()
   while sweep.row < @rows - 1 {
     if sweep.drawn + 64 > draws.size { return false }
 
@@ -193,7 +191,6 @@ fn turn_squares(
 ) -> (u64, Size) {
   require gains.size == 64, draws.size == 64
 
-  hint.no_inline()
   first_squares = across | (down & down_to_right)
   var corners = first_squares | ((across <<% 1) & down_to_right), squares = first_squares, drawn = 0
   var turned = u64(0)

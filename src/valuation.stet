@@ -1,5 +1,4 @@
 // What each kind of tile would cost a place, counting both its mismatch and its price.
-import arrays
 import ./tiles { Shades, Tile, cell_mismatch, tiles_per_set }
 
 // The auction ends with every place within 1 of its best choice. A trade that improved on that
@@ -48,13 +47,14 @@ pub fn Market.new(kinds: [Tile]) -> Market {
     }
   }
 
-  Market {
-    of_high_end,
-    of_low_end,
-    of_price: arrays.filled_by(kind => Key(u32(kind))),
-    remainders: arrays.filled_by(kind => u32(kind)),
-    kind_by_rank: arrays.filled_by(rank => u8(rank)),
+  var of_price: [Key; lanes] = [0; lanes]
+  var remainders = [u32(0); lanes]
+  var kind_by_rank = [u8(0); lanes]
+  for kind in 0..lanes {
+    (of_price[kind], remainders[kind], kind_by_rank[kind]) = (u32(kind), u32(kind), u8(kind))
   }
+
+  Market { of_high_end, of_low_end, of_price, remainders, kind_by_rank }
 }
 
 pub simd fn Market.set_price(edit self, kind: Size, price: Price) {
