@@ -20,7 +20,7 @@ pub spec fn is_unbeatable(places: [Shades], tiles: [Tile]) -> Bool {
 }
 
 // The mismatch of the first `count` places. A turned tile has its low end on the brighter cell.
-spec fn total(places: [Shades], tiles: [Tile], turned: Set<Int>, count: Int) -> Int {
+pub spec fn total(places: [Shades], tiles: [Tile], turned: Set<Int>, count: Int) -> Int {
   if count <= 0 or count > places.size or count > tiles.size { return 0 }
   (shades, tile) = (places[count - 1], tiles[count - 1])
   total(places, tiles, turned, count - 1)

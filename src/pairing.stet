@@ -21,6 +21,11 @@ pub table Direction | first_half: Half | second_half: Half {
 pub data Place { first: u32, direction: Direction }
 
 pub fn Place.second(self, columns: Size) -> Int {
+  claim result - @first == match @direction {
+    :across => 1
+    :down => columns
+  }
+
   Int(@first) + if @direction is :across { 1 } else { columns }
 }
 
@@ -32,9 +37,13 @@ pub fn Place.shades(self, board: Picture) -> Shades {
 }
 
 // A spec needs a value for any place, so a cell that's off the board counts as black.
+pub spec fn greys_under(place: Place, board: Picture) -> (u8, u8) {
+  second = place.first + if place.direction is :down { board.width } else { 1 }
+  (board.greys.get(place.first) else 0, board.greys.get(second) else 0)
+}
+
 pub spec fn shades_under(place: Place, board: Picture) -> Shades {
-  a = board.greys.get(place.first) else 0
-  b = board.greys.get(place.first + if place.direction is :down { board.width } else { 1 }) else 0
+  (a, b) = greys_under(place, board)
   if a < b { Shades { bright: b, dark: a } } else { Shades { bright: a, dark: b } }
 }
 
@@ -237,6 +246,26 @@ pub spec fn covers_once(places: [Place], board: Picture) -> Bool {
 
 spec fn times_covered(places: [Place], columns: Size, cell: Int) -> Int {
   places.count(place => place.first == cell or place.second(columns) == cell)
+}
+
+pub spec fn are_apart(a: Place, b: Place, columns: Size) -> Bool {
+  a.first != b.first
+    and a.first != b.second(columns)
+    and a.second(columns) != b.first
+    and a.second(columns) != b.second(columns)
+}
+
+pub proof fn places_are_apart(places: [Place], board: Picture, a: Int, b: Int) {
+  require covers_once(places, board), 0 <= a < b < places.size
+  claim are_apart(places[a], places[b], board.width)
+
+  prove every cell in [Int(places[a].first), places[a].second(board.width)] {
+    places[b].first != cell and places[b].second(board.width) != cell
+  } by {
+    prove times_covered(places, board.width, cell) == 1
+    prove times_covered(places[..b], board.width, cell) >= 1
+    prove times_covered(places[b..], board.width, cell) == 0
+  }
 }
 
 pub fn is_exact_cover(places: [Place], board: Picture) -> Bool {

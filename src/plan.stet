@@ -2,10 +2,13 @@
 import ./auction
 import ./board { Sets, cells_per_set }
 import ./ledger { Bidding }
-import ./optimum { is_optimal, is_unbeatable }
-import ./pairing { Direction, Half, Place, covers_once, is_exact_cover, pair_cells, shades_under }
+import ./optimum { is_optimal, is_unbeatable, total }
+import ./pairing {
+  Direction, Half, Place, are_apart, covers_once, greys_under, is_exact_cover, pair_cells,
+  places_are_apart, shades_under,
+}
 import ./picture { Picture }
-import ./tiles { Pips, Shades, Tile, complete_set, mismatch }
+import ./tiles { Pips, Shades, Tile, cell_mismatch, complete_set, mismatch }
 
 // `tiles[i]` lies on `places[i]`.
 pub type Plan {
@@ -55,10 +58,37 @@ fn is_whole_sets(tiles: [Tile], sets: Sets) -> Bool {
 
 pub data End { half: Half, pips: Pips }
 
+// What a tile puts on its place's first cell and on its second.
+spec fn ends_of(tile: Tile, place: Place, board: Picture) -> (End, End) {
+  (first, second) = greys_under(place, board)
+  pips = if first >= second { (tile.high, tile.low) } else { (tile.low, tile.high) }
+  match place.direction {
+    :across => (End { half: :left, pips: pips.0 }, End { half: :right, pips: pips.1 })
+    :down => (End { half: :top, pips: pips.0 }, End { half: :bottom, pips: pips.1 })
+  }
+}
+
+// True if each of the first `count` tiles is on its own two cells, the right way around.
+spec fn Plan.lies_on(self, ends: [End], count: Int) -> Bool {
+  every at in 0..min(count, @places.size) {
+    place = @places[at]
+    (first, second) = ends_of(@tiles[at], place, @board)
+    ends.get(place.first) == first and ends.get(place.second(@board.width)) == second
+  }
+}
+
 // Returns what lies on each cell, row by row.
 pub fn Plan.ends(self) -> List<End> {
+  claim result.size == @board.greys.size and @lies_on(result, @places.size)
+
   var ends = List.filled(@board.greys.size, End { half: :left, pips: 0 })
   for at, place in @places {
+    invariant @lies_on(ends, at)
+
+    prove every earlier in 0..at { are_apart(@places[earlier], place, @board.width) } by {
+      places_are_apart(@places, @board, earlier, at)
+    }
+
     (tile, second) = (@tiles[at], place.second(@board.width))
 
     // The higher end goes on the brighter cell, or on the first if they're the same.
@@ -71,10 +101,45 @@ pub fn Plan.ends(self) -> List<End> {
   ends
 }
 
+// The mismatch of the first `count` tiles, cell by cell, as they're laid.
+spec fn Plan.laid_mismatch(self, count: Int) -> Int {
+  if count <= 0 or count > @places.size { return 0 }
+  (first, second) = ends_of(@tiles[count - 1], @places[count - 1], @board)
+  greys = greys_under(@places[count - 1], @board)
+  @laid_mismatch(count - 1)
+    + cell_mismatch(greys.0, first.pips)
+    + cell_mismatch(greys.1, second.pips)
+}
+
+// Nobody could do better than the tiles as they're laid, by moving them or by turning them.
+pub proof fn laid_tiles_are_unbeatable(plan: Plan, rival: List<Tile>, turned: Set<Int>) {
+  require is_permutation(rival, plan.tiles)
+  claim plan.laid_mismatch(plan.places.size) <= total(
+    plan.places.map(place => shades_under(place, plan.board)),
+    rival,
+    turned,
+    plan.places.size,
+  )
+
+  turns_add_no_mismatch(plan, plan.places.size)
+}
+
+proof fn turns_add_no_mismatch(plan: Plan, count: Int) {
+  claim plan.laid_mismatch(count)
+    == total(plan.places.map(place => shades_under(place, plan.board)), plan.tiles, Set(), count)
+}
+
 fn Plan.total_mismatch(self) -> Int {
-  var total = 0
-  for at, place in @places { total += mismatch(place.shades(@board), @tiles[at]) }
-  total
+  claim result == @laid_mismatch(@places.size)
+
+  var sum = 0
+  for at, place in @places {
+    invariant sum == @laid_mismatch(at)
+
+    sum += mismatch(place.shades(@board), @tiles[at])
+  }
+
+  sum
 }
 
 // Passes the plan's text to `add`, a row at a time. The tiles are in reading order, which is the
