@@ -46,14 +46,15 @@ fn main() -> u8 {
   }
 
   laid = plan.arrange(picture, options.sets, options.seed)
-  io.with_stdout(add => {
-    if options.preview {
-      preview.write(laid.ends(), laid.board.width, add)
-    } else {
-      laid.write(add)
-    }
-  }) catch e {
-    return io.report(3, "dominoes: the output is incomplete: {e}")
+  if options.preview {
+    preview.write(laid.ends(), laid.board.width, piece => Stdout.write(piece))
+  } else {
+    laid.print()
+  }
+
+  if Stdout.flush() is :failed(reason) {
+    error = io.Error { path: "standard output", reason }
+    return io.report(3, "dominoes: the output is incomplete: {error}")
   }
 
   0

@@ -244,7 +244,7 @@ pub spec fn covers_once(places: [Place], board: Picture) -> Bool {
   }) and every cell in 0..board.greys.size { times_covered(places, board.width, cell) == 1 }
 }
 
-spec fn times_covered(places: [Place], columns: Size, cell: Int) -> Int {
+pub spec fn times_covered(places: [Place], columns: Size, cell: Int) -> Int {
   places.count(place => place.first == cell or place.second(columns) == cell)
 }
 

@@ -1,11 +1,12 @@
 // A laying plan: which tile goes where, and which way around.
+import io
 import ./auction
 import ./board { Sets, cells_per_set }
 import ./ledger { Bidding }
 import ./optimum { is_optimal, is_unbeatable, total }
 import ./pairing {
   Direction, Half, Place, are_apart, covers_once, greys_under, is_exact_cover, pair_cells,
-  places_are_apart, shades_under,
+  places_are_apart, shades_under, times_covered,
 }
 import ./picture { Picture }
 import ./tiles { Pips, Shades, Tile, cell_mismatch, complete_set, mismatch }
@@ -142,10 +143,38 @@ fn Plan.total_mismatch(self) -> Int {
   sum
 }
 
-// Passes the plan's text to `add`, a row at a time. The tiles are in reading order, which is the
-// order to lay them in.
-pub fn Plan.write<E>(self, add: fn([u8]) fails E) {
-  add("""
+spec fn line_of(row: Int, column: Int, direction: Direction, first: Pips, second: Pips) -> [u8] {
+  "{row + 1} ".bytes + "{column + 1} ".bytes + "{direction.name} {first}-{second}\n".bytes
+}
+
+// The line of the tile that starts on this cell, or nothing if none does.
+spec fn Plan.line_at(self, row: Int, column: Int) -> [u8] {
+  at = @places.find_where(place => place.first == row * @board.width + column) else return []
+  (first, second) = ends_of(@tiles[at], @places[at], @board)
+  line_of(row, column, @places[at].direction, first.pips, second.pips)
+}
+
+spec fn Plan.row_text(self, row: Int) -> [u8] {
+  range_list(0, @board.width).flat_map(column => @line_at(row, column))
+}
+
+pub spec fn Plan.text(self) -> [u8] {
+  @heading_text() + range_list(0, @board.height).flat_map(row => @row_text(row))
+}
+
+spec fn Plan.heading_text(self) -> [u8] {
+  "# sets: {@sets}\n# tiles: {@tiles.size}\n".bytes
+    + "# columns: {@board.width}\n# rows: {@board.height}\n".bytes
+    + "# mismatch: {@laid_mismatch(@places.size)}\n".bytes
+    + "# rounds: {@bidding.rounds}\n# winning bids: {@bidding.wins}\n".bytes
+    + "# fingerprint of the winning bids: {@bidding.fingerprint.hex(16)}\n".bytes
+    + "# row column direction pips\n".bytes
+}
+
+fn Plan.heading(self) -> Text {
+  claim result.bytes == @heading_text()
+
+  """
     # sets: {@sets}
     # tiles: {@tiles.size}
     # columns: {@board.width}
@@ -156,43 +185,79 @@ pub fn Plan.write<E>(self, add: fn([u8]) fails E) {
     # fingerprint of the winning bids: {@bidding.fingerprint.hex(16)}
     # row column direction pips
 
-    """)
+    """
+}
 
-  (ends, columns) = (@ends(), @board.width)
-  column_words = List.filled_by(columns, column => Word.of("{column + 1} "))
+// Prints a row at a time. The tiles are in reading order, which is the order to lay them in.
+pub fn Plan.print(self) {
+  claim io.printed() == @text()
+
+  Stdout.write(@heading())
+  ends = @ends()
+  column_words = List.filled_by(@board.width, column => Word.of("{column + 1} "))
   var lines = List<u8>()
   for row in 0..@board.height {
-    row_word = Word.of("{row + 1} ")
-    for column, column_word in column_words {
-      cell = row * columns + column
-      end = ends[cell]
-      if end.half is :right | :bottom { continue }
+    invariant io.printed() == @heading_text() + range_list(0, row).flat_map(done => @row_text(done))
 
-      is_down = Int(end.half is :top)
-      other = ends[cell + 1 + is_down * (columns - 1)]
-      row_word.add_to(edit lines)
-      column_word.add_to(edit lines)
-      tile_words[100 * is_down + 10 * Int(end.pips) + other.pips].add_to(edit lines)
-    }
+    @write_row(row, ends, column_words, edit lines)
+    Stdout.write(lines)
+  }
+}
 
-    add(lines)
-    lines.clear()
+fn Plan.write_row(self, row: Int, ends: [End], column_words: [Word], edit lines: List<u8>) {
+  proved require 0 <= row < @board.height
+  proved require ends.size == @board.greys.size and @lies_on(ends, @places.size)
+  proved require column_words.size == @board.width
+  proved require every column, word in column_words { word.text() == "{column + 1} ".bytes }
+  claim lines == @row_text(row)
+
+  (columns, row_word) = (@board.width, Word.of("{row + 1} "))
+  lines.clear()
+  for column, column_word in column_words {
+    invariant lines == range_list(0, column).flat_map(done => @line_at(row, done))
+
+    cell = row * columns + column
+    end = ends[cell]
+    prove times_covered(@places, columns, cell) == 1
+    prove if end.half is :right | :bottom { @line_at(row, column) == [] }
+    if end.half is :right | :bottom { continue }
+
+    is_down = Int(end.half is :top)
+    other = ends[cell + 1 + is_down * (columns - 1)]
+    prove @line_at(row, column)
+      == line_of(row, column, Direction.all[is_down], end.pips, other.pips)
+    row_word.add_to(edit lines)
+    column_word.add_to(edit lines)
+    tile_word(is_down, end.pips, other.pips).add_to(edit lines)
   }
 }
 
 // A piece of a line. It's padded, because copying a fixed number of bytes is quicker.
 data Word { bytes: [u8; 15], size: u8 }
 
+spec fn Word.text(self) -> [u8] { @bytes[..min(@size, 15)] }
+
 fn Word.of(text: Str) -> Word {
+  claim result.text() == text.bytes
+
   var bytes = [u8(0); 15]
   bytes[..text.size].copy_from(text.bytes)
   Word { bytes, size: u8(text.size) }
 }
 
 inline fn Word.add_to(self, edit line: List<u8>) {
+  claim line == old line + @text()
+
   size = line.size + @size
   line.extend(@bytes)
   line.truncate(size)
+}
+
+inline fn tile_word(is_down: Int, first: Pips, second: Pips) -> Word {
+  require 0 <= is_down <= 1
+  claim result.text() == "{Direction.all[is_down].name} {first}-{second}\n".bytes
+
+  tile_words[100 * is_down + 10 * Int(first) + second]
 }
 
 // The rest of a line, for each direction and each two ends.

@@ -1,4 +1,5 @@
 import random
+import system { FakeStdout }
 import ./exhaustive { plain_mismatch }
 
 type FewSets = Int where 1 <= it <= 3
@@ -11,11 +12,10 @@ fn random_board(sets: Sets, seed: Int) -> Picture {
 test "laying the printed plan uses each tile, fills the board and has the stated mismatch" (
   sets: FewSets,
   seed: u16,
-) {
+) with Stdout, Console = FakeStdout.new() {
   board = random_board(sets, seed)
-  var printed = List<u8>()
-  arrange(board, sets, seed).write(piece => printed.extend(piece))
-  text = printed.utf8_lossy()
+  arrange(board, sets, seed).print()
+  text = Stdout.out.utf8_lossy()
   var used = Map<(Int, Int), Int>(), covered = List<Int>(), starts = List<Int>(), total = 0
   for line in text.lines().filter(line => not line.starts_with("#")) {
     [row, column, direction, pips] = line.words().list() else panic("a bad line")

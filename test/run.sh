@@ -24,8 +24,10 @@ cat large.pgm > pipe &
 
 # A plan that couldn't be written isn't reported as a success.
 if [ -e /dev/full ]; then
-  code=0
-  "$PROGRAM" corners.pgm --sets 2 > /dev/full 2> err || code=$?
-  test "$code" = 3
-  grep -q 'the output is incomplete' err
+  for options in '--sets 2' '--sets 1000' '--preview'; do
+    code=0
+    "$PROGRAM" corners.pgm $options > /dev/full 2> err || code=$?
+    test "$code" = 3
+    grep -q 'the output is incomplete: "standard output": the disk is full' err
+  done
 fi
