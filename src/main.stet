@@ -7,7 +7,7 @@ import ./invent
 import ./pgm
 import ./photo
 import ./picture { Picture }
-import ./plan
+import ./plan { Plan }
 import ./preview
 
 type Threads = Int where it >= 1
@@ -34,7 +34,34 @@ fn board_picture(options: Options) -> Picture {
   photo.read_board(file.path(), options.sets)
 }
 
+fn print(laid: Plan, is_preview: Bool) {
+  claim if not is_preview { io.printed() == laid.text() }
+  claim if is_preview {
+    any Plan.ends(_) returned ends {
+      laid.has_ends(ends)
+        and io.printed() == preview.file_of(ends, laid.board.width, laid.board.height)
+    }
+  }
+
+  if is_preview {
+    preview.print(laid.ends(), laid.board.width, laid.board.height)
+  } else {
+    laid.print()
+  }
+}
+
 fn main() -> u8 {
+  // What's printed is one plan, for the picture and the sets that were asked for. So a picture
+  // that's refused gives none.
+  claim before print(laid, is_preview) {
+    any board_picture(options) returned picture {
+      laid.board == picture and laid.sets == options.sets and is_preview == options.preview
+    }
+  }
+
+  claim print.calls.size <= 1
+  claim never uses Stdout.write except [print, cli.read, cli.report]
+
   options = cli.read<Options>("dominoes") catch e { return cli.report(e) }
   if options.threads is some(threads) { cores.at_most(threads) }
 
@@ -45,13 +72,7 @@ fn main() -> u8 {
     }
   }
 
-  laid = plan.arrange(picture, options.sets, options.seed)
-  if options.preview {
-    preview.write(laid.ends(), laid.board.width, piece => Stdout.write(piece))
-  } else {
-    laid.print()
-  }
-
+  print(plan.arrange(picture, options.sets, options.seed), options.preview)
   if Stdout.flush() is :failed(reason) {
     error = io.Error { path: "standard output", reason }
     return io.report(3, "dominoes: the output is incomplete: {error}")

@@ -32,6 +32,29 @@ test "a binary file gives the same plan in bands as it does read whole" with sce
   })
 }
 
+test "the preview shows the pips that the plan lists" with scenarios {
+  with_tool(() => {
+    process = start_command("corners.pgm --sets 1 --preview")
+    expect process.wait_for_exit(1m) == 0
+    drawn = pgm.decode(process.stdout_bytes())
+    expect drawn.width == 160 and drawn.height == 176
+
+    for line in run_command("corners.pgm --sets 1").stdout.lines() {
+      if line.starts_with("#") { continue }
+      [row, column, direction, pips] = line.words().list() else panic("a bad line")
+      (y, x) = (row.to_int() else panic("a bad row"), column.to_int() else panic("a bad column"))
+      down = Int(direction == "down")
+      expect pips == "{pips_at(drawn, y - 1, x - 1)}-{pips_at(drawn, y - 1 + down, x - down)}"
+    }
+  })
+}
+
+// A pip has 12 white pixels.
+fn pips_at(drawn: Picture, row: Int, column: Int) -> Int {
+  lines = drawn.greys.chunk(row, 16 * drawn.width).chunks(drawn.width)
+  lines.map(line => line.chunk(column, 16).count(grey => grey == 255)).sum() / 12
+}
+
 test "with no picture, it invents one" with scenarios {
   with_tool(() => {
     result = run_command("--sets 2")

@@ -78,9 +78,14 @@ spec fn Plan.lies_on(self, ends: [End], count: Int) -> Bool {
   }
 }
 
+// The places cover every cell, so this is true of just one list.
+pub spec fn Plan.has_ends(self, ends: [End]) -> Bool {
+  ends.size == @board.greys.size and @lies_on(ends, @places.size)
+}
+
 // Returns what lies on each cell, row by row.
 pub fn Plan.ends(self) -> List<End> {
-  claim result.size == @board.greys.size and @lies_on(result, @places.size)
+  claim @has_ends(result)
 
   var ends = List.filled(@board.greys.size, End { half: :left, pips: 0 })
   for at, place in @places {
@@ -206,7 +211,7 @@ pub fn Plan.print(self) {
 
 fn Plan.write_row(self, row: Int, ends: [End], column_words: [Word], edit lines: List<u8>) {
   proved require 0 <= row < @board.height
-  proved require ends.size == @board.greys.size and @lies_on(ends, @places.size)
+  proved require @has_ends(ends)
   proved require column_words.size == @board.width
   proved require every column, word in column_words { word.text() == "{column + 1} ".bytes }
   claim lines == @row_text(row)

@@ -1,4 +1,5 @@
 // Draws the finished portrait, pip by pip.
+import io
 import ./pairing { Half }
 import ./pgm
 import ./plan { End }
@@ -26,25 +27,76 @@ const faces: [[Str; 3]; 10] = [
   ["ooo", "ooo", "ooo"],
 ]
 
-// Passes a PGM picture of the board's cells to `add`, a row of cells at a time.
-pub fn write<E>(ends: [End], columns: Size, add: fn([u8]) fails E) {
-  require columns > 0
+// The grey that's `x` pixels across and `y` down in a cell. A tile is outlined all round, and has
+// no line between its two ends.
+spec fn pixel_of(end: End, x: Int, y: Int) -> u8 {
+  is_outline = (x == 0 and end.half is not :right)
+    or (x == 15 and end.half is not :left)
+    or (y == 0 and end.half is not :bottom)
+    or (y == 15 and end.half is not :top)
+  if is_outline or not (0 <= x < 16 and 0 <= y < 16) { return outline_grey }
+  if end.half is :top | :bottom { face_grey(end.pips, y, x) } else { face_grey(end.pips, x, y) }
+}
 
-  add(pgm.header(columns * cell_pixels, ends.size / columns * cell_pixels))
+// Whoever counts the pips in a cell of the preview gets the number on the tile's end.
+pub proof fn pips_can_be_counted(end: End) {
+  claim end.pips == [2, 7, 12].sum(y => [2, 7, 12].count(x => pixel_of(end, x, y) == 255))
+}
+
+// The lines of pixels for a row of cells.
+spec fn band_of(row: [End]) -> [u8] {
+  width = 16 * row.size
+  range_list(0, 16 * width).map(at => pixel_of(row[at % width / 16], at % 16, at / width))
+}
+
+pub spec fn file_of(ends: [End], columns: Int, rows: Int) -> [u8] {
+  require columns > 0, ends.size == columns * rows
+
+  "P5\n{16 * columns} {16 * rows}\n255\n".bytes
+    + range_list(0, rows).flat_map(row => band_of(ends[row * columns..(row + 1) * columns]))
+}
+
+// Prints a PGM picture of the board's cells, a row of cells at a time.
+pub fn print(ends: [End], columns: Size, rows: Size) {
+  require columns > 0, ends.size == columns * rows
+  claim io.printed() == file_of(ends, columns, rows)
+
+  Stdout.write(pgm.header(columns * cell_pixels, rows * cell_pixels))
   var band = List<u8>.filled(columns * cell_pixels * cell_pixels, 0)
-  for row in ends.chunks(columns) {
-    draw_row(row, edit band)
-    add(band)
+  for row in 0..rows {
+    invariant io.printed()
+      == "P5\n{16 * columns} {16 * rows}\n255\n".bytes
+        + range_list(0, row).flat_map(done => band_of(ends[done * columns..(done + 1) * columns]))
+
+    draw_row(ends.chunk(row, columns), edit band)
+    Stdout.write(band)
   }
 }
 
 fn draw_row(row: [End], edit band: [u8]) {
+  require band.size == row.size * cell_pixels * cell_pixels
+  claim band == band_of(row)
+
   width = row.size * cell_pixels
   for column, end in row {
+    invariant every at in 0..band.size {
+      if at % width / 16 < column { band[at] == band_of(row)[at] }
+    }
+
     sprite = sprites[10 * Int(end.half) + end.pips]
+    prove every y in 0..16 {
+      every x in 0..16 { sprite[y][x] == pixel_of(end, x, y) }
+    }
+
     for y in 0..cell_pixels {
-      at = y * width + column * cell_pixels
-      band[at..at + cell_pixels].copy_from(sprite[y])
+      invariant every at in 0..band.size {
+        if at % width / 16 < column or (at % width / 16 == column and at / width < y) {
+          band[at] == band_of(row)[at]
+        }
+      }
+
+      start = y * width + column * cell_pixels
+      band[start..start + cell_pixels].copy_from(sprite[y])
     }
   }
 }
@@ -55,6 +107,10 @@ type Sprite = [[u8; cell_pixels]; cell_pixels]
 const sprites: List<Sprite> = List.filled_by(40, at => sprite_of(Half.all[at / 10], u8(at % 10)))
 
 fn sprite_of(half: Half, pips: Pips) -> Sprite {
+  claim every y in 0..16 {
+    every x in 0..16 { result[y][x] == pixel_of(End { half, pips }, x, y) }
+  }
+
   var sprite: Sprite = [[0; cell_pixels]; cell_pixels]
   outer_edge = if half is :left | :top { 0 } else { cell_pixels - 1 }
   for y in 0..cell_pixels {
@@ -69,6 +125,9 @@ fn sprite_of(half: Half, pips: Pips) -> Sprite {
 }
 
 fn face_grey(pips: Pips, along: Int, aside: Int) -> u8 {
+  require 0 <= along < cell_pixels, 0 <= aside < cell_pixels
+  claim never panics
+
   // Each pip follows a gap of one pixel.
   (y, x) = (along % pip_spacing, aside % pip_spacing)
   if y == 0 or x == 0 or faces[pips][along / pip_spacing][aside / pip_spacing] != 'o' { return 0 }

@@ -1,13 +1,16 @@
+import system { FakeStdout }
 import ./pairing { Direction }
 import ./picture { Picture }
 
+with Stdout, Console = FakeStdout.new()
+
 // Draws a board of 3 by 2 blank ends, with one tile that starts in the middle of the top row.
 fn draw(direction: Direction, first: Pips, second: Pips) -> Picture {
-  var ends = List.filled(6, End { half: :left, pips: 0 }), file = List<u8>()
+  var ends = List.filled(6, End { half: :left, pips: 0 })
   ends[1] = End { half: direction.first_half, pips: first }
   ends[if direction is :down { 4 } else { 2 }] = End { half: direction.second_half, pips: second }
-  write(ends, 3, piece => file.extend(piece))
-  pgm.decode(file)
+  print(ends, 3, 2)
+  pgm.decode(Stdout.out)
 }
 
 // A pip has 12 white pixels.

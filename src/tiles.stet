@@ -29,7 +29,7 @@ pub const max_cell_mismatch = 765 * 765
 // Returns the square of the gap between the grey that the pips stand for and the cell's own. A pip
 // is worth 255 / 9 greys, so the gap is measured in thirds of a grey, which keeps it whole.
 pub fn cell_mismatch(grey: u8, pips: Pips) -> Int {
-  claim 9 * result == (255 * Int(pips) - 9 * Int(grey)).pow(2)
+  claim 9 * result == (255 * Int(pips) - 9 * Int(grey)).power(2)
   claim 0 <= result <= max_cell_mismatch
 
   gap = 85 * Int(pips) - 3 * Int(grey)
