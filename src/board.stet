@@ -1,4 +1,6 @@
 // Fits a picture to the board, which is a rectangle that the sets fill exactly.
+part proofs/board
+
 import parallel
 import ./picture { Picture }
 import ./tiles { tiles_per_set }
@@ -35,21 +37,98 @@ fn share_kept(board: (Size, Size), width: Size, height: Size) -> F64 {
 // outside it.
 data Span { start: Size, end: Size, before: Int, after: Int }
 
-// The board's place on a picture. It's centred, and as large as will fit. Lengths are in a unit
-// that makes a pixel, a cell and the margins whole numbers.
+spec fn Span.is_of(self, from: Int, cell: Int, pixel: Int) -> Bool {
+  @start < @end
+    and 0 <= @before < pixel
+    and 0 <= @after < pixel
+    and @start * pixel + @before == from
+    and @end * pixel - @after == from + cell
+}
+
+// The board's place on a picture. Lengths are in a unit that makes a pixel, a cell and the margins
+// whole numbers.
 pub type Frame {
   pub readonly columns: Size,
   pub readonly rows: Size,
-  width: Size,
+  pub readonly width: Size,
+  pub readonly height: Size,
   pixel: Int,
   cell: Int,
+  left: Int,
   top: Int,
   column_spans: List<Span>,
+}
+  claim @columns > 0 and @rows > 0 and @width > 0 and @height > 0 and @pixel > 0 and @cell > 0
+  // The board is centred, and as large as will fit.
+  claim 2 * @left + @columns * @cell == @width * @pixel
+  claim 2 * @top + @rows * @cell == @height * @pixel
+  claim min(@left, @top) == 0
+  claim @column_spans.size == @columns
+  claim every column, span in @column_spans { span.is_of(@left + column * @cell, @cell, @pixel) }
+
+// Adds up a line of pixels' values, each times the length of its pixel that lies within a cell.
+spec fn weighed(values: [Int], from: Int, cell: Int, pixel: Int) -> Int {
+  range_list(0, values.size).sum(at => values[at] * overlap(at, from, cell, pixel))
+}
+
+spec fn overlap(at: Int, from: Int, cell: Int, pixel: Int) -> Int {
+  max(min(from + cell, (at + 1) * pixel) - max(from, at * pixel), 0)
+}
+
+spec fn column_of(pixels: [u8], x: Int, width: Int, height: Int) -> [Int] {
+  range_list(0, height).map(y => Int(pixels.get(y * width + x) else 0))
+}
+
+spec fn Frame.column_sums(self, pixels: [u8], row: Int) -> [Int] {
+  range_list(0, @width)
+    .map(x => weighed(column_of(pixels, x, @width, @height), @top + row * @cell, @cell, @pixel))
+}
+
+// The mean grey of the area that a cell covers, to the nearest whole grey.
+pub spec fn Frame.mean_grey(self, pixels: [u8], row: Int, column: Int) -> Int {
+  area = @cell * @cell
+  (weighed(@column_sums(pixels, row), @left + column * @cell, @cell, @pixel) + area / 2) / area
+}
+
+// No cell is darker or lighter than all of the picture, so an even grey stays as it is.
+pub proof fn Frame.adds_no_grey(self, pixels: [u8], row: Int, column: Int, low: u8, high: u8) {
+  require pixels.size == @width * @height, every grey in pixels { low <= grey <= high }
+  require 0 <= row < @rows, 0 <= column < @columns
+  claim low <= @mean_grey(pixels, row, column) <= high
+
+  scaling_keeps_order(row, @rows, @cell)
+  scaling_keeps_order(column, @columns, @cell)
+  sums = @column_sums(pixels, row)
+  prove every x in 0..@width { low * @cell <= sums[x] <= high * @cell } by {
+    prove every y in 0..@height { y * @width + x < pixels.size }
+    weighed_is_between(
+      column_of(pixels, x, @width, @height),
+      @top + row * @cell,
+      @cell,
+      @pixel,
+      low,
+      high,
+    )
+  }
+
+  weighed_is_between(sums, @left + column * @cell, @cell, @pixel, low * @cell, high * @cell)
+}
+
+pub spec fn Frame.has_means(self, pixels: [u8], row: Int, greys: [u8]) -> Bool {
+  greys.size == @columns and every column, grey in greys { grey == @mean_grey(pixels, row, column) }
+}
+
+// True if the board is the picture with these pixels, fitted to this frame.
+pub spec fn Frame.gives(self, pixels: [u8], board: Picture) -> Bool {
+  board.width == @columns and board.height == @rows and every row in 0..@rows {
+    @has_means(pixels, row, board.greys[row * @columns..(row + 1) * @columns])
+  }
 }
 
 pub fn Frame.new(sets: Sets, width: Size, height: Size) -> Frame {
   require width > 0, height > 0
   claim result.columns * result.rows == 110 * sets
+  claim result.width == width and result.height == height
 
   (columns, rows) = shape(sets, width, height)
   is_too_wide = width * rows > height * columns
@@ -58,45 +137,102 @@ pub fn Frame.new(sets: Sets, width: Size, height: Size) -> Frame {
   left = (width * pixel - columns * cell) / 2
   top = (height * pixel - rows * cell) / 2
   column_spans = List.filled_by(columns, column => Span.new(left + column * cell, cell, pixel))
-  Frame { columns, rows, width, pixel, cell, top, column_spans }
+  Frame { columns, rows, width, height, pixel, cell, left, top, column_spans }
 }
 
 fn Span.new(from: Int, cell: Int, pixel: Int) -> Span {
+  claim if from >= 0 and cell > 0 and pixel > 0 { result.is_of(from, cell, pixel) }
+
   (start, end) = (from / pixel, (from + cell).ceil_div(pixel))
   Span { start, end, before: from - start * pixel, after: end * pixel - from - cell }
 }
 
 fn Frame.row_span(self, row: Int) -> Span { Span.new(@top + row * @cell, @cell, @pixel) }
 
+// The lines of pixels under a row of cells.
+pub spec fn Frame.are_under(self, row: Int, lines: [u8], pixels: [u8]) -> Bool {
+  from = @top + row * @cell
+  (start, end) = (from / @pixel * @width, (from + @cell).ceil_div(@pixel) * @width)
+  0 <= start <= end <= pixels.size and lines == pixels[start..end]
+}
+
 // Returns where the lines of pixels under a row of cells start and end, among all of the pixels.
 pub fn Frame.pixels_under(self, row: Int) -> (Size, Size) {
+  claim if 0 <= row < @rows { result.0 < result.1 <= @width * @height }
+
   span = @row_span(row)
+  prove if 0 <= row < @rows { span.end <= @height } by {
+    span_is_inside(span, row, @rows, @top, @cell, @pixel, @height)
+  }
+
   (span.start * @width, span.end * @width)
 }
 
 // Gives each cell of a row the mean grey of the area that it covers. `lines` are the pixels that
 // `pixels_under` names.
 pub fn Frame.fit_row(self, row: Int, lines: [u8], edit greys: [u8]) {
-  require greys.size == @columns
+  require 0 <= row < @rows, greys.size == @columns
+  claim every pixels: List<u8> {
+    if @are_under(row, lines, pixels) { @has_means(pixels, row, greys) }
+  }
 
   left = @column_spans[0].start
   right = @column_spans[@columns - 1].end
+  down = @row_span(row)
   var sums = List.filled(right - left, 0)
-  add_lines(lines[left..], @width, @row_span(row), @pixel, edit sums)
+  add_lines(lines[left..], @width, down, @pixel, edit sums)
+  proof span_is_inside(
+    @column_spans[@columns - 1],
+    @columns - 1,
+    @columns,
+    @left,
+    @cell,
+    @pixel,
+    @width,
+  )
+  prove every pixels: List<u8> {
+    if @are_under(row, lines, pixels) { sums == @column_sums(pixels, row)[left..right] }
+  } by {
+    prove every x in left..right { sums[x - left] == @column_sums(pixels, row)[x] } by {
+      lines_give_the_column_sum(self, row, down, lines, pixels, left, x)
+    }
+  }
 
   area = @cell * @cell
   for column, span in @column_spans {
+    invariant every pixels: List<u8> {
+      if @are_under(row, lines, pixels) {
+        every done in 0..column { greys[done] == @mean_grey(pixels, row, done) }
+      }
+    }
+
     under = sums[span.start - left..span.end - left]
     sum = @pixel * under.sum() - span.before * under[0] - span.after * under[under.size - 1]
+    prove every pixels: List<u8> {
+      if @are_under(row, lines, pixels) {
+        sum == weighed(@column_sums(pixels, row), @left + column * @cell, @cell, @pixel)
+      }
+    } by {
+      prove under == @column_sums(pixels, row)[span.start..span.end]
+      only_the_ends_are_cut(@column_sums(pixels, row), span, @left + column * @cell, @cell, @pixel)
+    }
+
     greys[column] = u8((sum + area / 2) / area)
   }
 }
 
 // Adds up each column of pixels, weighing each by the length of it that's in the span.
 simd fn add_lines(lines: [u8], width: Size, span: Span, pixel: Int, edit sums: [Int]) {
+  proved require span.start < span.end
+  claim every x, sum in sums {
+    sum == span.cut_sum(column_of(lines, x, width, span.end - span.start), pixel)
+  }
+
   count = span.end - span.start
   var whole = List.filled(sums.size, u32(0))
   for y in 0..count {
+    invariant every x, sum in whole { sum == column_of(lines, x, width, y).sum() }
+
     line = lines[y * width..][..whole.size]
     for x, edit sum in whole { sum += line[x] }
   }
@@ -111,11 +247,17 @@ simd fn add_lines(lines: [u8], width: Size, span: Span, pixel: Int, edit sums: [
 // Returns a picture with a pixel for each cell.
 pub fn fit(picture: Picture, sets: Sets) -> Picture {
   claim result.greys.size == 110 * sets
+  claim Frame.new(sets, picture.width, picture.height).gives(picture.greys, result)
 
   frame = Frame.new(sets, picture.width, picture.height)
   var greys = List<u8>.filled(frame.columns * frame.rows, 0)
   parallel.each_index(frame.rows, row => {
+    invariant every done in 0..row {
+      frame.has_means(picture.greys, done, greys[done * frame.columns..(done + 1) * frame.columns])
+    }
+
     (start, end) = frame.pixels_under(row)
+    prove frame.are_under(row, picture.greys[start..end], picture.greys)
     frame.fit_row(row, picture.greys[start..end], edit greys.chunk(row, frame.columns))
   })
 

@@ -16,6 +16,18 @@ test "the board follows the picture's shape" {
   expect shape(110, 7, 7) == (110, 110)
 }
 
+test "no board keeps more of the picture" (width: Side, height: Side, sets: FewSets) {
+  (columns, rows) = shape(sets, width, height)
+  (kept, whole) = (min(columns * height, rows * width), max(columns * height, rows * width))
+  for across in 1..=110 * sets {
+    if 110 * sets % across != 0 { continue }
+    (a, b) = (across * height, 110 * sets / across * width)
+    expect min(a, b) * whole <= kept * max(a, b)
+  }
+
+  expect width != height or columns <= rows
+}
+
 test "the most sets have no more cells than 32 bits can number" {
   most = u32.max_value() / cells_per_set
   expect Sets.of(most) is not none and Sets.of(most + 1) is none
