@@ -1,5 +1,7 @@
 // Reads a picture, and fits it to the board. The usual kind of file is never held whole: each
 // thread reads the pixels under one row of cells at a time.
+part proofs/photo
+
 import cores
 import io
 import ./board { Frame, Sets }
@@ -12,15 +14,13 @@ const bytes_per_band = 1 << 19
 
 // Returns a picture with a pixel for each cell. With no path, it reads standard input.
 pub fn read_board(path: Path?, sets: Sets) -> Picture {
+  claim if succeeds { result.greys.size == 110 * sets }
+
   file = (if path is some(name) { io.open(name) } else { io.open_stdin() })
     else return read_whole(io.stdin(), sets)
 
   raster = find_raster(file) else return read_whole(file.into_reader(), sets)
-  frame = Frame.new(sets, raster.width, raster.height)
-  count = min((raster.width * raster.height).ceil_div(bytes_per_band), frame.rows)
-  bands = List.filled_by(count, at => (frame.rows * at / count, frame.rows * (at + 1) / count))
-  greys = cores.map(bands, band => read_band(file, raster, frame, band.0, band.1)).flatten()
-  Picture { width: frame.columns, height: frame.rows, greys }
+  read_bands(file, raster, Frame.new(sets, raster.width, raster.height))
 }
 
 fn read_whole(take reader: io.Reader, sets: Sets) -> Picture {
@@ -33,6 +33,56 @@ fn find_raster(file: io.File) -> Raster? {
   pgm.find_raster(try file.read_exact(0, min(stat.size, head_bytes)), stat.size)
 }
 
+// The same board as `board.fit` gives, however the rows are shared among threads.
+fn read_bands(file: io.File, raster: Raster, frame: Frame) -> Picture {
+  claim never uses files except [files.read]
+  claim if succeeds {
+    result.width == frame.columns and result.height == frame.rows
+  }
+
+  claim every contents: List<u8> {
+    if succeeds and io.holds(file.name, contents) and raster.start <= contents.size {
+      frame.gives(contents[raster.start..], result)
+    }
+  }
+
+  count = min((raster.width * raster.height).ceil_div(bytes_per_band), frame.rows)
+  bands = split_rows(frame.rows, count)
+  parts = cores.map(bands, band => read_band(file, raster, frame, band.0, band.1))
+  prove every contents: List<u8> {
+    if io.holds(file.name, contents) and raster.start <= contents.size {
+      every at, band in bands {
+        is_band(frame, contents[raster.start..], band.0, band.1, parts[at])
+      }
+    }
+  }
+
+  prove every contents: List<u8> {
+    if io.holds(file.name, contents) and raster.start <= contents.size {
+      is_band(frame, contents[raster.start..], 0, frame.rows, parts.flat_map(part => part))
+    }
+  } by {
+    bands_join_up(frame, contents[raster.start..], bands, parts, count)
+  }
+
+  Picture { width: frame.columns, height: frame.rows, greys: parts.flatten() }
+}
+
+// Returns where each band starts and ends.
+fn split_rows(rows: Size, count: Int) -> List<(Int, Int)> {
+  require count > 0
+  claim result.size == count and result[0].0 == 0 and result[count - 1].1 == rows
+  claim every at in 1..count { result[at - 1].1 == result[at].0 }
+
+  List.filled_by(count, at => (rows * at / count, rows * (at + 1) / count))
+}
+
+spec fn is_band(frame: Frame, pixels: [u8], first_row: Int, end_row: Int, greys: [u8]) -> Bool {
+  greys.size == (end_row - first_row) * frame.columns and every at in 0..end_row - first_row {
+    frame.has_means(pixels, first_row + at, greys[at * frame.columns..(at + 1) * frame.columns])
+  }
+}
+
 fn read_band(
   file: io.File,
   raster: Raster,
@@ -40,12 +90,36 @@ fn read_band(
   first_row: Int,
   end_row: Int,
 ) -> List<u8> {
+  claim every contents: List<u8> {
+    if succeeds and io.holds(file.name, contents) and raster.start <= contents.size {
+      is_band(frame, contents[raster.start..], first_row, end_row, result)
+    }
+  }
+
   var greys = List<u8>.filled((end_row - first_row) * frame.columns, 0), buffer = List<u8>()
   for row in first_row..end_row {
+    invariant every contents: List<u8> {
+      if io.holds(file.name, contents) and raster.start <= contents.size {
+        every at in 0..row - first_row {
+          frame.has_means(
+            contents[raster.start..],
+            first_row + at,
+            greys[at * frame.columns..(at + 1) * frame.columns],
+          )
+        }
+      }
+    }
+
     (start, end) = frame.pixels_under(row)
     buffer.grow_to(end - start, 0)
     edit lines = buffer[..end - start]
     if file.read_at(raster.start + start, edit lines) < lines.size { fail file.error(:busy) }
+    prove every contents: List<u8> {
+      if io.holds(file.name, contents) and raster.start <= contents.size {
+        frame.are_under(row, lines, contents[raster.start..])
+      }
+    }
+
     frame.fit_row(row, lines, edit greys.chunk(row - first_row, frame.columns))
   }
 
