@@ -18,6 +18,7 @@
 - A square picture gets an upright board.
 - A number of sets with few factors gets a narrow board: 997 sets make 110 by 997 cells.
 - A PGM file holds one picture. Anything but blanks after its last pixel is refused, apart from comments in a plain file.
+- A picture's file that's written to while it's being read is either read again, or refused with exit code 2. A write that keeps the file's size and time can't be noticed.
 - If a place's two cells are the same grey, the tile's higher end goes on the left or on top.
 - `--threads` only lowers the number of threads, from one for each core. The variable STET_CORES sets the number of cores.
 - `--sets` goes up to 39,045,157, because cells are numbered in 32 bits. Memory, at 2 to 3 KB a set, will usually run out first.

@@ -17,18 +17,21 @@ pub fn read_board(path: Path?, sets: Sets) -> Picture {
   claim if succeeds { result.greys.size == 110 * sets }
 
   file = (if path is some(name) { io.open(name) } else { io.open_stdin() })
-    else return read_whole(io.stdin(), sets)
+    else return fit_whole(io.stdin().read_all(), sets)
 
-  raster = find_raster(file) else return read_whole(file.into_reader(), sets)
-  read_bands(file, raster, Frame.new(sets, raster.width, raster.height))
+  before = file.stat()
+  raster = find_raster(file, before) else return fit_whole(file.read_all(), sets)
+  fitted = read_bands(file, raster, Frame.new(sets, raster.width, raster.height))
+
+  // If the file was written meanwhile, the bands may be parts of different pictures.
+  after = file.stat()
+  if after.size != before.size or after.modified != before.modified { fail file.error(:changed) }
+  fitted
 }
 
-fn read_whole(take reader: io.Reader, sets: Sets) -> Picture {
-  board.fit(pgm.decode(reader.read_all()), sets)
-}
+fn fit_whole(file: [u8], sets: Sets) -> Picture { board.fit(pgm.decode(file), sets) }
 
-fn find_raster(file: io.File) -> Raster? {
-  stat = file.stat()
+fn find_raster(file: io.File, stat: io.Stat) -> Raster? {
   if stat.kind is not :file { return none }
   pgm.find_raster(try file.read_exact(0, min(stat.size, head_bytes)), stat.size)
 }
@@ -113,7 +116,7 @@ fn read_band(
     (start, end) = frame.pixels_under(row)
     buffer.grow_to(end - start, 0)
     edit lines = buffer[..end - start]
-    if file.read_at(raster.start + start, edit lines) < lines.size { fail file.error(:busy) }
+    if file.read_at(raster.start + start, edit lines) < lines.size { fail file.error(:changed) }
     prove every contents: List<u8> {
       if io.holds(file.name, contents) and raster.start <= contents.size {
         frame.are_under(row, lines, contents[raster.start..])

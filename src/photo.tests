@@ -1,5 +1,7 @@
 import random
+import sim
 import system { FakeDisk }
+import tasks
 
 with Fs, Disk, FileInfo, FileControl = FakeDisk.new()
 
@@ -23,7 +25,8 @@ test "bands give the board that the whole picture does" (
 ) {
   picture = noise(width, height, seed)
   Fs.write_file("photo.pgm", file_of(picture))
-  expect find_raster(io.open("photo.pgm")) is not none
+  opened = io.open("photo.pgm")
+  expect find_raster(opened, opened.stat()) is not none
   expect read_board("photo.pgm", sets) == board.fit(picture, sets)
 }
 
@@ -39,4 +42,33 @@ test "a header that's longer than the first read gives the same board" {
   comment = "x".repeat(head_bytes - each(0..20))
   Fs.write_file("photo.pgm", concat(["P5 #{comment}\n10 11 255\n", picture.greys]))
   expect read_board("photo.pgm", 1) == picture
+}
+
+test "a file that comes up short in any band is refused" {
+  file = file_of(noise(1000, 1100, 1))
+  Fs.write_file("photo.pgm", file)
+  opened = io.open("photo.pgm")
+  raster = find_raster(opened, opened.stat()) else panic("it's a raster")
+  Fs.write_file("photo.pgm", file[..each(0, 100, file.size / 2, file.size - 1)])
+  frame = Frame.new(1, 1000, 1100)
+  expect read_bands(opened, raster, frame) fails io.Error { reason: :changed, .. }
+}
+
+// Either picture would do, but a part of each wouldn't, and nor would a part of one.
+test "a file that another program rewrites meanwhile gives one whole picture, or none" {
+  (dark, light) = (List.filled(130, u8(10)), List.filled(130, u8(200)))
+  header = pgm.header(10, 13)
+  rewritten = concat([header, light[..each(130, 129, 60)]])
+  simulate(only: [], () => {
+    Fs.write_file("photo.pgm", concat([header, dark]))
+    _ = tasks.map([true, false], is_reader => {
+      if not is_reader {
+        _ = tasks.sleep(1us)
+        return Fs.write_file("photo.pgm", rewritten)
+      }
+
+      greys = (read_board("photo.pgm", 1) catch _ { return }).greys
+      expect greys == dark[..110] or (greys == light[..110] and rewritten.ends_with(light))
+    })
+  })
 }
