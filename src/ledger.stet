@@ -4,12 +4,22 @@ import ./palette { TagBits }
 // A bid's amount is in the top half, and its place's ticket is in the bottom.
 pub type Bid = u64
 
-pub fn bid_of(amount: u32, place: u32) -> Bid { (u64(amount) << 32) | u64(place) }
+pub fn bid_of(amount: u32, place: u32) -> Bid {
+  claim amount_of(result) == amount and place_of(result) == place
+
+  (u64(amount) << 32) | u64(place)
+}
+
 pub fn amount_of(bid: Bid) -> u32 { u32(bid >> 32) }
 pub fn place_of(bid: Bid) -> u32 { u32.wrap(bid) }
 
-// Of two equal amounts, the earlier place's ranks higher.
 pub fn rank_of(bid: Bid) -> u64 { bid ^ 0xffff_ffff }
+
+// A higher amount ranks higher, and of two equal amounts, the earlier place's does.
+pub proof fn bids_rank_as_numbers(a: Bid, b: Bid) {
+  claim (rank_of(a) < rank_of(b))
+    == (amount_of(a) < amount_of(b) or (amount_of(a) == amount_of(b) and place_of(a) > place_of(b)))
+}
 
 // In this round, the next `count` of the kind's bids won. Rounds count from 1, across all phases.
 pub data Entry { round: Size, count: u32, kind: u32 }
@@ -19,6 +29,8 @@ pub data Page { tag_bits: TagBits, entries: List<Entry>, bids: List<List<Bid>> }
 
 // Returns the bid with its place's number in the bottom half.
 pub fn Page.untagged(self, bid: Bid) -> Bid {
+  claim amount_of(result) == amount_of(bid) and place_of(result) == place_of(bid) >> @tag_bits
+
   (bid & (u64.max_value() <<% 32)) | u64(place_of(bid) >> @tag_bits)
 }
 
