@@ -48,6 +48,15 @@ type Auction {
   round: Size = 0,
 }
 
+// The market has each lot's price, and nothing that a desk remembers is out of date.
+spec fn Auction.is_sound(self) -> Bool {
+  lists_prices(@terms.market, @lots) and every desk in @desks { desk.is_sound(@terms) }
+}
+
+spec fn lists_prices(market: Market, lots: [Lot]) -> Bool {
+  lots.size == market.kinds.size and every kind, lot in lots { market.prices[kind] == lot.price }
+}
+
 // Returns a tile for each place, using each kind equally often, with the least total mismatch.
 // `record` is given the winning bids in order, on another thread while the auction goes on.
 pub fn assign<Log: Owned>(
@@ -72,6 +81,8 @@ pub fn assign<Log: Owned>(
   auction.start_phase()
   var played = auction.play()
   while played is some(page) {
+    invariant auction.is_sound()
+
     (next, _) = parallel.both_complete(() => auction.play(), () => record(edit log, page))
     played = next
   }
@@ -87,6 +98,9 @@ pub fn assign<Log: Owned>(
 
 // Plays one or more rounds, and returns their winning bids. It's none once all are over.
 fn Auction.play(edit self) -> Page? {
+  proved require @is_sound()
+  claim @is_sound()
+
   if @unfilled.is_empty() {
     if @terms.epsilon == 1 { return none }
     @terms.epsilon = max(@terms.epsilon / epsilon_divisor, 1)
@@ -102,6 +116,10 @@ fn Auction.play(edit self) -> Page? {
 // prices more than D apart. Until the next one ends, some kind has a free copy and its opening
 // price, so no other kind gets a bid above 2 D, and it gets none above 3 D.
 fn Auction.start_phase(edit self) {
+  proved require lists_prices(@terms.market, @lots)
+  proved require every desk in @desks { desk.quote_count() == @terms.palette.shades.size }
+  claim @is_sound()
+
   lowest = @terms.market.prices[..@lots.size].min() else panic("there are no kinds")
   for kind, edit lot in @lots {
     lot.restock(@copies, lot.price - lowest)
@@ -116,14 +134,24 @@ expect 3 * (cost_scale * 2 * max_cell_mismatch + first_epsilon) <= max_price
 
 // Plays until the phase ends or a page is full. The first desk's lists become the page's.
 simd fn Auction.play_rounds_alone(edit self) -> Page {
+  proved require @is_sound()
+  claim @is_sound()
+
   edit desk = @desks[0]
   edit lots = @lots[..]
   var entries = List<Entry>(), losers = List<Ticket>(), settled = [Size(0); lanes], bid_count = 0
   while not @unfilled.is_empty() and bid_count < @batching.page {
+    invariant lists_prices(@terms.market, lots) and desk.is_sound(@terms)
+    invariant @terms.market.has_risen_from(old @terms.market)
+
+    spec opening = @terms
     @round += 1
     bid_count += @unfilled.size
     var wanted = desk.collect(@terms, @unfilled)
     while wanted != 0 {
+      invariant lists_prices(@terms.market, lots) and desk.is_sound(opening)
+      invariant @terms.market.has_risen_from(opening.market)
+
       kind = masks.first_set_bit(wanted)
       wanted = masks.clear_first_set_bit(wanted)
       edit lot = lots[kind]
@@ -139,11 +167,16 @@ simd fn Auction.play_rounds_alone(edit self) -> Page {
       settled[kind] = won.size
     }
 
+    proof desk.stays_sound(opening, @terms)
     swap(edit @unfilled, edit losers)
     losers.clear()
   }
 
   for kind, edit lot in lots { lot.end_page(desk.bids[kind]) }
+  prove every idle in (old @desks)[1..] { idle.is_sound(@terms) } by {
+    idle.stays_sound(old @terms, @terms)
+  }
+
   Page {
     tag_bits: @terms.palette.tag_bits,
     entries,
@@ -153,12 +186,18 @@ simd fn Auction.play_rounds_alone(edit self) -> Page {
 
 // The desks work out a slice of the bids side by side, and then the lots take them side by side.
 fn Auction.play_shared_round(edit self) -> Page {
+  proved require @is_sound()
+  claim @is_sound()
+
   @round += 1
   var outcomes = List.filled(@lots.size, Outcome {})
   count = @unfilled.size
   slices = count.ceil_div(@batching.slice)
   batch = count.ceil_div(slices * desk_count)
   for slice in 0..slices {
+    invariant every desk in @desks { desk.is_sound(@terms) }
+    invariant every kind, lot in @lots { lot.price >= @terms.market.prices[kind] }
+
     @desks.parallel_each((index, edit desk) => {
       start = min((slice * desk_count + index) * batch, count)
       desk.collect_batch(@terms, @unfilled[start..].first_items(batch))
@@ -192,5 +231,7 @@ fn Auction.play_shared_round(edit self) -> Page {
     page.bids.push(outcome.won)
   }
 
+  prove @terms.market.has_risen_from(old @terms.market)
+  prove every desk in @desks { desk.is_sound(@terms) } by { desk.stays_sound(old @terms, @terms) }
   page
 }

@@ -2,10 +2,12 @@
 //
 // A photograph's places have only a few thousand different shades, and a price changes only once in
 // hundreds of bids. So a desk remembers its last choice for each shade, for as long as that holds.
+part proofs/desk
+
 import ./ledger { Bid, bid_of }
 import ./palette { Palette, Ticket }
-import ./tiles { Shades }
-import ./valuation { Choice, Market, cost_scale, lanes }
+import ./tiles { Shades, max_cell_mismatch }
+import ./valuation { Choice, Market, Price, cost_scale, lanes }
 
 // A choice, and its rival's price at the time. Prices only rise during a phase, so the choice holds
 // until the rival's price changes or the chosen kind becomes the dearer of the two.
@@ -18,20 +20,53 @@ type Quote { bits: Int }
 const no_quote = Quote { bits: -1 }
 
 fn Quote.new(market: Market, shades: Shades) -> Quote {
+  claim result.is_sound(market, shades) and result.holds(market)
+
   Choice { kind, rival, saving } = market.choose(shades)
-  Quote { bits: (saving << 42) | (Int(market.prices[rival]) << 12) | (Int(rival) << 6) | Int(kind) }
+  Quote.of(kind, rival, market.prices[rival], saving)
+}
+
+inline fn Quote.of(kind: u8, rival: u8, rival_price: Price, saving: Int) -> Quote {
+  proved require kind < lanes, rival < lanes, saving.abs() <= 2 * max_cell_mismatch
+  claim never panics
+  claim result.kind() == kind and result.rival() == rival
+  claim result.rival_price() == rival_price and result.saving() == saving
+
+  Quote { bits: (saving << 42) | (Int(rival_price) << 12) | (Int(rival) << 6) | Int(kind) }
 }
 
 fn Quote.kind(self) -> Int { @bits & 63 }
 fn Quote.rival(self) -> Int { (@bits >> 6) & 63 }
 fn Quote.rival_price(self) -> Int { (@bits >> 12) & 0x3fff_ffff }
+fn Quote.saving(self) -> Int { @bits >> 42 }
 
 // The price at which a place would as soon have the rival.
-fn Quote.limit(self) -> Int { @rival_price() + cost_scale * (@bits >> 42) }
+fn Quote.limit(self) -> Int { @rival_price() + cost_scale * @saving() }
 
 inline fn Quote.holds(self, market: Market) -> Bool {
   @rival_price() == market.prices[@rival()]
     and market.prices[@kind()] + Int(@kind() > @rival()) <= @limit()
+}
+
+// What stays true of a quote as prices rise: at its price then, the rival beats all the rest.
+spec fn Quote.is_sound(self, market: Market, shades: Shades) -> Bool {
+  (kind, rival, count) = (@kind(), @rival(), market.kinds.size)
+  rival_cost = cost_scale * market.mismatch(shades, rival) + @rival_price()
+  self == no_quote
+    or (kind < count
+      and rival < count
+      and kind != rival
+      and @saving() == market.mismatch(shades, rival) - market.mismatch(shades, kind)
+      and every other in 0..count {
+        other == kind or rival_cost + Int(rival > other) <= market.cost(shades, other)
+      })
+}
+
+spec fn are_sound(quotes: [Quote], terms: Terms) -> Bool {
+  quotes.size == terms.palette.shades.size and every index, quote in quotes {
+    quote.is_sound(terms.market, terms.palette.shades[index])
+      and (index != terms.palette.tag_mask() or quote == no_quote)
+  }
 }
 
 pub type Desk {
@@ -44,28 +79,86 @@ pub type Desk {
 // What the bids depend on.
 pub data Terms { palette: Palette, market: Market, epsilon: u32 }
 
+// The kind that a place bids for and the amount, when they're worked out afresh.
+pub spec fn Terms.offer(self, ticket: Ticket) -> (Int, Int) {
+  opaque
+
+  shades = @palette.shades.get(@palette.index_for(ticket)) else return (-1, 0)
+  Choice { kind, rival, .. } = @market.choose(shades)
+  margin = @market.cost(shades, rival) - @market.cost(shades, kind)
+  (kind, (@market.prices.get(kind) else 0) + margin + @epsilon)
+}
+
+pub spec fn Terms.bids_for(self, kind: Int, bidders: [Ticket]) -> [Bid] {
+  bidders
+    .filter(ticket => @offer(ticket).0 == kind)
+    .map(ticket => bid_of(u32.of(@offer(ticket).1) else 0, ticket))
+}
+
+pub spec fn Desk.is_sound(self, terms: Terms) -> Bool { are_sound(@quotes, terms) }
+
+pub spec fn Desk.quote_count(self) -> Int { @quotes.size }
+
+pub proof fn Desk.stays_sound(self, earlier: Terms, later: Terms) {
+  require @is_sound(earlier)
+  require identical(later.palette, earlier.palette), later.market.has_risen_from(earlier.market)
+  claim @is_sound(later)
+}
+
 pub fn Desk.new(palette: Palette) -> Desk {
   Desk { quotes: List.filled(palette.shades.size, no_quote), bids: [List<Bid>(); lanes] }
 }
 
-pub fn Desk.start_phase(edit self) { @quotes.fill(no_quote) }
+// Prices fall between phases, so nothing that's remembered can be kept.
+pub fn Desk.start_phase(edit self) {
+  claim every terms: Terms {
+    @is_sound(terms) == (terms.palette.shades.size == old @quote_count())
+  }
+
+  @quotes.fill(no_quote)
+}
 
 // Adds each bid to its kind's list, and returns a bit for each kind that got any.
 pub inline fn Desk.collect(edit self, terms: Terms, bidders: [Ticket]) -> u64 {
+  proved require @is_sound(terms)
+  claim @is_sound(terms)
+
+  // What the desk remembers makes no difference to any bid.
+  claim every kind in 0..lanes {
+    @bids[kind] == (old @bids)[kind] + terms.bids_for(kind, bidders)
+  }
+
   edit quotes = @quotes[..]
   tag_mask = terms.palette.tag_mask()
   var wanted = u64(0), at = 0
   while at < bidders.size {
+    invariant are_sound(quotes, terms)
+    invariant every kind in 0..lanes {
+      @bids[kind] == (old @bids)[kind] + terms.bids_for(kind, bidders[..at])
+    }
+
     var quote = quotes[bidders[at] & tag_mask]
     if not quote.holds(terms.market) { quote = requote(edit quotes, terms, bidders[at]) }
 
+    proof held_quote_is_fresh(quotes, terms, quote, bidders[at])
     wanted |= u64(1) << quote.kind()
     amount = u32(quote.limit() + terms.epsilon)
+    spec first = at
     edit bids = @bids[quote.kind()]
     loop {
+      invariant first <= at < bidders.size
+        and terms.offer(bidders[at]) == (quote.kind(), Int(amount))
+      invariant bids == (old @bids)[quote.kind()] + terms.bids_for(quote.kind(), bidders[..at])
+      invariant every kind in 0..lanes {
+        kind == quote.kind()
+          or terms.bids_for(kind, bidders[..at]) == terms.bids_for(kind, bidders[..first])
+      }
+
+      proof one_more_bidder(terms, bidders, at)
       bids.push(bid_of(amount, bidders[at]))
       at += 1
       if at >= bidders.size or quotes[bidders[at] & tag_mask] != quote { break }
+      proof held_quote_is_fresh(quotes, terms, quote, bidders[at])
     }
   }
 
@@ -74,6 +167,10 @@ pub inline fn Desk.collect(edit self, terms: Terms, bidders: [Ticket]) -> u64 {
 
 // Every ticket with the spare tag comes here, even if its quote holds.
 fn requote(edit quotes: [Quote], terms: Terms, ticket: Ticket) -> Quote {
+  proved require are_sound(quotes, terms)
+  claim are_sound(quotes, terms) and result.holds(terms.market)
+  claim quotes.get(terms.palette.index_for(ticket)) == result
+
   index = terms.palette.index_of(ticket)
   if index < terms.palette.tag_mask() or not quotes[index].holds(terms.market) {
     quotes[index] = Quote.new(terms.market, terms.palette.shades[index])
@@ -84,6 +181,10 @@ fn requote(edit quotes: [Quote], terms: Terms, ticket: Ticket) -> Quote {
 
 // Replaces the desk's bids with those of a batch.
 pub fn Desk.collect_batch(edit self, terms: Terms, bidders: [Ticket]) {
+  proved require @is_sound(terms)
+  claim @is_sound(terms)
+  claim every kind in 0..lanes { @bids[kind] == terms.bids_for(kind, bidders) }
+
   // A crowd of bidders moves from kind to kind, and mustn't leave a large list behind at each.
   for edit bids in @bids {
     if bids.size < 32 { bids = [] } else { bids.clear() }

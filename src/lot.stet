@@ -11,6 +11,7 @@ import ./ledger { Bid, amount_of, bid_of, place_of, rank_of }
 import ./levels { Levels }
 import ./merging { sort_latest_first }
 import ./palette { Ticket }
+import ./valuation { Price }
 
 // Where this many bids in a row go the same way, they're handled as a vector.
 const block = 8
@@ -18,7 +19,7 @@ const filing_block = 16
 
 pub type Lot {
   free: Size = 0,
-  pub readonly price: u32 = 0,
+  pub readonly price: Price = 0,
   // Once no copy is free, these places hold one at the price, with the weakest first. Those before
   // `outbid` have lost theirs.
   lowest: List<Ticket> = [],
@@ -35,7 +36,7 @@ fn is_later(a: Ticket, b: Ticket) -> Bool { a > b }
 pub fn Lot.new() -> Lot { Lot {} }
 
 // Takes every copy back.
-pub fn Lot.restock(edit self, copies: Size, price: u32) {
+pub fn Lot.restock(edit self, copies: Size, price: Price) {
   require copies > 0
 
   (@free, @price, @lowest, @outbid) = (copies, price, [], 0)
@@ -71,6 +72,8 @@ pub inline fn Lot.try_exchange(edit self, count: Size, edit losers: List<Ticket>
 // copy is free, each adds one place to `losers`: the weakest holder, or the bidder if it's weaker
 // still. Each bid that gets a copy is added to `won`.
 pub simd fn Lot.take_bids(edit self, bids: [Bid], edit won: List<Bid>, edit losers: List<Ticket>) {
+  claim @price >= old @price
+
   var rest = bids
   if @free > 0 {
     count = min(@free, rest.size)
@@ -258,9 +261,14 @@ simd fn Lot.file(edit self, won: [Bid]) {
 }
 
 fn Lot.open_lowest_level(edit self, won: [Bid]) {
+  claim @price > old @price
+
   @file(won)
-  (@price, @lowest) = @levels.remove_lowest()
-  @outbid = 0
+  (amount, places) = @levels.remove_lowest()
+
+  // The desks' quotes, and the auction's coming to an end, both rest on this.
+  if amount <= @price { panic("a lot's price didn't rise") }
+  (@price, @lowest, @outbid) = (amount, places, 0)
   sort_latest_first(edit @lowest)
 }
 

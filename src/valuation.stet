@@ -86,6 +86,10 @@ pub spec fn Market.are_best_two(self, shades: Shades, kind: Int, rival: Int) -> 
     and every other in 0..@kinds.size { other == kind or @prefers(shades, rival, other) }
 }
 
+pub spec fn Market.has_risen_from(self, earlier: Market) -> Bool {
+  @kinds == earlier.kinds and every kind in 0..lanes { @prices[kind] >= earlier.prices[kind] }
+}
+
 // Every price starts at 0.
 pub fn Market.new(kinds: [Tile]) -> Market {
   require 2 <= kinds.size <= tiles_per_set

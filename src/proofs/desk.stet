@@ -1,0 +1,27 @@
+// Why a remembered quote gives the bid that a fresh choice would.
+part of desk
+
+proof fn held_quote_is_fresh(quotes: [Quote], terms: Terms, quote: Quote, ticket: Ticket) {
+  require are_sound(quotes, terms), quote.holds(terms.market)
+  require quotes.get(ticket & terms.palette.tag_mask()) == quote
+    or quotes.get(terms.palette.index_for(ticket)) == quote
+  claim terms.offer(ticket) == (quote.kind(), quote.limit() + terms.epsilon)
+
+  index = terms.palette.index_for(ticket)
+  prove quotes.get(index) == quote
+  shades = terms.palette.shades[index]
+  prove terms.market.are_best_two(shades, quote.kind(), quote.rival())
+  choice = terms.market.choose(shades)
+  prove choice.kind == quote.kind()
+  prove choice.rival == quote.rival()
+}
+
+proof fn one_more_bidder(terms: Terms, bidders: [Ticket], at: Int) {
+  require 0 <= at < bidders.size
+  claim every kind in 0..lanes {
+    (chosen, amount) = terms.offer(bidders[at])
+    terms.bids_for(kind, bidders[..at + 1])
+      == terms.bids_for(kind, bidders[..at])
+        + if kind == chosen { [bid_of(u32.of(amount) else 0, bidders[at])] } else { [] }
+  }
+}
