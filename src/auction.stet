@@ -7,18 +7,22 @@
 //
 // Threads share the bidders, and then the lots. Each writes only to its own part, and the parts are
 // read back in a fixed order, so nothing depends on how many threads there are.
+part proofs/auction
+
 import masks
 import parallel
 import ./desk { Desk, Terms }
-import ./ledger { Bid, Entry, Page }
+import ./ledger { Bid, Entry, Page, amount_of }
 import ./lot { Lot }
 import ./palette { Palette, TagBits, Ticket }
-import ./tiles { Shades, Tile, max_cell_mismatch, tiles_per_set }
-import ./valuation { Market, cost_scale, lanes, max_price }
+import ./tiles { Shades, Tile, tiles_per_set }
+import ./valuation { Market, lanes, max_cost, max_price }
 
 // These were chosen by timing. The first epsilon is about a thirtieth of the largest cost.
 const first_epsilon = 1 << 21
 const epsilon_divisor = 4
+
+const most_apart = max_cost + first_epsilon
 
 // A large round's bidders are split this many ways, however many threads there are.
 const desk_count = 4
@@ -48,14 +52,30 @@ type Auction {
   round: Size = 0,
 }
 
-// The market has each lot's price, and nothing that a desk remembers is out of date.
+// What holds between rounds. Nothing that a desk remembers is out of date, and there's a free copy
+// for each place that has no tile.
 spec fn Auction.is_sound(self) -> Bool {
-  lists_prices(@terms.market, @lots) and every desk in @desks { desk.is_sound(@terms) }
+  @is_between_phases()
+    and (every desk in @desks { desk.is_sound(@terms) })
+    and @lots.sum(lot => lot.free) >= @unfilled.size
+    and every lot in @lots { lot.free == 0 or lot.price <= most_apart }
+}
+
+spec fn Auction.is_between_phases(self) -> Bool {
+  lists_prices(@terms.market, @lots)
+    and 1 <= @terms.epsilon <= first_epsilon
+    and @copies * @lots.size == @terms.palette.place_count()
+    and @desks.size == desk_count
+    and (every bids in @desks[0].bids { bids.size == 0 })
+    and every kind, lot in @lots { lot.is_under([], ceiling(@terms.market, kind)) }
 }
 
 spec fn lists_prices(market: Market, lots: [Lot]) -> Bool {
   lots.size == market.kinds.size and every kind, lot in lots { market.prices[kind] == lot.price }
 }
+
+// No bid for a kind is above this, so no two prices are ever more than `most_apart` apart.
+spec fn ceiling(market: Market, kind: Int) -> Int { market.lowest_but(kind) + most_apart }
 
 // Returns a tile for each place, using each kind equally often, with the least total mismatch.
 // `record` is given the winning bids in order, on another thread while the auction goes on.
@@ -110,27 +130,35 @@ fn Auction.play(edit self) -> Page? {
   if @unfilled.size > @batching.most_alone { @play_shared_round() } else { @play_rounds_alone() }
 }
 
-// Takes every tile back. Only the differences between prices matter, so the lowest is reset to 0.
-//
-// That keeps prices in range. With D for the largest cost plus epsilon, a phase leaves no two
-// prices more than D apart. Until the next one ends, some kind has a free copy and its opening
-// price, so no other kind gets a bid above 2 D, and it gets none above 3 D.
+// Takes every tile back. Only the differences between prices matter, so the lowest is reset to 0,
+// which keeps them in range.
 fn Auction.start_phase(edit self) {
-  proved require lists_prices(@terms.market, @lots)
+  proved require @is_between_phases()
   proved require every desk in @desks { desk.quote_count() == @terms.palette.shades.size }
   claim @is_sound()
 
   lowest = @terms.market.prices[..@lots.size].min() else panic("there are no kinds")
   for kind, edit lot in @lots {
+    invariant @terms.market.kinds == old @terms.market.kinds
+    invariant every at in 0..@lots.size {
+      price = (old @terms.market.prices)[at] - if at < kind { lowest } else { 0 }
+      @lots[at].price == price and @terms.market.prices[at] == price
+    }
+
+    invariant every done in @lots[..kind] { done.free == @copies and done.is_under([], done.price) }
+
     lot.restock(@copies, lot.price - lowest)
     @terms.market.set_price(kind, lot.price)
   }
 
+  prove every kind in 0..@lots.size {
+    @terms.market.lowest_but(kind) >= (old @terms.market).lowest_but(kind) - lowest
+  }
+
+  proof sum_bounds(@lots, lot => lot.free, @copies, @copies)
   for edit desk in @desks { desk.start_phase() }
   @unfilled = @terms.palette.tickets()
 }
-
-expect 3 * (cost_scale * 2 * max_cell_mismatch + first_epsilon) <= max_price
 
 // Plays until the phase ends or a page is full. The first desk's lists become the page's.
 simd fn Auction.play_rounds_alone(edit self) -> Page {
@@ -141,97 +169,305 @@ simd fn Auction.play_rounds_alone(edit self) -> Page {
   edit lots = @lots[..]
   var entries = List<Entry>(), losers = List<Ticket>(), settled = [Size(0); lanes], bid_count = 0
   while not @unfilled.is_empty() and bid_count < @batching.page {
-    invariant lists_prices(@terms.market, lots) and desk.is_sound(@terms)
-    invariant @terms.market.has_risen_from(old @terms.market)
+    invariant desk.is_sound(@terms) and @terms.market.has_risen_from(old @terms.market)
+    invariant are_in_range(lots, desk.bids, @terms.market) and lists_prices(@terms.market, lots)
+    invariant lots.sum(lot => lot.free) >= @unfilled.size and losers.size == 0
+    invariant are_waiting(desk.bids, settled, 0, lots.size)
 
     spec opening = @terms
+    proof ceilings_are_in_range(opening.market, lots)
+    prove every kind in 0..lanes {
+      are_fair(opening.bids_for(kind, @unfilled), opening.market, kind)
+    } by {
+      opening.bids_are_in_range(kind, @unfilled)
+    }
+
+    proof sizes_add_up(desk.bids, settled)
+
     @round += 1
     bid_count += @unfilled.size
     var wanted = desk.collect(@terms, @unfilled)
     while wanted != 0 {
-      invariant lists_prices(@terms.market, lots) and desk.is_sound(opening)
-      invariant @terms.market.has_risen_from(opening.market)
+      invariant desk.is_sound(opening) and @terms.market.has_risen_from(opening.market)
+      invariant are_in_range(lots, desk.bids, opening.market) and lists_prices(@terms.market, lots)
+      invariant lots.sum(lot => lot.free)
+        >= losers.size + desk.bids.sum(bids => bids.size) - settled.sum()
+      invariant are_waiting(desk.bids, settled, wanted, lots.size)
 
       kind = masks.first_set_bit(wanted)
       wanted = masks.clear_first_set_bit(wanted)
-      edit lot = lots[kind]
       edit won = desk.bids[kind]
       start = settled[kind]
-      if not lot.try_exchange(won.size - start, edit losers) {
-        lot.take_bids(won.split_off(start), edit won, edit losers)
-        lot.end_round(edit won, start)
-        @terms.market.set_price(kind, lot.price)
-      }
-
+      settle(edit lots[kind], kind, edit won, start, edit losers, edit @terms.market)
       entries.push(Entry { round: @round, count: u32(won.size - start), kind: u32(kind) })
       settled[kind] = won.size
     }
 
+    proof sizes_add_up(desk.bids, settled)
     proof desk.stays_sound(opening, @terms)
+    proof ceilings_rise(opening.market, @terms.market)
     swap(edit @unfilled, edit losers)
     losers.clear()
   }
 
-  for kind, edit lot in lots { lot.end_page(desk.bids[kind]) }
+  bids = end_page(edit lots, edit desk.bids, proof_only(@terms.market))
+  prove desk.is_sound(@terms)
   prove every idle in (old @desks)[1..] { idle.is_sound(@terms) } by {
     idle.stays_sound(old @terms, @terms)
   }
 
-  Page {
-    tag_bits: @terms.palette.tag_bits,
-    entries,
-    bids: List.filled_by(lots.size, kind => desk.bids[kind].take()),
+  prove every at in 1..desk_count { identical(@desks[at], (old @desks)[1..][at - 1]) }
+
+  Page { tag_bits: @terms.palette.tag_bits, entries, bids }
+}
+
+// Settles a round's bids for a kind, which are `won[start..]`, and keeps those that win.
+inline fn settle(
+  edit lot: Lot,
+  kind: Size,
+  edit won: List<Bid>,
+  start: Size,
+  edit losers: List<Ticket>,
+  edit market: Market,
+) {
+  proved require kind < lanes and market.prices[kind] == lot.price and lot.is_under(won, max_price)
+  proved require start <= won.size
+  claim market.kinds == old market.kinds
+  claim market.prices[..] == (old market.prices).with_item_at(kind, lot.price)
+  claim has_taken(old lot, lot, losers.size - old losers.size, old won.size - start)
+  claim every top: Int {
+    if (old lot).is_under(old won, top) { lot.is_under(won, top) }
   }
+
+  if lot.try_exchange(won.size - start, edit losers) { return }
+  lot.take_bids(won.split_off(start), edit won, edit losers)
+  lot.end_round(edit won, start)
+  market.set_price(kind, lot.price)
+}
+
+// Takes away each lot's list of winning bids.
+fn end_page(
+  edit lots: [Lot],
+  edit won: [List<Bid>; lanes],
+  market: ProofOnly<Market>,
+) -> List<List<Bid>> {
+  proved require are_in_range(lots, won, market),
+    every kind in lots.size..lanes { won[kind].size == 0 }
+  claim every bids in won { bids.size == 0 }
+  claim every kind, lot in lots {
+    lot.price == (old lots)[kind].price
+      and lot.free == (old lots)[kind].free
+      and lot.is_under([], ceiling(market, kind))
+  }
+
+  claim lots.sum(lot => lot.free) == (old lots).sum(lot => lot.free)
+
+  var page = List<List<Bid>>()
+  for kind, edit lot in lots {
+    invariant every at in 0..lanes {
+      won[at] == if at < kind { [] } else { (old won)[at] }
+    }
+
+    invariant every at in 0..lots.size {
+      lots[at].price == (old lots)[at].price
+        and lots[at].free == (old lots)[at].free
+        and lots[at].is_under(won[at], ceiling(market, at))
+    }
+
+    lot.end_page(won[kind])
+    page.push(won[kind].take())
+  }
+
+  proof frees_add_up(old lots, lots)
+  page
 }
 
 // The desks work out a slice of the bids side by side, and then the lots take them side by side.
 fn Auction.play_shared_round(edit self) -> Page {
-  proved require @is_sound()
+  proved require @is_sound() and @unfilled.size > 0
   claim @is_sound()
 
+  proof ceilings_are_in_range(@terms.market, @lots)
   @round += 1
-  var outcomes = List.filled(@lots.size, Outcome {})
-  count = @unfilled.size
-  slices = count.ceil_div(@batching.slice)
-  batch = count.ceil_div(slices * desk_count)
-  for slice in 0..slices {
-    invariant every desk in @desks { desk.is_sound(@terms) }
-    invariant every kind, lot in @lots { lot.price >= @terms.market.prices[kind] }
-
-    @desks.parallel_each((index, edit desk) => {
-      start = min((slice * desk_count + index) * batch, count)
-      desk.collect_batch(@terms, @unfilled[start..].first_items(batch))
-    })
-
-    edit lots = @lots[..]
-    desks = @desks[..]
-    parallel.each_index(lots.size, kind => {
-      edit lot = lots[kind]
-      edit outcome = outcomes[kind]
-      for desk in desks {
-        lot.take_bids(desk.bids[kind], edit outcome.won, edit outcome.losers)
-      }
-
-      if slice == slices - 1 {
-        lot.end_round(edit outcome.won, 0)
-        lot.end_page(outcome.won)
-      }
-    })
-  }
+  outcomes = share_round(edit @desks, edit @lots, @terms, @unfilled, @batching.slice)
+  proof losers_are_few(old @lots, @lots, outcomes, @terms, @unfilled)
 
   // Rounds on one thread start from empty lists.
   for edit bids in @desks[0].bids { bids.clear() }
+  list_prices(edit @terms.market, @lots)
   @unfilled = []
   @unfilled.reserve_exact(outcomes.sum(outcome => outcome.losers.size))
   var page = Page { tag_bits: @terms.palette.tag_bits, entries: [], bids: [] }
+  spec all = outcomes
   for kind, outcome in take outcomes {
-    @terms.market.set_price(kind, @lots[kind].price)
+    invariant @unfilled.size == all[..kind].sum(done => done.losers.size)
+
     @unfilled.extend(outcome.losers)
     page.entries.push(Entry { round: @round, count: u32(outcome.won.size), kind: u32(kind) })
     page.bids.push(outcome.won)
   }
 
   prove @terms.market.has_risen_from(old @terms.market)
+  proof ceilings_rise(old @terms.market, @terms.market)
   prove every desk in @desks { desk.is_sound(@terms) } by { desk.stays_sound(old @terms, @terms) }
   page
+}
+
+fn list_prices(edit market: Market, lots: [Lot]) {
+  proved require lots.size == market.kinds.size
+  claim lists_prices(market, lots) and market.kinds == old market.kinds
+  claim every kind in lots.size..lanes { market.prices[kind] == (old market.prices)[kind] }
+
+  for kind, lot in lots { market.set_price(kind, lot.price) }
+}
+
+fn share_round(
+  edit desks: [Desk],
+  edit lots: [Lot],
+  terms: Terms,
+  bidders: [Ticket],
+  slice_size: Size,
+) -> List<Outcome> {
+  require bidders.size > 0, slice_size > 0
+  proved require desks.size == desk_count, every desk in desks { desk.is_sound(terms) }
+  proved require lots.size == terms.market.kinds.size, 1 <= terms.epsilon <= first_epsilon
+  proved require every kind, lot in lots {
+    lot.is_under([], ceiling(terms.market, kind)) and ceiling(terms.market, kind) <= max_price
+  }
+
+  claim every desk in desks { desk.is_sound(terms) }
+  claim result.size == lots.size
+  claim every kind, lot in lots {
+    lot.is_under([], ceiling(terms.market, kind))
+      and has_taken(
+        (old lots)[kind],
+        lot,
+        result[kind].losers.size,
+        terms.bids_for(kind, bidders).size,
+      )
+  }
+
+  var outcomes = List.filled(lots.size, Outcome {}), done = 0
+  batch = bidders.size.ceil_div(bidders.size.ceil_div(slice_size) * desk_count)
+  while done < bidders.size {
+    invariant 0 <= done <= bidders.size and every desk in desks { desk.is_sound(terms) }
+    invariant every kind, lot in lots {
+      lot.is_under(outcomes[kind].won, ceiling(terms.market, kind))
+        and has_taken(
+          (old lots)[kind],
+          lot,
+          outcomes[kind].losers.size,
+          terms.bids_for(kind, bidders[..done]).size,
+        )
+    }
+
+    slice = bidders[done..].first_items(desk_count * batch)
+    collect_slice(edit desks, terms, slice, batch)
+    proof bids_join_up(terms, bidders, done, done + slice.size)
+    done += slice.size
+    take_slice(edit lots, edit outcomes, desks, done == bidders.size, proof_only(terms.market))
+  }
+
+  outcomes
+}
+
+fn collect_slice(edit desks: [Desk], terms: Terms, bidders: [Ticket], batch: Size) {
+  proved require desks.size == desk_count, every desk in desks { desk.is_sound(terms) }
+  proved require bidders.size <= desk_count * batch, 1 <= terms.epsilon <= first_epsilon
+  claim every desk in desks { desk.is_sound(terms) }
+  claim every kind in 0..lanes {
+    desks.sum(desk => desk.bids[kind].size) == terms.bids_for(kind, bidders).size
+      and every desk in desks { are_fair(desk.bids[kind], terms.market, kind) }
+  }
+
+  desks.parallel_each((index, edit desk) => {
+    invariant every at in 0..desk_count { desks[at].is_sound(terms) }
+    invariant every kind in 0..lanes {
+      desks[..index].sum(done => done.bids[kind].size)
+          == terms.bids_for(kind, bidders[..min(index * batch, bidders.size)]).size
+        and every at in 0..index { are_fair(desks[at].bids[kind], terms.market, kind) }
+    }
+
+    (start, end) = (min(index * batch, bidders.size), min((index + 1) * batch, bidders.size))
+    proof bids_join_up(terms, bidders, start, end)
+    prove every kind in 0..lanes {
+      are_fair(terms.bids_for(kind, bidders[start..end]), terms.market, kind)
+    } by {
+      terms.bids_are_in_range(kind, bidders[start..end])
+    }
+
+    desk.collect_batch(terms, bidders[start..end])
+  })
+}
+
+fn take_slice(
+  edit lots: [Lot],
+  edit outcomes: [Outcome],
+  desks: [Desk],
+  is_last: Bool,
+  market: ProofOnly<Market>,
+) {
+  proved require outcomes.size == lots.size, lots.size <= lanes
+  proved require every kind, lot in lots {
+    lot.is_under(outcomes[kind].won, ceiling(market, kind))
+      and ceiling(market, kind) <= max_price
+      and every desk in desks { are_fair(desk.bids[kind], market, kind) }
+  }
+
+  claim every kind, lot in lots {
+    lost = outcomes[kind].losers.size - (old outcomes)[kind].losers.size
+    lot.is_under(outcomes[kind].won, ceiling(market, kind))
+      and has_taken((old lots)[kind], lot, lost, desks.sum(desk => desk.bids[kind].size))
+  }
+
+  parallel.each_index(lots.size, kind => {
+    invariant every at in 0..lots.size {
+      lost = outcomes[at].losers.size - (old outcomes)[at].losers.size
+      if at < kind {
+        lots[at].is_under(outcomes[at].won, ceiling(market, at))
+          and has_taken((old lots)[at], lots[at], lost, desks.sum(desk => desk.bids[at].size))
+      } else {
+        identical(lots[at], (old lots)[at]) and identical(outcomes[at], (old outcomes)[at])
+      }
+    }
+
+    take_from_desks(edit lots[kind], edit outcomes[kind], kind, desks, is_last, market)
+  })
+}
+
+fn take_from_desks(
+  edit lot: Lot,
+  edit outcome: Outcome,
+  kind: Size,
+  desks: [Desk],
+  is_last: Bool,
+  market: ProofOnly<Market>,
+) {
+  proved require kind < lanes, ceiling(market, kind) <= max_price
+  proved require lot.is_under(outcome.won, ceiling(market, kind))
+  proved require every desk in desks { are_fair(desk.bids[kind], market, kind) }
+  claim lot.is_under(outcome.won, ceiling(market, kind))
+  claim has_taken(
+    old lot,
+    lot,
+    outcome.losers.size - old outcome.losers.size,
+    desks.sum(desk => desk.bids[kind].size),
+  )
+
+  for at, desk in desks {
+    invariant lot.is_under(outcome.won, ceiling(market, kind))
+    invariant has_taken(
+      old lot,
+      lot,
+      outcome.losers.size - old outcome.losers.size,
+      desks[..at].sum(done => done.bids[kind].size),
+    )
+
+    lot.take_bids(desk.bids[kind], edit outcome.won, edit outcome.losers)
+  }
+
+  if is_last {
+    lot.end_round(edit outcome.won, 0)
+    lot.end_page(outcome.won)
+  }
 }

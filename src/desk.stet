@@ -4,10 +4,10 @@
 // hundreds of bids. So a desk remembers its last choice for each shade, for as long as that holds.
 part proofs/desk
 
-import ./ledger { Bid, bid_of }
+import ./ledger { Bid, amount_of, bid_of }
 import ./palette { Palette, Ticket }
 import ./tiles { Shades, max_cell_mismatch }
-import ./valuation { Choice, Market, Price, cost_scale, lanes }
+import ./valuation { Choice, Market, Price, cost_scale, lanes, max_cost, max_price }
 
 // A choice, and its rival's price at the time. Prices only rise during a phase, so the choice holds
 // until the rival's price changes or the chosen kind becomes the dearer of the two.
@@ -95,6 +95,38 @@ pub spec fn Terms.bids_for(self, kind: Int, bidders: [Ticket]) -> [Bid] {
     .map(ticket => bid_of(u32.of(@offer(ticket).1) else 0, ticket))
 }
 
+// A bid always beats its kind's price, and is never far above the lowest of the other prices.
+pub proof fn Terms.bids_are_in_range(self, kind: Int, bidders: [Ticket]) {
+  require 0 <= kind < lanes, 1 <= @epsilon <= max_price
+  claim kind < @market.kinds.size or @bids_for(kind, bidders).size == 0
+  claim every bid in @bids_for(kind, bidders) {
+    @market.prices[kind] < amount_of(bid) <= @market.lowest_but(kind) + max_cost + @epsilon
+  }
+
+  prove every ticket in bidders {
+    if @offer(ticket).0 == kind {
+      kind < @market.kinds.size
+        and @market.prices[kind]
+          < @offer(ticket).1
+          <= @market.lowest_but(kind) + max_cost + @epsilon
+    }
+  } by {
+    offer_is_in_range(self, kind, ticket)
+  }
+}
+
+pub spec fn Terms.bid_count(self, kinds: Int, bidders: [Ticket]) -> Int {
+  range_list(0, kinds).sum(kind => @bids_for(kind, bidders).size)
+}
+
+// No place bids twice in a round.
+pub proof fn Terms.bids_are_few(self, kinds: Int, bidders: [Ticket]) {
+  require kinds >= 0
+  claim @bid_count(kinds, bidders) == bidders.count(ticket => 0 <= @offer(ticket).0 < kinds)
+
+  if kinds > 0 { @bids_are_few(kinds - 1, bidders) }
+}
+
 pub spec fn Desk.is_sound(self, terms: Terms) -> Bool { are_sound(@quotes, terms) }
 
 pub spec fn Desk.quote_count(self) -> Int { @quotes.size }
@@ -128,11 +160,22 @@ pub inline fn Desk.collect(edit self, terms: Terms, bidders: [Ticket]) -> u64 {
     @bids[kind] == (old @bids)[kind] + terms.bids_for(kind, bidders)
   }
 
+  claim every kind in 0..lanes {
+    ((result >> kind) & 1 == 1) == (@bids[kind].size > (old @bids)[kind].size)
+  }
+
+  claim @bids.sum(bids => bids.size) == (old @bids).sum(bids => bids.size) + bidders.size
+
   edit quotes = @quotes[..]
   tag_mask = terms.palette.tag_mask()
   var wanted = u64(0), at = 0
   while at < bidders.size {
     invariant are_sound(quotes, terms)
+    invariant every kind in 0..lanes {
+      ((wanted >> kind) & 1 == 1) == (@bids[kind].size > (old @bids)[kind].size)
+    }
+
+    invariant @bids.sum(bids => bids.size) == (old @bids).sum(bids => bids.size) + at
     invariant every kind in 0..lanes {
       @bids[kind] == (old @bids)[kind] + terms.bids_for(kind, bidders[..at])
     }

@@ -14,6 +14,10 @@ pub type Levels {
 
 fn is_less(a: u32, b: u32) -> Bool { a < b }
 
+pub spec fn Levels.is_under(self, top: Int) -> Bool {
+  every amount in @amounts.items() { amount <= top }
+}
+
 pub fn Levels.new() -> Levels {
   Levels { slots: List.filled(16, Level {}), used: 0, amounts: Heap() }
 }
@@ -34,12 +38,21 @@ fn Levels.slot_for(self, amount: u32) -> Size {
 // Returns the places at an amount, which has to be above any that was removed. The caller has to
 // add one if there are none.
 pub inline fn Levels.at(edit self, amount: u32) -> edit List<u32> {
+  slot = @find_or_add(amount)
+  @slots[slot].places
+}
+
+inline fn Levels.find_or_add(edit self, amount: u32) -> Size {
+  claim every top: Int {
+    if (old self).is_under(top) and amount <= top { @is_under(top) }
+  }
+
   var slot = @home(amount)
   while @slots[slot].amount != amount {
     slot = if @slots[slot].amount == unused { @add(amount) } else { @after(slot) }
   }
 
-  @slots[slot].places
+  slot
 }
 
 fn Levels.add(edit self, amount: u32) -> Size {
@@ -62,6 +75,10 @@ fn Levels.rebuild(edit self) {
 }
 
 pub fn Levels.remove_lowest(edit self) -> (u32, List<u32>) {
+  claim every top: Int {
+    if (old self).is_under(top) { @is_under(top) and result.0 <= top }
+  }
+
   amount = @amounts.pop(is_less) else panic("no bid is held")
   slot = @slot_for(amount)
   (amount, @slots[slot].places.take())

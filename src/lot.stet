@@ -11,14 +11,14 @@ import ./ledger { Bid, amount_of, bid_of, place_of, rank_of }
 import ./levels { Levels }
 import ./merging { sort_latest_first }
 import ./palette { Ticket }
-import ./valuation { Price }
+import ./valuation { Price, max_price }
 
 // Where this many bids in a row go the same way, they're handled as a vector.
 const block = 8
 const filing_block = 16
 
 pub type Lot {
-  free: Size = 0,
+  pub readonly free: Size = 0,
   pub readonly price: Price = 0,
   // Once no copy is free, these places hold one at the price, with the weakest first. Those before
   // `outbid` have lost theirs.
@@ -33,11 +33,21 @@ pub type Lot {
 
 fn is_later(a: Ticket, b: Ticket) -> Bool { a > b }
 
+pub spec fn are_under(bids: [Bid], top: Int) -> Bool {
+  every bid in bids { amount_of(bid) <= top }
+}
+
+// Neither the price nor any bid that could become the price is above `top`.
+pub spec fn Lot.is_under(self, won: [Bid], top: Int) -> Bool {
+  @price <= top and @levels.is_under(top) and are_under(won, top)
+}
+
 pub fn Lot.new() -> Lot { Lot {} }
 
 // Takes every copy back.
 pub fn Lot.restock(edit self, copies: Size, price: Price) {
   require copies > 0
+  claim @free == copies and @price == price and @is_under([], price)
 
   (@free, @price, @lowest, @outbid) = (copies, price, [], 0)
   @levels.clear()
@@ -51,6 +61,8 @@ pub fn Lot.each_holder(self, visit: fn(Ticket)) {
 // Settles a round's bids, which are the last `count` of `won`, if that leaves the price as it is.
 // They then all win, and as many of the weakest holders lose.
 pub inline fn Lot.try_exchange(edit self, count: Size, edit losers: List<Ticket>) -> Bool {
+  claim losers.size == old losers.size + if result { count } else { 0 }
+
   start = @outbid
   left = @lowest.size - start
   if count <= block and block < left {
@@ -72,7 +84,12 @@ pub inline fn Lot.try_exchange(edit self, count: Size, edit losers: List<Ticket>
 // copy is free, each adds one place to `losers`: the weakest holder, or the bidder if it's weaker
 // still. Each bid that gets a copy is added to `won`.
 pub simd fn Lot.take_bids(edit self, bids: [Bid], edit won: List<Bid>, edit losers: List<Ticket>) {
-  claim @price >= old @price
+  proved require @is_under(won, max_price) and are_under(bids, max_price)
+  claim @price >= old @price and @free <= old @free and (@free == 0 or @price == old @price)
+  claim losers.size - old losers.size == bids.size - (old @free - @free)
+  claim every top: Int {
+    if (old self).is_under(old won, top) and are_under(bids, top) { @is_under(won, top) }
+  }
 
   var rest = bids
   if @free > 0 {
@@ -87,6 +104,10 @@ pub simd fn Lot.take_bids(edit self, bids: [Bid], edit won: List<Bid>, edit lose
   losers.grow_by(rest.size, 0)
   var done = 0
   while done < rest.size {
+    invariant every top: Int {
+      if (old self).is_under(old won, top) and are_under(bids, top) { @is_under(won, top) }
+    }
+
     edit lost = losers[first_loser + done..]
     if @late.is_empty() {
       (taken, outbid) =
@@ -114,6 +135,9 @@ inline fn outbid_in_order(
   edit losers: [Ticket],
 ) -> (Size, Size) {
   require losers.size == bids.size
+  claim every top: Int {
+    if are_under(old won, top) and are_under(bids, top) { are_under(won, top) }
+  }
 
   var at = 0, outbid = 0
   while at < bids.size and outbid < holders.size {
@@ -173,6 +197,10 @@ inline fn Lot.outbid_with_late(
   edit won: List<Bid>,
   edit losers: [Ticket],
 ) -> Size {
+  claim every top: Int {
+    if are_under(old won, top) and are_under(bids, top) { are_under(won, top) }
+  }
+
   var weakest = @weakest(), at = 0
   while at < bids.size {
     limit = rank_of(bid_of(@price, weakest))
@@ -205,6 +233,11 @@ fn Lot.weakest(self) -> Ticket { max(@lowest.get(@outbid) else 0, @late.peek() e
 
 // Of the round's bids, which are `won[start..]`, keeps those that still hold a copy.
 pub simd fn Lot.end_round(edit self, edit won: List<Bid>, start: Size) {
+  claim @price == old @price and @free == old @free
+  claim every top: Int {
+    if (old self).is_under(old won, top) { @is_under(won, top) }
+  }
+
   if @free > 0 { return }
   if not @late.is_empty() { @sort_in_late() }
   limit = rank_of(bid_of(@price, @lowest[@outbid]))
@@ -224,12 +257,21 @@ pub simd fn Lot.end_round(edit self, edit won: List<Bid>, start: Size) {
 
 // After this, `won` has to start again from empty.
 pub fn Lot.end_page(edit self, won: [Bid]) {
+  claim @price == old @price and @free == old @free
+  claim every top: Int {
+    if (old self).is_under(won, top) { @is_under([], top) }
+  }
+
   @file(won)
   @filed = 0
 }
 
 // Adds the places of the bids that haven't been filed yet to their levels.
 simd fn Lot.file(edit self, won: [Bid]) {
+  claim every top: Int {
+    if (old self).is_under(won, top) { @is_under(won, top) }
+  }
+
   var at = replace(edit @filed, won.size)
   while at < won.size {
     amount = amount_of(won[at])
@@ -261,13 +303,20 @@ simd fn Lot.file(edit self, won: [Bid]) {
 }
 
 fn Lot.open_lowest_level(edit self, won: [Bid]) {
+  proved require @is_under(won, max_price)
   claim @price > old @price
+  claim every top: Int {
+    if (old self).is_under(won, top) { @is_under(won, top) }
+  }
 
   @file(won)
   (amount, places) = @levels.remove_lowest()
 
   // The desks' quotes, and the auction's coming to an end, both rest on this.
   if amount <= @price { panic("a lot's price didn't rise") }
+
+  // So the amount always fits a Price.
+  prove amount <= max_price
   (@price, @lowest, @outbid) = (amount, places, 0)
   sort_latest_first(edit @lowest)
 }

@@ -1,12 +1,14 @@
 // What each kind of tile would cost a place, counting both its mismatch and its price.
 part proofs/valuation
 
-import ./tiles { Shades, Tile, cell_mismatch, mismatch, tiles_per_set }
+import ./tiles { Shades, Tile, cell_mismatch, max_cell_mismatch, mismatch, tiles_per_set }
 
 // The auction ends with every place within 1 of its best choice. A trade that improved on that
 // would pass tiles around a ring of at most 55 kinds, and so gain at most 55. Costs are mismatches
 // times 56, so any real gain would be at least 56, and there is none.
 pub const cost_scale = tiles_per_set + 1
+
+pub const max_cost = cost_scale * 2 * max_cell_mismatch
 
 // An auction's prices stay below this. See `Auction.start_phase`.
 pub const max_price = 1 << 29
@@ -88,6 +90,24 @@ pub spec fn Market.are_best_two(self, shades: Shades, kind: Int, rival: Int) -> 
 
 pub spec fn Market.has_risen_from(self, earlier: Market) -> Bool {
   @kinds == earlier.kinds and every kind in 0..lanes { @prices[kind] >= earlier.prices[kind] }
+}
+
+// The lowest price of any other kind.
+pub spec fn Market.lowest_but(self, kind: Int) -> Int {
+  opaque
+
+  claim every other in 0..@kinds.size { other == kind or result <= @prices[other] }
+  claim any other in 0..@kinds.size { other != kind and result == @prices[other] }
+
+  var at = if kind == 0 { 1 } else { 0 }
+  for other in 0..@kinds.size {
+    invariant 0 <= at < @kinds.size and at != kind
+    invariant every done in 0..other { done == kind or @prices[at] <= @prices[done] }
+
+    if other != kind and @prices[other] < @prices[at] { at = other }
+  }
+
+  @prices[at]
 }
 
 // Every price starts at 0.

@@ -25,3 +25,11 @@ proof fn one_more_bidder(terms: Terms, bidders: [Ticket], at: Int) {
         + if kind == chosen { [bid_of(u32.of(amount) else 0, bidders[at])] } else { [] }
   }
 }
+
+proof fn offer_is_in_range(terms: Terms, kind: Int, ticket: Ticket) {
+  require 0 <= kind < lanes, terms.offer(ticket).0 == kind
+  claim kind < terms.market.kinds.size
+  claim terms.market.prices[kind]
+    <= terms.offer(ticket).1 - terms.epsilon
+    <= terms.market.lowest_but(kind) + max_cost
+}
