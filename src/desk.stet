@@ -153,6 +153,8 @@ pub fn Desk.start_phase(edit self) {
 // Adds each bid to its kind's list, and returns a bit for each kind that got any.
 pub inline fn Desk.collect(edit self, terms: Terms, bidders: [Ticket]) -> u64 {
   proved require @is_sound(terms)
+  claim terminates
+  claim bidders.size == 0 or 0 <= terms.offer(bidders[0]).0 < terms.market.kinds.size
   claim @is_sound(terms)
 
   // What the desk remembers makes no difference to any bid.
@@ -170,7 +172,9 @@ pub inline fn Desk.collect(edit self, terms: Terms, bidders: [Ticket]) -> u64 {
   tag_mask = terms.palette.tag_mask()
   var wanted = u64(0), at = 0
   while at < bidders.size {
+    decreases bidders.size - at
     invariant are_sound(quotes, terms)
+    invariant at == 0 or 0 <= terms.offer(bidders[0]).0 < terms.market.kinds.size
     invariant every kind in 0..lanes {
       ((wanted >> kind) & 1 == 1) == (@bids[kind].size > (old @bids)[kind].size)
     }
@@ -225,6 +229,7 @@ fn requote(edit quotes: [Quote], terms: Terms, ticket: Ticket) -> Quote {
 // Replaces the desk's bids with those of a batch.
 pub fn Desk.collect_batch(edit self, terms: Terms, bidders: [Ticket]) {
   proved require @is_sound(terms)
+  claim bidders.size == 0 or 0 <= terms.offer(bidders[0]).0 < terms.market.kinds.size
   claim @is_sound(terms)
   claim every kind in 0..lanes { @bids[kind] == terms.bids_for(kind, bidders) }
 

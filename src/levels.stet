@@ -6,11 +6,14 @@ const unused = 0
 data Level { amount: u32 = unused, places: List<u32> = [] }
 
 pub type Levels {
-  // The size is a power of two. A removed level keeps its slot until the table is rebuilt.
+  // A removed level keeps its slot until the table is rebuilt.
   slots: List<Level>,
   used: Size,
   amounts: Heap<u32>,
 }
+  // The size is a power of two, and some slot is unused, so every search comes to an end.
+  claim @slots.size >= 16 and @slots.size & (@slots.size - 1) == 0
+  claim @slots.count(level => level.amount != unused) <= @used < @slots.size
 
 fn is_less(a: u32, b: u32) -> Bool { a < b }
 
@@ -26,11 +29,29 @@ fn Levels.home(self, amount: u32) -> Size {
   Int((u64(amount *% 0x9e37_79b9) * u64(@slots.size)) >> 32)
 }
 
-fn Levels.after(self, slot: Size) -> Size { (slot + 1) & (@slots.size - 1) }
+fn Levels.after(self, slot: Size) -> Size {
+  claim if slot < @slots.size {
+    result == if slot + 1 == @slots.size { 0 } else { slot + 1 }
+  }
+
+  (slot + 1) & (@slots.size - 1)
+}
+
+// How far a search from this slot could have to go.
+spec fn Levels.steps_left(self, slot: Int) -> Int {
+  gap = @slots.find_where(level => level.amount == unused) else 0
+  if slot <= gap { gap - slot } else { gap + @slots.size - slot }
+}
 
 fn Levels.slot_for(self, amount: u32) -> Size {
+  claim terminates
+
   var slot = @home(amount)
-  while @slots[slot].amount != amount and @slots[slot].amount != unused { slot = @after(slot) }
+  while @slots[slot].amount != amount and @slots[slot].amount != unused {
+    decreases @steps_left(slot)
+
+    slot = @after(slot)
+  }
 
   slot
 }
@@ -43,13 +64,17 @@ pub inline fn Levels.at(edit self, amount: u32) -> edit List<u32> {
 }
 
 inline fn Levels.find_or_add(edit self, amount: u32) -> Size {
+  claim terminates
   claim every top: Int {
     if (old self).is_under(top) and amount <= top { @is_under(top) }
   }
 
   var slot = @home(amount)
   while @slots[slot].amount != amount {
-    slot = if @slots[slot].amount == unused { @add(amount) } else { @after(slot) }
+    decreases @steps_left(slot)
+
+    if @slots[slot].amount == unused { return @add(amount) }
+    slot = @after(slot)
   }
 
   slot
@@ -65,9 +90,14 @@ fn Levels.add(edit self, amount: u32) -> Size {
 }
 
 fn Levels.rebuild(edit self) {
-  @used = @amounts.size
+  claim 2 * @used < @slots.size and identical(@amounts, old @amounts)
+
+  @used = @slots.count(level => not level.places.is_empty())
   size = max(@slots.size, 1 << (3 * @used).bit_width())
-  for level in take replace(edit @slots, List.filled(size, Level {})) {
+  for at, level in take replace(edit @slots, List.filled(size, Level {})) {
+    invariant @slots.count(filled => filled.amount != unused)
+      <= (old @slots)[..at].count(kept => not kept.places.is_empty())
+
     if level.places.is_empty() { continue }
     slot = @slot_for(level.amount)
     @slots[slot] = level

@@ -37,9 +37,23 @@ pub spec fn are_under(bids: [Bid], top: Int) -> Bool {
   every bid in bids { amount_of(bid) <= top }
 }
 
+spec fn beats(bids: [Bid], price: Int) -> Bool {
+  bids.first() is some(bid) and amount_of(bid) > price
+}
+
 // Neither the price nor any bid that could become the price is above `top`.
 pub spec fn Lot.is_under(self, won: [Bid], top: Int) -> Bool {
   @price <= top and @levels.is_under(top) and are_under(won, top)
+}
+
+spec fn Lot.holders_at_price(self) -> Int { max(@lowest.size - @outbid, 0) + @late.size }
+
+// A bid that beats the price takes a free copy, or raises the price, or leaves one holder fewer at
+// the price. Each of those lowers this number, and nothing in a phase raises it.
+pub spec fn Lot.work_left(self) -> Int {
+  claim result >= 0
+
+  (@free << 120) + ((max_price - @price) << 60) + @holders_at_price()
 }
 
 pub fn Lot.new() -> Lot { Lot {} }
@@ -62,6 +76,7 @@ pub fn Lot.each_holder(self, visit: fn(Ticket)) {
 // They then all win, and as many of the weakest holders lose.
 pub inline fn Lot.try_exchange(edit self, count: Size, edit losers: List<Ticket>) -> Bool {
   claim losers.size == old losers.size + if result { count } else { 0 }
+  claim @work_left() == old @work_left() - if result { count } else { 0 }
 
   start = @outbid
   left = @lowest.size - start
@@ -85,6 +100,8 @@ pub inline fn Lot.try_exchange(edit self, count: Size, edit losers: List<Ticket>
 // still. Each bid that gets a copy is added to `won`.
 pub simd fn Lot.take_bids(edit self, bids: [Bid], edit won: List<Bid>, edit losers: List<Ticket>) {
   proved require @is_under(won, max_price) and are_under(bids, max_price)
+  claim terminates
+  claim @work_left() + Int(beats(bids, old @price)) <= old @work_left()
   claim @price >= old @price and @free <= old @free and (@free == 0 or @price == old @price)
   claim losers.size - old losers.size == bids.size - (old @free - @free)
   claim every top: Int {
@@ -104,6 +121,11 @@ pub simd fn Lot.take_bids(edit self, bids: [Bid], edit won: List<Bid>, edit lose
   losers.grow_by(rest.size, 0)
   var done = 0
   while done < rest.size {
+    decreases (rest.size - done, @work_left())
+    invariant @work_left() <= old @work_left()
+    invariant @work_left() < old @work_left()
+      or not beats(bids, old @price)
+      or (done == 0 and rest == bids and @price == old @price)
     invariant every top: Int {
       if (old self).is_under(old won, top) and are_under(bids, top) { @is_under(won, top) }
     }
@@ -135,6 +157,9 @@ inline fn outbid_in_order(
   edit losers: [Ticket],
 ) -> (Size, Size) {
   require losers.size == bids.size
+  claim terminates
+  claim result.0 <= bids.size and result.1 <= holders.size
+  claim if holders.size > 0 and beats(bids, price) { result.1 > 0 }
   claim every top: Int {
     if are_under(old won, top) and are_under(bids, top) { are_under(won, top) }
   }
@@ -197,12 +222,19 @@ inline fn Lot.outbid_with_late(
   edit won: List<Bid>,
   edit losers: [Ticket],
 ) -> Size {
+  proved require bids.size > 0 and @holders_at_price() > 0
+  claim terminates
+  claim 0 < result <= bids.size
+  claim @holders_at_price() + Int(beats(bids, @price)) <= old @holders_at_price()
   claim every top: Int {
     if are_under(old won, top) and are_under(bids, top) { are_under(won, top) }
   }
 
   var weakest = @weakest(), at = 0
   while at < bids.size {
+    invariant @holders_at_price() > 0 and weakest == @weakest()
+    invariant @holders_at_price() + Int(at > 0 and beats(bids, @price)) <= old @holders_at_price()
+
     limit = rank_of(bid_of(@price, weakest))
     if at + block <= bids.size and count_below(bids[at..at + block], limit) == block {
       for lane in 0..block { losers[at + lane] = place_of(bids[at + lane]) }
@@ -233,7 +265,8 @@ fn Lot.weakest(self) -> Ticket { max(@lowest.get(@outbid) else 0, @late.peek() e
 
 // Of the round's bids, which are `won[start..]`, keeps those that still hold a copy.
 pub simd fn Lot.end_round(edit self, edit won: List<Bid>, start: Size) {
-  claim @price == old @price and @free == old @free
+  claim terminates
+  claim @price == old @price and @free == old @free and @work_left() == old @work_left()
   claim every top: Int {
     if (old self).is_under(old won, top) { @is_under(won, top) }
   }
@@ -257,7 +290,7 @@ pub simd fn Lot.end_round(edit self, edit won: List<Bid>, start: Size) {
 
 // After this, `won` has to start again from empty.
 pub fn Lot.end_page(edit self, won: [Bid]) {
-  claim @price == old @price and @free == old @free
+  claim @price == old @price and @free == old @free and @work_left() == old @work_left()
   claim every top: Int {
     if (old self).is_under(won, top) { @is_under([], top) }
   }
@@ -268,12 +301,15 @@ pub fn Lot.end_page(edit self, won: [Bid]) {
 
 // Adds the places of the bids that haven't been filed yet to their levels.
 simd fn Lot.file(edit self, won: [Bid]) {
+  claim terminates
   claim every top: Int {
     if (old self).is_under(won, top) { @is_under(won, top) }
   }
 
   var at = replace(edit @filed, won.size)
   while at < won.size {
+    decreases won.size - at
+
     amount = amount_of(won[at])
     if amount == @price {
       at += 1  // It's in the lowest level already.
@@ -288,11 +324,16 @@ simd fn Lot.file(edit self, won: [Bid]) {
     }
 
     // A whole block is copied, and then cut off where the amount changes.
+    spec first = at
     loop {
+      decreases won.size - at
+      invariant at >= first and at + filing_block <= won.size
+
       var places = [u32(0); filing_block], amounts = [u32(0); filing_block]
       for lane in 0..filing_block { places[lane] = place_of(won[at + lane]) }
       for lane in 0..filing_block { amounts[lane] = amount_of(won[at + lane]) }
       count = masks.bitmask_x16(lane => amounts[lane] != amount).trailing_zeros()
+      prove count > 0 or at > first
       size = level.size + count
       level.extend(places)
       level.truncate(size)

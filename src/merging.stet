@@ -12,6 +12,8 @@ type Row = [u32; width]
 const shortest_run = 32
 
 pub fn sort_latest_first(edit places: [u32]) {
+  claim terminates
+
   if places.size <= 2 * shortest_run { return sort_from_scratch(edit places) }
 
   // Each of these starts a sorted run, which is longer than the next.
