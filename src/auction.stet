@@ -65,6 +65,7 @@ spec fn Auction.is_between_phases(self) -> Bool {
   lists_prices(@terms.market, @lots)
     and 1 <= @terms.epsilon <= first_epsilon
     and @copies * @lots.size == @terms.palette.place_count()
+    and @terms.palette.place_count() > 0
     and @desks.size == desk_count
     and (every bids in @desks[0].bids { bids.size == 0 })
     and every kind, lot in @lots { lot.is_under([], ceiling(@terms.market, kind)) }
@@ -72,6 +73,13 @@ spec fn Auction.is_between_phases(self) -> Bool {
 
 spec fn lists_prices(market: Market, lots: [Lot]) -> Bool {
   lots.size == market.kinds.size and every kind, lot in lots { market.prices[kind] == lot.price }
+}
+
+// Every round lowers this, so a phase can't go on for ever.
+spec fn work_left(lots: [Lot]) -> Int {
+  claim result >= 0
+
+  lots.sum(lot => lot.work_left())
 }
 
 // No bid for a kind is above this, so no two prices are ever more than `most_apart` apart.
@@ -101,6 +109,9 @@ pub fn assign<Log: Owned>(
   auction.start_phase()
   var played = auction.play()
   while played is some(page) {
+    // The auction ends. `claim terminates` can't cover a parallel loop that has guards, so it's on
+    // the work that each thread does, and the two loops around that say what they use up.
+    decreases (Int(played is not none), auction.terms.epsilon, work_left(auction.lots))
     invariant auction.is_sound()
 
     (next, _) = parallel.both_complete(() => auction.play(), () => record(edit log, page))
@@ -120,6 +131,9 @@ pub fn assign<Log: Owned>(
 fn Auction.play(edit self) -> Page? {
   proved require @is_sound()
   claim @is_sound()
+  claim result is none
+    or @terms.epsilon < old @terms.epsilon
+    or (@terms.epsilon == old @terms.epsilon and work_left(@lots) < work_left(old @lots))
 
   if @unfilled.is_empty() {
     if @terms.epsilon == 1 { return none }
@@ -135,7 +149,8 @@ fn Auction.play(edit self) -> Page? {
 fn Auction.start_phase(edit self) {
   proved require @is_between_phases()
   proved require every desk in @desks { desk.quote_count() == @terms.palette.shades.size }
-  claim @is_sound()
+  claim terminates
+  claim @is_sound() and @unfilled.size == @terms.palette.place_count()
 
   lowest = @terms.market.prices[..@lots.size].min() else panic("there are no kinds")
   for kind, edit lot in @lots {
@@ -162,13 +177,17 @@ fn Auction.start_phase(edit self) {
 
 // Plays until the phase ends or a page is full. The first desk's lists become the page's.
 simd fn Auction.play_rounds_alone(edit self) -> Page {
-  proved require @is_sound()
-  claim @is_sound()
+  proved require @is_sound() and @unfilled.size > 0
+  claim terminates
+  claim @is_sound() and work_left(@lots) < work_left(old @lots)
 
   edit desk = @desks[0]
   edit lots = @lots[..]
   var entries = List<Entry>(), losers = List<Ticket>(), settled = [Size(0); lanes], bid_count = 0
   while not @unfilled.is_empty() and bid_count < @batching.page {
+    decreases @batching.page - bid_count
+    invariant work_left(lots) < work_left(old @lots)
+      or (bid_count == 0 and @unfilled.size > 0 and work_left(lots) == work_left(old @lots))
     invariant desk.is_sound(@terms) and @terms.market.has_risen_from(old @terms.market)
     invariant are_in_range(lots, desk.bids, @terms.market) and lists_prices(@terms.market, lots)
     invariant lots.sum(lot => lot.free) >= @unfilled.size and losers.size == 0
@@ -187,7 +206,18 @@ simd fn Auction.play_rounds_alone(edit self) -> Page {
     @round += 1
     bid_count += @unfilled.size
     var wanted = desk.collect(@terms, @unfilled)
+    spec (work, all_wanted) = (work_left(lots), wanted)
+    prove wanted != 0 by {
+      prove opening.bids_for(opening.offer(@unfilled[0]).0, @unfilled).size > 0
+    }
+
     while wanted != 0 {
+      decreases wanted
+      invariant work_left(lots) < work or (wanted == all_wanted and work_left(lots) == work)
+      invariant every kind, lot in lots {
+        if desk.bids[kind].get(settled[kind]) is some(bid) { amount_of(bid) > lot.price }
+      }
+
       invariant desk.is_sound(opening) and @terms.market.has_risen_from(opening.market)
       invariant are_in_range(lots, desk.bids, opening.market) and lists_prices(@terms.market, lots)
       invariant lots.sum(lot => lot.free)
@@ -231,10 +261,10 @@ inline fn settle(
   edit market: Market,
 ) {
   proved require kind < lanes and market.prices[kind] == lot.price and lot.is_under(won, max_price)
-  proved require start <= won.size
+  proved require start < won.size and amount_of(won[start]) > lot.price
   claim market.kinds == old market.kinds
   claim market.prices[..] == (old market.prices).with_item_at(kind, lot.price)
-  claim has_taken(old lot, lot, losers.size - old losers.size, old won.size - start)
+  claim has_taken(old lot, lot, losers.size - old losers.size, old won.size - start, old lot.price)
   claim every top: Int {
     if (old lot).is_under(old won, top) { lot.is_under(won, top) }
   }
@@ -261,6 +291,7 @@ fn end_page(
   }
 
   claim lots.sum(lot => lot.free) == (old lots).sum(lot => lot.free)
+    and work_left(lots) == work_left(old lots)
 
   var page = List<List<Bid>>()
   for kind, edit lot in lots {
@@ -271,6 +302,7 @@ fn end_page(
     invariant every at in 0..lots.size {
       lots[at].price == (old lots)[at].price
         and lots[at].free == (old lots)[at].free
+        and lots[at].work_left() == (old lots)[at].work_left()
         and lots[at].is_under(won[at], ceiling(market, at))
     }
 
@@ -278,19 +310,24 @@ fn end_page(
     page.push(won[kind].take())
   }
 
-  proof frees_add_up(old lots, lots)
+  proof lots_add_up(old lots, lots)
   page
 }
 
 // The desks work out a slice of the bids side by side, and then the lots take them side by side.
 fn Auction.play_shared_round(edit self) -> Page {
   proved require @is_sound() and @unfilled.size > 0
-  claim @is_sound()
+  claim @is_sound() and work_left(@lots) < work_left(old @lots)
 
   proof ceilings_are_in_range(@terms.market, @lots)
   @round += 1
   outcomes = share_round(edit @desks, edit @lots, @terms, @unfilled, @batching.slice)
   proof losers_are_few(old @lots, @lots, outcomes, @terms, @unfilled)
+  prove work_left(@lots) < work_left(old @lots) by {
+    kind = @terms.offer(@unfilled[0]).0
+    prove @terms.bids_for(kind, @unfilled).size > 0
+    work_falls(old @lots, @lots, kind)
+  }
 
   // Rounds on one thread start from empty lists.
   for edit bids in @desks[0].bids { bids.clear() }
@@ -336,7 +373,7 @@ fn share_round(
   }
 
   claim every desk in desks { desk.is_sound(terms) }
-  claim result.size == lots.size
+  claim result.size == lots.size and 0 <= terms.offer(bidders[0]).0 < lots.size
   claim every kind, lot in lots {
     lot.is_under([], ceiling(terms.market, kind))
       and has_taken(
@@ -344,12 +381,16 @@ fn share_round(
         lot,
         result[kind].losers.size,
         terms.bids_for(kind, bidders).size,
+        terms.market.prices[kind],
       )
   }
 
   var outcomes = List.filled(lots.size, Outcome {}), done = 0
   batch = bidders.size.ceil_div(bidders.size.ceil_div(slice_size) * desk_count)
   while done < bidders.size {
+    // Every slice has some bidders.
+    decreases bidders.size - done
+    invariant done == 0 or 0 <= terms.offer(bidders[0]).0 < lots.size
     invariant 0 <= done <= bidders.size and every desk in desks { desk.is_sound(terms) }
     invariant every kind, lot in lots {
       lot.is_under(outcomes[kind].won, ceiling(terms.market, kind))
@@ -358,6 +399,7 @@ fn share_round(
           lot,
           outcomes[kind].losers.size,
           terms.bids_for(kind, bidders[..done]).size,
+          terms.market.prices[kind],
         )
     }
 
@@ -374,6 +416,7 @@ fn share_round(
 fn collect_slice(edit desks: [Desk], terms: Terms, bidders: [Ticket], batch: Size) {
   proved require desks.size == desk_count, every desk in desks { desk.is_sound(terms) }
   proved require bidders.size <= desk_count * batch, 1 <= terms.epsilon <= first_epsilon
+  claim bidders.size == 0 or 0 <= terms.offer(bidders[0]).0 < terms.market.kinds.size
   claim every desk in desks { desk.is_sound(terms) }
   claim every kind in 0..lanes {
     desks.sum(desk => desk.bids[kind].size) == terms.bids_for(kind, bidders).size
@@ -381,6 +424,9 @@ fn collect_slice(edit desks: [Desk], terms: Terms, bidders: [Ticket], batch: Siz
   }
 
   desks.parallel_each((index, edit desk) => {
+    invariant index == 0
+      or bidders.size == 0
+      or 0 <= terms.offer(bidders[0]).0 < terms.market.kinds.size
     invariant every at in 0..desk_count { desks[at].is_sound(terms) }
     invariant every kind in 0..lanes {
       desks[..index].sum(done => done.bids[kind].size)
@@ -417,7 +463,13 @@ fn take_slice(
   claim every kind, lot in lots {
     lost = outcomes[kind].losers.size - (old outcomes)[kind].losers.size
     lot.is_under(outcomes[kind].won, ceiling(market, kind))
-      and has_taken((old lots)[kind], lot, lost, desks.sum(desk => desk.bids[kind].size))
+      and has_taken(
+        (old lots)[kind],
+        lot,
+        lost,
+        desks.sum(desk => desk.bids[kind].size),
+        market.prices[kind],
+      )
   }
 
   parallel.each_index(lots.size, kind => {
@@ -425,7 +477,13 @@ fn take_slice(
       lost = outcomes[at].losers.size - (old outcomes)[at].losers.size
       if at < kind {
         lots[at].is_under(outcomes[at].won, ceiling(market, at))
-          and has_taken((old lots)[at], lots[at], lost, desks.sum(desk => desk.bids[at].size))
+          and has_taken(
+            (old lots)[at],
+            lots[at],
+            lost,
+            desks.sum(desk => desk.bids[at].size),
+            market.prices[at],
+          )
       } else {
         identical(lots[at], (old lots)[at]) and identical(outcomes[at], (old outcomes)[at])
       }
@@ -446,12 +504,14 @@ fn take_from_desks(
   proved require kind < lanes, ceiling(market, kind) <= max_price
   proved require lot.is_under(outcome.won, ceiling(market, kind))
   proved require every desk in desks { are_fair(desk.bids[kind], market, kind) }
+  claim terminates
   claim lot.is_under(outcome.won, ceiling(market, kind))
   claim has_taken(
     old lot,
     lot,
     outcome.losers.size - old outcome.losers.size,
     desks.sum(desk => desk.bids[kind].size),
+    market.prices[kind],
   )
 
   for at, desk in desks {
@@ -461,6 +521,7 @@ fn take_from_desks(
       lot,
       outcome.losers.size - old outcome.losers.size,
       desks[..at].sum(done => done.bids[kind].size),
+      market.prices[kind],
     )
 
     lot.take_bids(desk.bids[kind], edit outcome.won, edit outcome.losers)

@@ -229,6 +229,7 @@ fn requote(edit quotes: [Quote], terms: Terms, ticket: Ticket) -> Quote {
 // Replaces the desk's bids with those of a batch.
 pub fn Desk.collect_batch(edit self, terms: Terms, bidders: [Ticket]) {
   proved require @is_sound(terms)
+  claim terminates
   claim bidders.size == 0 or 0 <= terms.offer(bidders[0]).0 < terms.market.kinds.size
   claim @is_sound(terms)
   claim every kind in 0..lanes { @bids[kind] == terms.bids_for(kind, bidders) }

@@ -39,6 +39,8 @@ pub data Bidding { rounds: Int = 0, wins: Int = 0, fingerprint: u64 = 0 }
 
 // Each step of the hash waits for the last, so this can't be shared among threads.
 pub fn Bidding.record(edit self, page: Page) {
+  claim terminates
+
   var fingerprint = @fingerprint, unread = page.bids.map(bids => bids[..])
   for entry in page.entries {
     heading = (u64(entry.round) << 8) | u64(entry.kind)

@@ -102,7 +102,8 @@ pub simd fn Lot.take_bids(edit self, bids: [Bid], edit won: List<Bid>, edit lose
   proved require @is_under(won, max_price) and are_under(bids, max_price)
   claim terminates
   claim @work_left() + Int(beats(bids, old @price)) <= old @work_left()
-  claim @price >= old @price and @free <= old @free and (@free == 0 or @price == old @price)
+  claim @price >= old @price and @free <= old @free
+  claim @price == old @price or (@free == 0 and bids.size > 0)
   claim losers.size - old losers.size == bids.size - (old @free - @free)
   claim every top: Int {
     if (old self).is_under(old won, top) and are_under(bids, top) { @is_under(won, top) }

@@ -1,4 +1,4 @@
-// Why the prices stay in range.
+// Why the prices stay in range, and the auction comes to an end.
 part of auction
 
 // While a place has no tile, some kind has a free copy and its opening price, which is at most
@@ -24,9 +24,14 @@ proof fn sizes_add_up(lists: [List<Bid>], sizes: [Size]) {
   claim lists.sum(bids => bids.size) == sizes.sum()
 }
 
-proof fn frees_add_up(earlier: [Lot], later: [Lot]) {
-  require earlier.size == later.size, every at, lot in later { earlier[at].free == lot.free }
+proof fn lots_add_up(earlier: [Lot], later: [Lot]) {
+  require earlier.size == later.size,
+    every at, lot in later {
+      earlier[at].free == lot.free and earlier[at].work_left() == lot.work_left()
+    }
+
   claim earlier.sum(lot => lot.free) == later.sum(lot => lot.free)
+    and work_left(earlier) == work_left(later)
 }
 
 // Each of these bids beats its kind's price, and isn't above its ceiling.
@@ -57,11 +62,13 @@ spec fn are_waiting(
 }
 
 // Each bid either took a free copy or left one place without a tile, and the price stayed put
-// unless the last free copy went.
-spec fn has_taken(before: Lot, after: Lot, losers: Int, bids: Int) -> Bool {
+// unless the last free copy went. The bids were all above the price `beaten`.
+spec fn has_taken(before: Lot, after: Lot, losers: Int, bids: Int, beaten: Int) -> Bool {
   losers + before.free - after.free == bids
     and after.price >= before.price
     and (after.free == 0 or (before.free > 0 and after.price == before.price))
+    and (bids > 0 or after.price == before.price)
+    and after.work_left() + Int(bids > 0 and before.price == beaten) <= before.work_left()
 }
 
 proof fn bids_join_up(terms: Terms, bidders: [Ticket], start: Int, end: Int) {
@@ -82,7 +89,13 @@ proof fn losers_are_few(
 ) {
   require after.size == before.size, outcomes.size == before.size
   require every kind, lot in after {
-    has_taken(before[kind], lot, outcomes[kind].losers.size, terms.bids_for(kind, bidders).size)
+    has_taken(
+      before[kind],
+      lot,
+      outcomes[kind].losers.size,
+      terms.bids_for(kind, bidders).size,
+      before[kind].price,
+    )
   }
 
   claim outcomes.sum(outcome => outcome.losers.size)
@@ -97,4 +110,15 @@ proof fn losers_are_few(
         - after[..count].sum(lot => lot.free)
       == terms.bid_count(count, bidders)
   }
+}
+
+proof fn work_falls(before: [Lot], after: [Lot], kind: Int) {
+  require after.size == before.size,
+    every at, lot in after { lot.work_left() <= before[at].work_left() }
+  claim work_left(after)
+      + Int(0 <= kind < after.size and after[kind].work_left() < before[kind].work_left())
+    <= work_left(before)
+
+  last = after.size - 1
+  if last >= 0 { work_falls(before[..last], after[..last], kind) }
 }
