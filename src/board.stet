@@ -245,7 +245,7 @@ simd fn add_lines(lines: [u8], width: Size, span: Span, pixel: Int, edit sums: [
 }
 
 // Returns a picture with a pixel for each cell.
-pub fn fit(picture: Picture, sets: Sets) -> Picture {
+pub fn fit(picture: Picture, sets: Sets) -> Picture uses nothing {
   claim result.greys.size == 110 * sets
   claim Frame.new(sets, picture.width, picture.height).gives(picture.greys, result)
 

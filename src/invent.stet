@@ -37,7 +37,7 @@ fn Sitter.new(seed: Int) -> Sitter {
 
 fn between(edit rng: random.Rng, low: F32, high: F32) -> F32 { mix(low, high, F32(rng.float())) }
 
-pub fn portrait(width: Size, height: Size, seed: Int) -> Picture {
+pub fn portrait(width: Size, height: Size, seed: Int) -> Picture uses nothing {
   require width > 0, height > 0
 
   sitter = Sitter.new(seed)

@@ -25,7 +25,9 @@ pub type Plan {
 
 // The board has a pixel for each cell. The pairing and the auction only propose a plan, and it's
 // checked here, so a bug in either can't send an artist off to lay a wrong one.
-pub fn arrange(take board: Picture, sets: Sets, seed: Int) -> Plan {
+//
+// With no port, nothing here can learn how many threads there are, or which finished first.
+pub fn arrange(take board: Picture, sets: Sets, seed: Int) -> Plan uses nothing {
   require board.greys.size == cells_per_set * sets
   claim result.sets == sets and result.board == old board
 

@@ -1,0 +1,64 @@
+"""Runs the built program, $PROGRAM, and reads its plans back by means of its own."""
+import collections
+import os
+import subprocess
+
+TILES = [(high, low) for high in range(10) for low in range(high + 1)]
+
+# A run takes about a second at most. This leaves room for a slow machine, but not for a price war.
+SECONDS_ALLOWED = 30
+
+
+def run(arguments, cores, picture=b""):
+    return subprocess.run(
+        [os.environ["PROGRAM"], *arguments],
+        input=picture,
+        env={**os.environ, "STET_CORES": str(cores)},
+        stdout=subprocess.PIPE,
+        timeout=SECONDS_ALLOWED,
+        check=True,
+    ).stdout
+
+
+def lay(plan, columns, rows):
+    """Returns each tile's two cells and its two ends, and checks that tiles and cells are used once."""
+    laid = []
+    for line in plan.decode().splitlines():
+        if line.startswith("#"):
+            continue
+        row, column, direction, pips = line.split()
+        x, y = int(column) - 1, int(row) - 1
+        second = {"across": (x + 1, y), "down": (x, y + 1)}[direction]
+        laid.append((((x, y), second), tuple(map(int, pips.split("-")))))
+
+    used = collections.Counter((max(ends), min(ends)) for _, ends in laid)
+    assert used == {tile: columns * rows // 110 for tile in TILES}, "the tiles aren't complete sets"
+    covered = sorted(cell for cells, _ in laid for cell in cells)
+    assert covered == [(x, y) for x in range(columns) for y in range(rows)], "a gap or an overlap"
+    return laid
+
+
+def mismatch(greys, ends):
+    return sum((255 * pips - 9 * grey) ** 2 // 9 for grey, pips in zip(greys, ends))
+
+
+def check_least_mismatch(plan, laid, picture):
+    """A plan is the best just if no ring of places gains by passing tiles on, or by turning one."""
+    uses = collections.Counter((tuple(picture[cell] for cell in cells), ends) for cells, ends in laid)
+    total = sum(count * mismatch(*use) for use, count in uses.items())
+    assert f"# mismatch: {total}\n".encode() in plan, "the stated mismatch is wrong"
+
+    # extra[a][b] is the least that it adds for a place to give up tile a and take tile b.
+    extra = {tile: [float("inf")] * len(TILES) for tile in TILES}
+    for greys, ends in uses:
+        first, second = ([mismatch([grey], [pips]) for pips in range(10)] for grey in greys)
+        own = mismatch(greys, ends)
+        swaps = [min(first[a] + second[b], first[b] + second[a]) - own for a, b in TILES]
+        tile = (max(ends), min(ends))
+        extra[tile] = list(map(min, extra[tile], swaps))
+
+    # Floyd and Warshall's method finds the cheapest ring through each tile.
+    rings = [extra[tile] for tile in TILES]
+    for via in range(len(TILES)):
+        rings = [[min(direct, row[via] + on) for direct, on in zip(row, rings[via])] for row in rings]
+    assert all(row[tile] >= 0 for tile, row in enumerate(rings)), "some tiles could be traded"
