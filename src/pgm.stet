@@ -19,6 +19,10 @@ type Reader { rest: [u8] }
 pub fn header(width: Size, height: Size) -> Text { "P5\n{width} {height}\n255\n" }
 
 pub fn decode(file: [u8]) -> Picture {
+  // However a file is damaged, it's refused with a Problem and not with a crash.
+  claim never panics
+  claim terminates
+
   is_plain = file.starts_with("P2")
   if not is_plain and not file.starts_with("P5") { fail Problem.not_pgm }
 
@@ -43,6 +47,9 @@ pub data Raster { width: Size, height: Size, start: Size } where width > 0, heig
 // Looks at the beginning of a file of this size, and returns none unless it's sure to be a raster
 // with nothing after it. Only `decode` can say what any other file holds, or what's wrong with it.
 pub fn find_raster(head: [u8], file_size: Size) -> Raster? {
+  claim never panics
+  claim if result is some(raster) { raster.start + raster.width * raster.height == file_size }
+
   var reader = Reader { rest: try head.strip_prefix("P5") }
   (width, height, white) = try reader.header()
   reader.skip_comment()
@@ -92,6 +99,10 @@ fn Reader.binary_greys(edit self, count: Size, white: Int) -> List<u8> {
 }
 
 fn to_grey(level: Int, white: Int) -> u8 {
+  require level >= 0, 1 <= white <= 65_535
+  claim fails == (level > white)
+  claim if succeeds { 2 * (result * white - 255 * level).abs() <= white }
+
   if level > white { fail Problem.bad_pixel }
   u8((255 * level + white / 2) / white)
 }

@@ -31,6 +31,7 @@ test "a header's numbers have to be in range, and end in a blank" {
 test "the pixels have to be just what the header says" {
   expect decode("P2 2 1 9 0 ") fails :cut_short
   expect decode("P5 2 1 255\na") fails :cut_short
+  expect decode("P5 1 1 255# the comment never ends") fails :cut_short
   expect decode("P5 2 1 256\nabc") fails :cut_short
   expect decode("P5 9000000000000000000 9000000000000000000 255\na") fails :cut_short
   expect decode("P2 2 1 9 0 10") fails :bad_pixel
