@@ -106,6 +106,13 @@ test "the places are the plain version's" (a: Side, b: Side, is_upright: Bool, s
   expect pair_cells(board, seed) == plain_pair_cells(board, seed)
 }
 
+test "they still are when a sweep outlasts its batch of draws" {
+  set_time_limit(120s)
+  var rng = random.new(1)
+  board = Picture { width: 130, height: 150, greys: rng.bytes(130 * 150).map(grey => grey / 128) }
+  expect pair_cells(board, 1) == plain_pair_cells(board, 1)
+}
+
 test "they still are when a row takes several words" {
   width = each(63, 64, 65, 128, 131)
   var rng = random.new(width)
