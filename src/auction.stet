@@ -55,13 +55,13 @@ type Auction {
 // What holds between rounds. Nothing that a desk remembers is out of date, and there's a free copy
 // for each place that has no tile.
 spec fn Auction.is_sound(self) -> Bool {
-  @is_between_phases()
+  @can_start_phase()
     and (every desk in @desks { desk.is_sound(@terms) })
     and @lots.sum(lot => lot.free) >= @unfilled.size
     and every lot in @lots { lot.free == 0 or lot.price <= most_apart }
 }
 
-spec fn Auction.is_between_phases(self) -> Bool {
+spec fn Auction.can_start_phase(self) -> Bool {
   lists_prices(@terms.market, @lots)
     and 1 <= @terms.epsilon <= first_epsilon
     and @copies * @lots.size == @terms.palette.place_count()
@@ -147,7 +147,7 @@ fn Auction.play(edit self) -> Page? {
 // Takes every tile back. Only the differences between prices matter, so the lowest is reset to 0,
 // which keeps them in range.
 fn Auction.start_phase(edit self) {
-  proved require @is_between_phases()
+  proved require @can_start_phase()
   proved require every desk in @desks { desk.quote_count() == @terms.palette.shades.size }
   claim terminates
   claim @is_sound() and @unfilled.size == @terms.palette.place_count()

@@ -3,6 +3,8 @@ import random
 data Outcome { winners: List<u32>, losers: List<u32> }
 
 fn Lot.sell(edit self, offers: [(u32, u32)]) -> Outcome {
+  proved require @is_under([], max_price), every offer in offers { offer.1 <= max_price }
+
   var won = List<Bid>(), losers = List<u32>()
   bids = offers.map(((place, amount)) => bid_of(amount, place))
   if @try_exchange(bids.size, edit losers) {
