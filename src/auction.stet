@@ -112,6 +112,8 @@ pub fn assign<Log: Owned>(
     // The auction ends. `claim terminates` can't cover a parallel loop that has guards, so it's on
     // the work that each thread does, and the two loops around that say what they use up.
     decreases (Int(played is not none), auction.terms.epsilon, work_left(auction.lots))
+
+    // Prices are in range, and the desks' quotes are sound, from one page to the next.
     invariant auction.is_sound()
 
     (next, _) = parallel.both_complete(() => auction.play(), () => record(edit log, page))
@@ -154,7 +156,6 @@ fn Auction.start_phase(edit self) {
 
   lowest = @terms.market.prices[..@lots.size].min() else panic("there are no kinds")
   for kind, edit lot in @lots {
-    invariant @terms.market.kinds == old @terms.market.kinds
     invariant every at in 0..@lots.size {
       price = (old @terms.market.prices)[at] - if at < kind { lowest } else { 0 }
       @lots[at].price == price and @terms.market.prices[at] == price
@@ -164,10 +165,6 @@ fn Auction.start_phase(edit self) {
 
     lot.restock(@copies, lot.price - lowest)
     @terms.market.set_price(kind, lot.price)
-  }
-
-  prove every kind in 0..@lots.size {
-    @terms.market.lowest_but(kind) >= (old @terms.market).lowest_but(kind) - lowest
   }
 
   proof sum_bounds(@lots, lot => lot.free, @copies, @copies)
@@ -201,15 +198,11 @@ simd fn Auction.play_rounds_alone(edit self) -> Page {
       opening.bids_are_in_range(kind, @unfilled)
     }
 
-    proof sizes_add_up(desk.bids, settled)
-
     @round += 1
     bid_count += @unfilled.size
     var wanted = desk.collect(@terms, @unfilled)
     spec (work, all_wanted) = (work_left(lots), wanted)
-    prove wanted != 0 by {
-      prove opening.bids_for(opening.offer(@unfilled[0]).0, @unfilled).size > 0
-    }
+    prove wanted != 0
 
     while wanted != 0 {
       decreases wanted
@@ -295,22 +288,10 @@ fn end_page(
 
   var page = List<List<Bid>>()
   for kind, edit lot in lots {
-    invariant every at in 0..lanes {
-      won[at] == if at < kind { [] } else { (old won)[at] }
-    }
-
-    invariant every at in 0..lots.size {
-      lots[at].price == (old lots)[at].price
-        and lots[at].free == (old lots)[at].free
-        and lots[at].work_left() == (old lots)[at].work_left()
-        and lots[at].is_under(won[at], ceiling(market, at))
-    }
-
     lot.end_page(won[kind])
     page.push(won[kind].take())
   }
 
-  proof lots_add_up(old lots, lots)
   page
 }
 
@@ -391,7 +372,6 @@ fn share_round(
     // Every slice has some bidders.
     decreases bidders.size - done
     invariant done == 0 or 0 <= terms.offer(bidders[0]).0 < lots.size
-    invariant 0 <= done <= bidders.size and every desk in desks { desk.is_sound(terms) }
     invariant every kind, lot in lots {
       lot.is_under(outcomes[kind].won, ceiling(terms.market, kind))
         and has_taken(
@@ -424,10 +404,6 @@ fn collect_slice(edit desks: [Desk], terms: Terms, bidders: [Ticket], batch: Siz
   }
 
   desks.parallel_each((index, edit desk) => {
-    invariant index == 0
-      or bidders.size == 0
-      or 0 <= terms.offer(bidders[0]).0 < terms.market.kinds.size
-    invariant every at in 0..desk_count { desks[at].is_sound(terms) }
     invariant every kind in 0..lanes {
       desks[..index].sum(done => done.bids[kind].size)
           == terms.bids_for(kind, bidders[..min(index * batch, bidders.size)]).size
@@ -435,7 +411,6 @@ fn collect_slice(edit desks: [Desk], terms: Terms, bidders: [Ticket], batch: Siz
     }
 
     (start, end) = (min(index * batch, bidders.size), min((index + 1) * batch, bidders.size))
-    proof bids_join_up(terms, bidders, start, end)
     prove every kind in 0..lanes {
       are_fair(terms.bids_for(kind, bidders[start..end]), terms.market, kind)
     } by {
@@ -515,7 +490,6 @@ fn take_from_desks(
   )
 
   for at, desk in desks {
-    invariant lot.is_under(outcome.won, ceiling(market, kind))
     invariant has_taken(
       old lot,
       lot,

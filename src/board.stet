@@ -96,11 +96,8 @@ pub proof fn Frame.adds_no_grey(self, pixels: [u8], row: Int, column: Int, low: 
   require 0 <= row < @rows, 0 <= column < @columns
   claim low <= @mean_grey(pixels, row, column) <= high
 
-  scaling_keeps_order(row, @rows, @cell)
-  scaling_keeps_order(column, @columns, @cell)
   sums = @column_sums(pixels, row)
   prove every x in 0..@width { low * @cell <= sums[x] <= high * @cell } by {
-    prove every y in 0..@height { y * @width + x < pixels.size }
     weighed_is_between(
       column_of(pixels, x, @width, @height),
       @top + row * @cell,
@@ -161,10 +158,6 @@ pub fn Frame.pixels_under(self, row: Int) -> (Size, Size) {
   claim if 0 <= row < @rows { result.0 < result.1 <= @width * @height }
 
   span = @row_span(row)
-  prove if 0 <= row < @rows { span.end <= @height } by {
-    span_is_inside(span, row, @rows, @top, @cell, @pixel, @height)
-  }
-
   (span.start * @width, span.end * @width)
 }
 

@@ -127,9 +127,6 @@ pub simd fn Lot.take_bids(edit self, bids: [Bid], edit won: List<Bid>, edit lose
     invariant @work_left() < old @work_left()
       or not beats(bids, old @price)
       or (done == 0 and rest == bids and @price == old @price)
-    invariant every top: Int {
-      if (old self).is_under(old won, top) and are_under(bids, top) { @is_under(won, top) }
-    }
 
     edit lost = losers[first_loser + done..]
     if @late.is_empty() {

@@ -263,8 +263,6 @@ pub proof fn places_are_apart(places: [Place], board: Picture, a: Int, b: Int) {
     places[b].first != cell and places[b].second(board.width) != cell
   } by {
     prove times_covered(places, board.width, cell) == 1
-    prove times_covered(places[..b], board.width, cell) >= 1
-    prove times_covered(places[b..], board.width, cell) == 0
   }
 }
 

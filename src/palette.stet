@@ -46,11 +46,6 @@ pub fn Palette.of(places: [Shades], most_tag_bits: TagBits) -> Palette {
         or (count <= shades.size and count != 1 << tag_bits and slot_of(shades[count - 1]) == slot)
     }
 
-    invariant every done in 0..at {
-      shades.get(index_by_place[done]) == places[done]
-        and index_by_place[done] != (1 << tag_bits) - 1
-    }
-
     edit count = counts_up_to[256 * Int(place.bright - place.dark) + place.dark]
     if count == 0 {
       if shades.size == (1 << tag_bits) - 1 { shades.push(place) }  // No place has the spare index.

@@ -91,6 +91,7 @@ pub fn Plan.ends(self) -> List<End> {
 
   var ends = List.filled(@board.greys.size, End { half: :left, pips: 0 })
   for at, place in @places {
+    // The tiles so far stay as they were laid, because this place shares no cell with theirs.
     invariant @lies_on(ends, at)
 
     prove every earlier in 0..at { are_apart(@places[earlier], place, @board.width) } by {
@@ -141,12 +142,7 @@ fn Plan.total_mismatch(self) -> Int {
   claim result == @laid_mismatch(@places.size)
 
   var sum = 0
-  for at, place in @places {
-    invariant sum == @laid_mismatch(at)
-
-    sum += mismatch(place.shades(@board), @tiles[at])
-  }
-
+  for at, place in @places { sum += mismatch(place.shades(@board), @tiles[at]) }
   sum
 }
 

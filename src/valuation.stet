@@ -171,7 +171,6 @@ pub simd fn Market.set_price(edit self, kind: Size, price: Price) {
   @of_price[kind] = price / cost_scale * lanes + new_rank
   @remainders[kind] = after
   @prices[kind] = price
-  prove @remainders[..] == moved
 }
 
 // Each loop here becomes a few vector operations.
@@ -209,7 +208,6 @@ pub simd fn Market.choose(self, shades: Shades) -> Choice {
 
   (kind, rival) = (@kind_by_rank[best % lanes], @kind_by_rank[next_best % lanes])
   prove keys[0] != keys[1] and keys[0] < 1 << 31 and keys[1] < 1 << 31
-  prove best < next_best < 1 << 31
   prove kind < @kinds.size and keys[kind] == best
   prove rival < @kinds.size and keys[rival] == next_best
   prove every other in 0..@kinds.size { other == kind or next_best <= keys[other] }

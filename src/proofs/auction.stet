@@ -11,6 +11,7 @@ proof fn ceilings_are_in_range(market: Market, lots: [Lot]) {
 
   claim every kind in 0..lots.size { ceiling(market, kind) <= 3 * most_apart <= max_price }
 
+  // This is the kind that holds the others down.
   prove any lot in lots { lot.free > 0 }
 }
 
@@ -22,16 +23,6 @@ proof fn ceilings_rise(earlier: Market, later: Market) {
 proof fn sizes_add_up(lists: [List<Bid>], sizes: [Size]) {
   require lists.size == sizes.size, every at, size in sizes { lists[at].size == size }
   claim lists.sum(bids => bids.size) == sizes.sum()
-}
-
-proof fn lots_add_up(earlier: [Lot], later: [Lot]) {
-  require earlier.size == later.size,
-    every at, lot in later {
-      earlier[at].free == lot.free and earlier[at].work_left() == lot.work_left()
-    }
-
-  claim earlier.sum(lot => lot.free) == later.sum(lot => lot.free)
-    and work_left(earlier) == work_left(later)
 }
 
 // Each of these bids beats its kind's price, and isn't above its ceiling.

@@ -49,9 +49,6 @@ proof fn span_is_inside(
   require span.is_of(margin + at * cell, cell, pixel), 0 <= at < count, cell > 0
   require margin >= 0, 2 * margin + count * cell == side * pixel
   claim span.end <= side
-
-  scaling_keeps_order(at, count, cell)
-  scaling_keeps_order(side, span.end, pixel)
 }
 
 proof fn lines_give_the_column_sum(
@@ -73,17 +70,11 @@ proof fn lines_give_the_column_sum(
 
   (width, count) = (frame.width, down.end - down.start)
   span_is_inside(down, row, frame.rows, frame.top, frame.cell, frame.pixel, frame.height)
-  prove (frame.top + row * frame.cell) / frame.pixel == down.start
   prove (frame.top + row * frame.cell + frame.cell).ceil_div(frame.pixel) == down.end
-  prove lines == pixels[down.start * width..down.end * width]
   (whole, part) =
     (column_of(pixels, x, width, frame.height), column_of(lines[left..], x - left, width, count))
-  prove every y in 0..count { part[y] == whole[down.start + y] } by {
-    scaling_keeps_order(y, count, width)
-    prove part[y] == lines[y * width + x]
-  }
+  prove every y in 0..count { part[y] == whole[down.start + y] }
 
-  prove whole[down.start..down.end] == part
   only_the_ends_are_cut(whole, down, frame.top + row * frame.cell, frame.cell, frame.pixel)
 }
 
@@ -115,6 +106,5 @@ proof fn between_so_far(
     length = overlap(count - 1, from, cell, pixel)
     prove (count * pixel - from).clamp(0, cell)
       == ((count - 1) * pixel - from).clamp(0, cell) + length
-    prove low * length <= values[count - 1] * length <= high * length
   }
 }

@@ -9,11 +9,6 @@ proof fn held_quote_is_fresh(quotes: [Quote], terms: Terms, quote: Quote, ticket
 
   index = terms.palette.index_for(ticket)
   prove quotes.get(index) == quote
-  shades = terms.palette.shades[index]
-  prove terms.market.are_best_two(shades, quote.kind(), quote.rival())
-  choice = terms.market.choose(shades)
-  prove choice.kind == quote.kind()
-  prove choice.rival == quote.rival()
 }
 
 proof fn one_more_bidder(terms: Terms, bidders: [Ticket], at: Int) {

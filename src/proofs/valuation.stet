@@ -56,19 +56,6 @@ proof fn ranks_are_in_order(remainders: [u32]) {
       (a < b) == (rank_among(remainders, a) < rank_among(remainders, b))
     }
   }
-
-  prove every a in remainders {
-    every b in remainders {
-      if a < b { rank_among(remainders, a) < rank_among(remainders, b) }
-    }
-  } by {
-    rank_rises(remainders, a, b)
-  }
-}
-
-proof fn rank_rises(remainders: [u32], a: u32, b: u32) {
-  require a < b
-  claim rank_among(remainders, a) + Int(remainders.has(a)) <= rank_among(remainders, b)
 }
 
 proof fn ranks_move(remainders: [u32], kind: Int, after: u32) {
