@@ -9,7 +9,7 @@ Arranges a thousand complete double-nine domino sets into a portrait, and prints
 
 A picture is a greyscale PGM file (P2 or P5, up to 16 bits), or `-` for standard input. The board is the rectangle that the sets fill exactly and that crops the least from the picture, such as 275 by 400 cells for an upright photograph.
 
-The exit code is 1 for a damaged picture, 2 for a wrong option or a file that can't be read, and 3 if the output couldn't be written.
+The exit code is 1 for a damaged picture, 2 for a wrong option or a file that can't be read or that changed while it was read, and 3 if the output couldn't be written.
 
 ## The plan
 Lines that begin with `#` give the board's size, the total mismatch and a fingerprint of all the winning bids. Each other line is a tile, in reading order:
@@ -33,16 +33,37 @@ On four cores, a thousand sets from a photograph of 3000 by 4000 pixels take abo
 - A lot holds its bids in a level for each amount, and sorts only the lowest (src/lot.stet).
 
 ## What's proved, and what isn't
-These rules are **checked on every run,** before anything is printed, and the program stops if one fails. It's **proved** that no plan skips the checks, and that in a plan that passes them:
+A proof covers the runs that don't stop at a failed check. The longer arguments are in src/proofs/.
+
+### Checked on every run
+These rules are checked before anything is printed, and the program stops if one fails. It's **proved** that no plan skips the checks, and that in a plan that passes them:
 - each of the 55 tiles is used once for each set;
 - each cell is covered once, by a place that lies within the board;
 - no other arrangement of those tiles on those places has less mismatch, whichever way around they're turned.
 
-It's also proved that the mismatch is the formula above, and that the board has just as many cells as the tiles have ends.
+That the pairing and the auction always pass these checks is only tested. It's also checked, whenever a kind's price changes within a phase, that it rises. The proofs about remembered choices and about the auction's ending rest on that check.
 
-The rest is only **tested:**
-- The pairing and the auction finish, and pass the checks. The auction is compared with exhaustive search on tiny cases, and bid for bid with a plain version.
-- The pairing, the scaling and the preview agree with plain versions, and test/same_answers.py holds digests of whole outputs from before they were tuned.
-- The winning bids' fingerprint and the plan are the same on 1, 2, 3, 4 and 16 threads.
-- The printed plan is the one that was checked. test/full_size.py reads it back for a thousand sets, and confirms all three rules by its own means.
-- Reading, cropping and scaling pictures, the invented face, and the preview.
+### Proved
+- **The plan that's printed** is the one that was checked. Each tile has one line, with its own row, column and direction, in reading order. Its higher end is on the brighter cell, or on the first if they're the same. The stated mismatch is that of the tiles as they're printed, by the formula above, and no moving or turning of them gives less.
+- **The preview** draws that same plan: every pixel follows from the end that lies on its cell, and a cell shows as many pips as that end has. The shape and pattern of the pips are only tested.
+- **A picture that's refused** gives no plan and no preview. No bytes can make the decoder crash or hang. Which files it refuses, and that it reads the others rightly, are only tested.
+- **The board** has just as many cells as the tiles have ends, and is centred on the picture and as large as will fit. Each cell is the mean grey of its area, to the nearest grey. That holds for a picture that's held whole, and for one that's read in bands if its file doesn't change meanwhile. Finding the pixels from the file's header, and choosing the shape that crops the least, are only tested.
+- **The auction's packed numbers** hold their fields and rank as the plain numbers do. That covers bids, keys, quotes, and tickets for any number of places. The choice of a kind is the cheapest, with ties going to the earlier.
+- **A remembered choice** gives just the bid that working it out afresh would.
+- **Prices** never leave their range.
+- **The auction ends.** Every round uses up some of a finite amount of work, every phase lowers epsilon, and each thread's share of a round ends. That doesn't say how soon, and the loops that start threads are trusted to wait only for those shares.
+
+### Threads
+The compiler checks that the code which invents a face, fits a whole picture, pairs the cells and runs the auction can't learn how many threads there are, or which finished first. So the bids, the fingerprint and the plan are the same on any number. That takes Stet's word that a parallel loop gives a plain loop's result, and so does the proof about the bands.
+
+Real threads are tested too, on 1, 2, 3, 4 and 16. test/full_size.py does that for a thousand sets. test/threads.py does it for a file in bands, for its preview, and for so many places that tickets lose tag bits.
+
+### Only tested
+- The pairing ends, and the auction finds the least mismatch. It's compared with exhaustive search on tiny cases.
+- A lot gives its copies to the highest bids. The auction is compared bid for bid with a plain version, and so is the fingerprint.
+- The pairing agrees with a plain version, and test/same_answers.py holds digests of whole outputs from before the program was tuned.
+- A file that comes up short or is rewritten while its bands are read is refused.
+- A thousand sets take seconds, even for a blank picture.
+- The invented face, the options and the exit codes.
+
+test/full_size.py and test/threads.py also read the printed plans back, and confirm the three checked rules by their own means.
