@@ -191,7 +191,8 @@ pub fn Frame.fit_row(self, row: Int, lines: [u8], edit greys: [u8]) {
     }
   }
 
-  area = @cell * @cell
+  // The unit is so small for a long, thin picture that an area's sum needs more than 64 bits.
+  area = i128(@cell) * @cell
   for column, span in @column_spans {
     invariant every pixels: List<u8> {
       if @are_under(row, lines, pixels) {
@@ -200,7 +201,9 @@ pub fn Frame.fit_row(self, row: Int, lines: [u8], edit greys: [u8]) {
     }
 
     under = sums[span.start - left..span.end - left]
-    sum = @pixel * under.sum() - span.before * under[0] - span.after * under[under.size - 1]
+    sum = i128(@pixel) * under.sum()
+      - i128(span.before) * under[0]
+      - i128(span.after) * under[under.size - 1]
     prove every pixels: List<u8> {
       if @are_under(row, lines, pixels) {
         sum == weighed(@column_sums(pixels, row), @left + column * @cell, @cell, @pixel)

@@ -58,6 +58,14 @@ test "an even grey stays even at any size" (width: Side, height: Side, sets: Few
   expect fit(drawn(width, height, (_, _) => grey), sets).greys == List.filled(110 * sets, grey)
 }
 
+test "white stays white in a picture that's a hundred million times as tall as it's wide" {
+  frame = Frame.new(1_000_000, 1, 100_000_000)
+  (start, end) = frame.pixels_under(7)
+  var greys = List.filled(frame.columns, u8(0))
+  frame.fit_row(7, List.filled(end - start, u8(255)), edit greys)
+  expect greys == [255]
+}
+
 // The plain version, which weighs every pixel of every cell.
 fn plain_fit(picture: Picture, sets: Sets) -> Picture {
   (columns, rows) = shape(sets, picture.width, picture.height)
