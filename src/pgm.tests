@@ -68,3 +68,8 @@ test "a raster has eight bits a pixel, and just as many as its header says" {
   expect find_raster("P5\n3 2\n255\nab", each(16, 18)) is none
   expect find_raster(each("P5\n3 2\n254\nab", "P2\n3 2\n255\n1 ", "P5\n3 2\n255"), 17) is none
 }
+
+test "a plain picture that's cut within its last number is refused" {
+  expect decode("P2 2 1 255\n255 255\n").greys == [255, 255]
+  expect decode("P2 2 1 255\n255 25") fails _
+}
