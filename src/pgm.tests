@@ -1,3 +1,5 @@
+import random
+
 test "a plain picture, with comments" {
   expect decode("P2 # by hand\r3 2\n# white:\n9\n0 3 9\n9 6 1 # done\n")
     == Picture { width: 3, height: 2, greys: [0, 85, 255, 255, 170, 28] }
@@ -72,4 +74,53 @@ test "a raster has eight bits a pixel, and just as many as its header says" {
 test "a plain picture that's cut within its last number is refused" {
   expect decode("P2 2 1 255\n255 255\n").greys == [255, 255]
   expect decode("P2 2 1 255\n255 25") fails _
+}
+
+table Depth | white: Int {
+  one_digit | 9
+  percent   | 100
+  one_byte  | 255
+  ten_bits  | 1023
+  two_bytes | 65_535
+}
+
+// Returns a small picture, and a file of it that's laid out in any of the ways that Netpbm allows.
+fn any_file(is_plain: Bool, depth: Depth, seed: Int) -> (Picture, List<u8>) {
+  var rng = random.new(seed)
+  gaps = [" ", "\n", "\t ", "\r\n", " # 12\n", "\n#\r"]
+  (width, height, white) = (rng.between(1, 3), rng.between(1, 3), depth.white)
+
+  // Many of the pixels look like blanks, as those of a dark photograph do.
+  levels = List.filled_by(width * height, _ => {
+    if rng.chance(0.5) { min(rng.between(9, 13), white) } else { rng.between(0, white) }
+  })
+
+  var file = copy (if is_plain { "P2" } else { "P5" }).bytes
+  for number in [width, height, white] { file.extend("{gaps[rng.below(gaps.size)]}{number}") }
+  file.extend(if rng.chance(0.8) { "\n" } else { "# note\n" })
+  for level in levels {
+    if is_plain {
+      file.extend("{level.zero_pad(rng.between(1, 3))}{gaps[rng.below(gaps.size)]}")
+    } else if white > 255 {
+      file.put_be16(u16(level))
+    } else {
+      file.push(u8(level))
+    }
+  }
+
+  greys = levels.map(level => u8((510 * level + white) / (2 * white)))
+  (Picture { width, height, greys }, file)
+}
+
+test "a whole file gives its picture" (is_plain: Bool, depth: Depth, seed: u32) {
+  (picture, file) = any_file(is_plain, depth, seed)
+  expect decode(file) == picture
+}
+
+test "a file that's cut never gives another picture" (is_plain: Bool, depth: Depth, seed: u32) {
+  (picture, file) = any_file(is_plain, depth, seed)
+  for size in 0..file.size {
+    decoded = decode(file[..size]) catch _ { continue }
+    expect decoded == picture
+  }
 }
