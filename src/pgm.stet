@@ -5,6 +5,7 @@ pub table Problem | message: LogLine {
   not_pgm         | "it isn't a greyscale PGM picture (P2 or P5)"
   bad_header      | "its width, height or white level is missing or out of range"
   cut_short       | "it ends before its last pixel"
+  open_ended      | "its last pixel may be cut short, since no line end follows it"
   bad_pixel       | "a pixel isn't a number from 0 to its white level"
   extra_data      | "there's more after its last pixel"
 }
@@ -72,6 +73,9 @@ fn Reader.plain_greys(edit self, count: Size, white: Int) -> List<u8> {
   for _ in 0..count {
     level = @number() else fail if @rest.is_empty() { Problem.cut_short } else { Problem.bad_pixel }
     greys.push(to_grey(level, white))
+
+    // If there's room for another digit, the file may have been cut within this number.
+    if @rest.is_empty() and greys.size == count and level <= white / 10 { fail Problem.open_ended }
   }
 
   @skip_blanks_and_comments()

@@ -73,7 +73,11 @@ test "a raster has eight bits a pixel, and just as many as its header says" {
 
 test "a plain picture that's cut within its last number is refused" {
   expect decode("P2 2 1 255\n255 255\n").greys == [255, 255]
-  expect decode("P2 2 1 255\n255 25") fails _
+  expect decode("P2 2 1 255\n255 25") fails :open_ended
+}
+
+test "a last number that has no room for another digit needs no line end" {
+  expect decode("P2 2 1 255\n255 26").greys == [255, 26]
 }
 
 table Depth | white: Int {
