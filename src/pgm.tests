@@ -128,3 +128,7 @@ test "a file that's cut never gives another picture" (is_plain: Bool, depth: Dep
     expect decoded == picture
   }
 }
+
+test "a binary picture whose header ends in CR LF isn't read one pixel out of step" {
+  expect decode("P5\r\n3 1\r\n255\r\nab ") fails :extra_data
+}
