@@ -132,3 +132,13 @@ test "a file that's cut never gives another picture" (is_plain: Bool, depth: Dep
 test "a binary picture whose header ends in CR LF isn't read one pixel out of step" {
   expect decode("P5\r\n3 1\r\n255\r\nab ") fails :extra_data
 }
+
+test "a file whose line ends became CR LF never gives another picture" (
+  is_plain: Bool,
+  depth: Depth,
+  seed: u32,
+) {
+  (picture, file) = any_file(is_plain, depth, seed)
+  converted = file.replace("\n", "\r\n")
+  if is_plain { expect decode(converted) == picture } else { expect decode(converted) fails _ }
+}
