@@ -18,6 +18,7 @@
 - A square picture gets an upright board.
 - A number of sets with few factors gets a narrow board: 997 sets make 110 by 997 cells.
 - A PGM file holds one picture. Anything but blanks after its last pixel is refused, apart from comments in a plain file.
+- A binary file whose header ends in CR LF, as when it's saved as text, is refused. The LF only counts as the first pixel if no byte is then left over.
 - A plain file that stops right after its last digit is refused if another digit could have followed, since it may have been cut. With a white of 255, that's a last pixel of 25 or less. A line end makes it whole.
 - A picture's file that's written to while it's being read is either read again, or refused with exit code 2. A write that keeps the file's size and time can't be noticed.
 - If a place's two cells are the same grey, the tile's higher end goes on the left or on top.

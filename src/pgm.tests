@@ -131,6 +131,7 @@ test "a file that's cut never gives another picture" (is_plain: Bool, depth: Dep
 
 test "a binary picture whose header ends in CR LF isn't read one pixel out of step" {
   expect decode("P5\r\n3 1\r\n255\r\nab ") fails :extra_data
+  expect decode("P5\r3 1\r255\r\nab").greys == ['\n', 'a', 'b']
 }
 
 test "a file whose line ends became CR LF never gives another picture" (
