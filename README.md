@@ -51,7 +51,7 @@ That the pairing and the auction always pass these checks is only tested. It's a
 - **The auction's packed numbers** hold their fields and rank as the plain numbers do. That covers bids, keys, quotes, and tickets for any number of places. The choice of a kind is the cheapest, with ties going to the earlier.
 - **A remembered choice** gives just the bid that working it out afresh would.
 - **Prices** never leave their range.
-- **The auction makes progress.** Every round uses up some of a finite amount of work, every phase lowers epsilon, and each thread's share of a round ends. That the two loops around those end is only tested.
+- **The auction ends.** Every round uses up some of a finite amount of work, every phase lowers epsilon, and each thread's share of a round ends. These are proved loop by loop, and no one claim covers the whole auction, so a new loop would need its own proof. They don't say how soon it ends, and the loops that start threads are trusted to wait only for those shares.
 
 ### Threads
 The compiler checks that the code which invents a face, fits a whole picture, pairs the cells and runs the auction can't learn how many threads there are, or which finished first. So the bids, the fingerprint and the plan are the same on any number. That takes Stet's word that a parallel loop gives a plain loop's result, and so does the proof about the bands.

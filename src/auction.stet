@@ -109,15 +109,18 @@ pub fn assign<Log: Owned>(
   auction.start_phase()
   var played = auction.play()
   while played is some(page) {
-    // The auction ends. `claim terminates` can't cover a parallel loop that has guards, so it's on
-    // the work that each thread does, and the two loops around that say what they use up.
-    decreases (Int(played is not none), auction.terms.epsilon, work_left(auction.lots))
-
     // Prices are in range, and the desks' quotes are sound, from one page to the next.
     invariant auction.is_sound()
 
+    spec (epsilon, work) = (auction.terms.epsilon, work_left(auction.lots))
     (next, _) = parallel.both_complete(() => auction.play(), () => record(edit log, page))
     played = next
+
+    // The auction ends, since neither number can fall below 0. `claim terminates` can't cover a
+    // parallel loop that has guards, and without that claim, nothing would check a `decreases`.
+    prove played is none
+      or auction.terms.epsilon < epsilon
+      or (auction.terms.epsilon == epsilon and work_left(auction.lots) < work)
   }
 
   tag_bits = auction.terms.palette.tag_bits
@@ -369,8 +372,6 @@ fn share_round(
   var outcomes = List.filled(lots.size, Outcome {}), done = 0
   batch = bidders.size.ceil_div(bidders.size.ceil_div(slice_size) * desk_count)
   while done < bidders.size {
-    // Every slice has some bidders.
-    decreases bidders.size - done
     invariant done == 0 or 0 <= terms.offer(bidders[0]).0 < lots.size
     invariant every kind, lot in lots {
       lot.is_under(outcomes[kind].won, ceiling(terms.market, kind))
@@ -383,11 +384,15 @@ fn share_round(
         )
     }
 
+    spec done_before = done
     slice = bidders[done..].first_items(desk_count * batch)
     collect_slice(edit desks, terms, slice, batch)
     proof bids_join_up(terms, bidders, done, done + slice.size)
     done += slice.size
     take_slice(edit lots, edit outcomes, desks, done == bidders.size, proof_only(terms.market))
+
+    // Every slice has some bidders, so the round ends.
+    prove done > done_before
   }
 
   outcomes
