@@ -26,6 +26,11 @@ Options is cli.Cli { picture as "PICTURE" }
 
 // Returns a picture with a pixel for each cell of the board.
 fn board_picture(options: Options) -> Picture {
+  // A face is never invented in place of a picture that was named.
+  claim if succeeds and options.picture is not none {
+    any photo.read_board(_, _) returned fitted { result == fitted }
+  }
+
   file = options.picture else {
     (columns, rows) = board.shape(options.sets, invent.width_share, invent.height_share)
     return invent.portrait(columns, rows, options.seed)
@@ -59,6 +64,17 @@ fn main() -> u8 {
     }
   }
 
+  // The plan is made with the seed that was asked for, whatever the number of threads.
+  claim before plan.arrange(_, _, seed) {
+    any board_picture(options) returned _ { seed == options.seed }
+  }
+
+  // Apart from `--help`, success means that a plan was printed, and that none of it was lost.
+  claim if result == 0 {
+    cli.report called or (print called and Stdout.flush returned :done)
+  }
+
+  claim before print(_, _) { Stdout.flush never called }
   claim print.calls.size <= 1
   claim never uses Stdout.write except [print, cli.read, cli.report]
 

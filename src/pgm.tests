@@ -119,6 +119,11 @@ fn any_file(is_plain: Bool, depth: Depth, seed: Int) -> (Picture, List<u8>) {
 test "a whole file gives its picture" (is_plain: Bool, depth: Depth, seed: u32) {
   (picture, file) = any_file(is_plain, depth, seed)
   expect decode(file) == picture
+  if is_plain or depth.white != 255 { return }
+
+  start = file.size - picture.greys.size
+  expect find_raster(file, file.size)
+    == Raster { width: picture.width, height: picture.height, start }
 }
 
 test "a file that's cut never gives another picture" (is_plain: Bool, depth: Depth, seed: u32) {

@@ -16,6 +16,16 @@ const bytes_per_band = 1 << 19
 pub fn read_board(path: Path?, sets: Sets) -> Picture {
   claim if succeeds { result.greys.size == 110 * sets }
 
+  // Either way, the frame is the picture's own, and the cells are returned as they were fitted.
+  claim if succeeds {
+    (any pgm.decode(_) returned whole {
+      Frame.new(sets, whole.width, whole.height).gives(whole.greys, result)
+    })
+      or any read_bands(_, raster, frame) returned fitted {
+        frame.width == raster.width and frame.height == raster.height and result == fitted
+      }
+  }
+
   file = (if path is some(name) { io.open(name) } else { io.open_stdin() })
     else return fit_whole(io.stdin().read_all(), sets)
 
