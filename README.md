@@ -9,7 +9,7 @@ Arranges a thousand complete double-nine domino sets into a portrait, and prints
 
 A picture is a greyscale PGM file (P2 or P5, up to 16 bits), or `-` for standard input. The board is the rectangle that the sets fill exactly and that crops the least from the picture, such as 275 by 400 cells for an upright photograph.
 
-The exit code is 1 for a damaged picture, 2 for a wrong option or a file that can't be read or that changed while it was read, and 3 if the output couldn't be written.
+The exit code is 1 for a damaged picture, 2 for a wrong option or a file that can't be read or that changed while it was read, and 3 if the plan or the preview couldn't be written. It's 141 if their reader went away, and 101 if a check failed or `--help` couldn't be written.
 
 ## The plan
 Lines that begin with `#` give the board's size, the total mismatch and a fingerprint of all the winning bids. Each other line is a tile, in reading order:
@@ -44,10 +44,10 @@ These rules are checked before anything is printed, and the program stops if one
 That the pairing and the auction always pass these checks is only tested. It's also checked, whenever a kind's price changes within a phase, that it rises. The proofs about remembered choices and about the auction's ending rest on that check.
 
 ### Proved
-- **The plan that's printed** is the one that was checked. Each tile has one line, with its own row, column and direction, in reading order. Its higher end is on the brighter cell, or on the first if they're the same. The stated mismatch is that of the tiles as they're printed, by the formula above, and no moving or turning of them gives less.
+- **The plan that's printed** is the one that was checked, and a run that prints neither it, its preview nor the help can't exit with 0. Each tile has one line, with its own row, column and direction, in reading order. Its higher end is on the brighter cell, or on the first if they're the same. The stated mismatch is that of the tiles as they're printed, by the formula above, and no moving or turning of them gives less.
 - **The preview** draws that same plan: every pixel follows from the end that lies on its cell, and a cell shows as many pips as that end has. The shape and pattern of the pips are only tested.
 - **A picture that's refused** gives no plan and no preview. No bytes can make the decoder crash or hang. Which files it refuses, and that it reads the others rightly, are only tested.
-- **The board** has just as many cells as the tiles have ends, and is centred on the picture and as large as will fit. Each cell is the mean grey of its area, to the nearest grey. That holds for a picture that's held whole, and for one that's read in bands if its file doesn't change meanwhile. Finding the pixels from the file's header, and choosing the shape that crops the least, are only tested.
+- **The board** has just as many cells as the tiles have ends, and is centred on the picture and as large as will fit. Each cell is the mean grey of its area, to the nearest grey. That holds for a picture that's held whole, and for one that's read in bands if its file doesn't change meanwhile. Opening the file that was named, finding the pixels from its header, and choosing the shape that crops the least, are only tested.
 - **The auction's packed numbers** hold their fields and rank as the plain numbers do. That covers bids, keys, quotes, and tickets for any number of places. The choice of a kind is the cheapest, with ties going to the earlier.
 - **A remembered choice** gives just the bid that working it out afresh would.
 - **Prices** never leave their range.
@@ -62,6 +62,7 @@ Real threads are tested too, on 1, 2, 3, 4 and 16. test/full_size.py does that f
 - The pairing ends, and the auction finds the least mismatch. It's compared with exhaustive search on tiny cases.
 - A lot gives its copies to the highest bids. The auction is compared bid for bid with a plain version, and so is the fingerprint.
 - The pairing agrees with a plain version, and test/same_answers.py holds digests of whole outputs from before the program was tuned.
+- A file that's cut anywhere, or whose line ends became CR LF, is refused or gives the same picture.
 - A file that comes up short or is rewritten while its bands are read is refused.
 - A thousand sets take seconds, even for a blank picture.
 - The invented face, the options and the exit codes.
