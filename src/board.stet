@@ -209,7 +209,6 @@ pub fn Frame.fit_row(self, row: Int, lines: [u8], edit greys: [u8]) {
         sum == weighed(@column_sums(pixels, row), @left + column * @cell, @cell, @pixel)
       }
     } by {
-      prove under == @column_sums(pixels, row)[span.start..span.end]
       only_the_ends_are_cut(@column_sums(pixels, row), span, @left + column * @cell, @cell, @pixel)
     }
 

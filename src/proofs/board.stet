@@ -70,7 +70,6 @@ proof fn lines_give_the_column_sum(
 
   (width, count) = (frame.width, down.end - down.start)
   span_is_inside(down, row, frame.rows, frame.top, frame.cell, frame.pixel, frame.height)
-  prove (frame.top + row * frame.cell + frame.cell).ceil_div(frame.pixel) == down.end
   (whole, part) =
     (column_of(pixels, x, width, frame.height), column_of(lines[left..], x - left, width, count))
   prove every y in 0..count { part[y] == whole[down.start + y] }
