@@ -1,0 +1,66 @@
+// Cuts the board into the panels that its tiles are glued to.
+import ./picture { Picture }
+
+// The size of a board or a panel, in cells. It's written as in 25x20.
+pub data Extent { columns: Size, rows: Size } where columns > 0, rows > 0
+
+pub Extent is Shown {
+  fn text(self) -> Text { "{@columns}x{@rows}" }
+}
+
+pub Extent is FromText {
+  misfit = "must be two whole numbers from 1 up, joined by x, such as 25x20"
+
+  // A side that's too long for a Size is longer than any board's, so clamping it changes no panel.
+  fn read(text: Str) -> Extent? {
+    (before, after) = text.cut('x')
+    columns = try before.bytes.parse_size_clamped()
+    rows = try (try after).bytes.parse_size_clamped()
+    if columns == 0 or rows == 0 { return none }
+    Extent { columns, rows }
+  }
+}
+
+// The board's rows `top..bottom` and its columns `left..right`, counting from 0.
+pub data Panel { top: Size, bottom: Size, left: Size, right: Size } where top < bottom, left < right
+
+pub fn Panel.whole(board: Picture) -> Panel {
+  Panel { top: 0, bottom: board.height, left: 0, right: board.width }
+}
+
+pub fn Panel.size(self) -> Extent { Extent { columns: @right - @left, rows: @bottom - @top } }
+
+pub fn Panel.is_odd(self) -> Bool { @size().columns % 2 == 1 and @size().rows % 2 == 1 }
+
+// `full` is the size of a panel that isn't cut short by the board's edge.
+pub data Panels { board: Extent, full: Extent }
+
+// With no size, one panel covers the board.
+pub fn Panels.of(picture: Picture, size: Extent?) -> Panels {
+  board = Extent { columns: picture.width, rows: picture.height }
+  Panels { board, full: size else board }
+}
+
+fn Panels.per_row(self) -> Int { @board.columns.ceil_div(@full.columns) }
+
+pub fn Panels.count(self) -> Int { @per_row() * @board.rows.ceil_div(@full.rows) }
+
+// Panels are numbered from 1, in reading order.
+pub fn Panels.panel(self, number: Int) -> Panel {
+  require 1 <= number <= @count()
+
+  top = (number - 1) / @per_row() * @full.rows
+  left = (number - 1) % @per_row() * @full.columns
+  bottom = min(top + @full.rows, @board.rows)
+  right = min(left + @full.columns, @board.columns)
+  Panel { top, bottom, left, right }
+}
+
+// Returns the number of the first panel that can't be tiled.
+pub fn Panels.first_odd(self) -> Int? {
+  for number in 1..@count() + 1 {
+    if @panel(number).is_odd() { return number }
+  }
+
+  none
+}
