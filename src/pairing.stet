@@ -6,6 +6,7 @@
 import masks
 import parallel
 import random
+import ./panels { Extent, Panel, Panels }
 import ./picture { Picture }
 import ./tiles { Shades }
 
@@ -53,10 +54,11 @@ const sweeps_per_noise = 4
 
 // Returns the places in a random order. The auction breaks ties by that order, so in an even part
 // of the picture the tiles are scattered, where reading order would lay them in bands.
-pub fn pair_cells(board: Picture, seed: Int) -> List<Place> {
-  require board.greys.size % 2 == 0, board.greys.size <= u32.max_value()
+pub fn pair_cells(board: Picture, seed: Int, panel_size: Extent? = none) -> List<Place> {
+  require Panels.of(board, panel_size).first_odd() is none, board.greys.size <= u32.max_value()
 
-  var rng = random.new(seed), layout = Layout.regular(board), noise = i32(first_noise)
+  var layout = Layout.regular(board, Panels.of(board, panel_size))
+  var rng = random.new(seed), noise = i32(first_noise)
   while noise > 0 {
     layout.noisy_sweeps(edit rng, noise)
     noise /= 2
@@ -78,23 +80,45 @@ type Layout {
   rows: Size,
   words_per_row: Size,
   starts: List<Starts>,
-  // For the square at each corner, how much more contrast it has if its places lie down.
+  // For the square at each corner, how much more contrast it has if its places lie down. Squares
+  // on a seam have the gains that `seal` gives them.
   gains: List<i32>,
 }
 
-fn Layout.regular(board: Picture) -> Layout {
+fn Layout.regular(board: Picture, panels: Panels) -> Layout {
   (columns, rows) = (board.width, board.height)
   words_per_row = columns.ceil_div(64)
-  starts = List.filled_by(rows * words_per_row, word => {
-    cells = u64.max_value() >> max(64 * (word % words_per_row + 1) - columns, 0)
-    if columns % 2 == 0 {
-      Starts { across: cells & 0x5555_5555_5555_5555, down: 0 }
-    } else {
-      Starts { across: 0, down: if word / words_per_row % 2 == 0 { cells } else { 0 } }
-    }
-  })
+  starts = List.filled(rows * words_per_row, Starts { across: 0, down: 0 })
+  var layout = Layout { columns, rows, words_per_row, starts, gains: gains_from_down(board) }
+  for number in 1..=panels.count() {
+    panel = panels.panel(number)
+    layout.fill(panel)
+    layout.seal(panel)
+  }
 
-  Layout { columns, rows, words_per_row, starts, gains: gains_from_down(board) }
+  layout
+}
+
+// The places all lie across if the panel's width is even, and otherwise down.
+fn Layout.fill(edit self, panel: Panel) {
+  is_across = panel.size().columns % 2 == 0
+  (row_step, column_step) = if is_across { (1, 2) } else { (2, 1) }
+  for row in panel.top..panel.bottom by row_step {
+    for column in panel.left..panel.right by column_step {
+      edit starts = @starts[row * @words_per_row + column / 64]
+      bit = u64(1) << (column % 64)
+      if is_across { starts.across |= bit } else { starts.down |= bit }
+    }
+  }
+}
+
+// A square on the panel's right or bottom seam has a place on each side, and turning it would lay
+// both over the seam. So it gets a gain for staying as it is that no noise can outweigh.
+fn Layout.seal(edit self, panel: Panel) {
+  for row in panel.top..panel.bottom { @gains[row * @columns + panel.right - 1] = i32.max_value() }
+  for column in panel.left..panel.right {
+    @gains[(panel.bottom - 1) * @columns + column] = i32.min_value()
+  }
 }
 
 // With a and b over c and d, (a - c)² + (b - d)² - (a - b)² - (c - d)² is 2 (a - d) (b - c).
@@ -284,4 +308,22 @@ pub fn is_exact_cover(places: [Place], board: Picture) -> Bool {
   }
 
   not is_covered.has(false)
+}
+
+pub spec fn is_on_one_panel(place: Place, panels: Panels) -> Bool {
+  (row, column) = (place.first / panels.board.columns, place.first % panels.board.columns)
+  panels.number_at(row, column) == match place.direction {
+    :across => panels.number_at(row, column + 1)
+    :down => panels.number_at(row + 1, column)
+  }
+}
+
+// The board's own edge counts as a seam if a full panel ends there.
+pub fn Place.crosses_seam(self, panels: Panels) -> Bool {
+  claim result or is_on_one_panel(self, panels)
+
+  match @direction {
+    :across => (@first % panels.board.columns + 1) % panels.full.columns == 0
+    :down => (@first / panels.board.columns + 1) % panels.full.rows == 0
+  }
 }

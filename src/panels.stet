@@ -56,6 +56,11 @@ pub fn Panels.panel(self, number: Int) -> Panel {
   Panel { top, bottom, left, right }
 }
 
+// The number of the panel that has this cell.
+pub spec fn Panels.number_at(self, row: Int, column: Int) -> Int {
+  row / @full.rows * @board.columns.ceil_div(@full.columns) + column / @full.columns + 1
+}
+
 // Returns the number of the first panel that can't be tiled.
 pub fn Panels.first_odd(self) -> Int? {
   for number in 1..@count() + 1 {

@@ -5,9 +5,10 @@ import ./board { Sets, cells_per_set }
 import ./ledger { Bidding }
 import ./optimum { is_optimal, is_unbeatable, total }
 import ./pairing {
-  Direction, Half, Place, are_apart, covers_once, greys_under, is_exact_cover, pair_cells,
-  places_are_apart, shades_under, times_covered,
+  Direction, Half, Place, are_apart, covers_once, greys_under, is_exact_cover, is_on_one_panel,
+  pair_cells, places_are_apart, shades_under, times_covered,
 }
+import ./panels { Extent, Panels }
 import ./picture { Picture }
 import ./tiles { Pips, Shades, Tile, cell_mismatch, complete_set, mismatch }
 
@@ -15,24 +16,34 @@ import ./tiles { Pips, Shades, Tile, cell_mismatch, complete_set, mismatch }
 pub type Plan {
   pub readonly sets: Sets,
   pub readonly board: Picture,
+  pub readonly panel_size: Extent?,
   places: List<Place>,
   tiles: List<Tile>,
   bidding: Bidding,
 } where tiles.size == places.size
   claim every tile: Tile { @tiles.count(laid => laid == tile) == @sets }
   claim covers_once(@places, @board)
+  claim if @panel_size is not none {
+    every place in @places { is_on_one_panel(place, Panels.of(@board, @panel_size)) }
+  }
   claim is_unbeatable(@places.map(place => shades_under(place, @board)), @tiles)
 
 // The board has a pixel for each cell. The pairing and the auction only propose a plan, and it's
 // checked here, so a bug in either can't send an artist off to lay a wrong one.
 //
 // With no port, nothing here can learn how many threads there are, or which finished first.
-pub fn arrange(take board: Picture, sets: Sets, seed: Int) -> Plan uses nothing {
+pub fn arrange(take board: Picture, sets: Sets, seed: Int, panel_size: Extent? = none) -> Plan
+    uses nothing {
   require board.greys.size == cells_per_set * sets
-  claim result.sets == sets and result.board == old board
+  claim result.sets == sets and result.board == old board and result.panel_size == panel_size
 
-  places = pair_cells(board, seed)
+  places = pair_cells(board, seed, panel_size)
   if not is_exact_cover(places, board) { panic("the places don't cover each cell once") }
+
+  panels = Panels.of(board, panel_size)
+  if panel_size is not none and places.any(place => place.crosses_seam(panels)) {
+    panic("a place crosses a seam")
+  }
 
   shades = places.map(place => place.shades(board))
   prove shades == places.map(place => shades_under(place, board))
@@ -41,7 +52,7 @@ pub fn arrange(take board: Picture, sets: Sets, seed: Int) -> Plan uses nothing 
   if not is_whole_sets(tiles, sets) { panic("the tiles don't make complete sets") }
   if not is_optimal(shades, tiles) { panic("the auction missed the least mismatch") }
 
-  Plan { sets, board, places, tiles, bidding }
+  Plan { sets, board, panel_size, places, tiles, bidding }
 }
 
 fn is_whole_sets(tiles: [Tile], sets: Sets) -> Bool {
