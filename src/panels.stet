@@ -28,6 +28,10 @@ pub fn Panel.whole(board: Picture) -> Panel {
   Panel { top: 0, bottom: board.height, left: 0, right: board.width }
 }
 
+pub spec fn Panel.is_within(self, board: Picture) -> Bool {
+  @bottom <= board.height and @right <= board.width
+}
+
 pub fn Panel.size(self) -> Extent { Extent { columns: @right - @left, rows: @bottom - @top } }
 
 pub fn Panel.is_odd(self) -> Bool { @size().columns % 2 == 1 and @size().rows % 2 == 1 }

@@ -1,4 +1,6 @@
 // A laying plan: which tile goes where, and which way around.
+part sheets
+
 import io
 import ./auction
 import ./board { Sets, cells_per_set }
@@ -8,7 +10,7 @@ import ./pairing {
   Direction, Half, Place, are_apart, covers_once, greys_under, is_exact_cover, is_on_one_panel,
   pair_cells, places_are_apart, shades_under, times_covered,
 }
-import ./panels { Extent, Panels }
+import ./panels { Extent, Panel, Panels }
 import ./picture { Picture }
 import ./tiles { Pips, Shades, Tile, cell_mismatch, complete_set, mismatch }
 
@@ -69,6 +71,8 @@ fn is_whole_sets(tiles: [Tile], sets: Sets) -> Bool {
 
   complete_set().all(tile => counts[tile.high][tile.low] == sets)
 }
+
+pub fn Plan.panels(self) -> Panels { Panels.of(@board, @panel_size) }
 
 pub data End { half: Half, pips: Pips }
 
@@ -168,12 +172,17 @@ spec fn Plan.line_at(self, row: Int, column: Int) -> [u8] {
   line_of(row, column, @places[at].direction, first.pips, second.pips)
 }
 
-spec fn Plan.row_text(self, row: Int) -> [u8] {
-  range_list(0, @board.width).flat_map(column => @line_at(row, column))
+spec fn Plan.row_text(self, panel: Panel, row: Int) -> [u8] {
+  range_list(panel.left, panel.right).flat_map(column => @line_at(row, column))
+}
+
+spec fn Plan.lines_text(self, panel: Panel) -> [u8] {
+  range_list(panel.top, panel.bottom).flat_map(row => @row_text(panel, row))
 }
 
 pub spec fn Plan.text(self) -> [u8] {
-  @heading_text() + range_list(0, @board.height).flat_map(row => @row_text(row))
+  if @panel_size is none { return @heading_text() + @lines_text(Panel.whole(@board)) }
+  @heading_text() + range_list(1, @panels().count() + 1).flat_map(number => @sheet_text(number))
 }
 
 spec fn Plan.heading_text(self) -> [u8] {
@@ -182,12 +191,14 @@ spec fn Plan.heading_text(self) -> [u8] {
     + "# mismatch: {@laid_mismatch(@places.size)}\n".bytes
     + "# rounds: {@bidding.rounds}\n# winning bids: {@bidding.wins}\n".bytes
     + "# fingerprint of the winning bids: {@bidding.fingerprint.hex(16)}\n".bytes
+    + (if @panel_size is none { [] } else { "# panels: {@panels().count()}\n".bytes })
     + "# row column direction pips\n".bytes
 }
 
 fn Plan.heading(self) -> Text {
   claim result.bytes == @heading_text()
 
+  panels_line = if @panel_size is none { "" } else { "# panels: {@panels().count()}\n" }
   """
     # sets: {@sets}
     # tiles: {@tiles.size}
@@ -197,39 +208,58 @@ fn Plan.heading(self) -> Text {
     # rounds: {@bidding.rounds}
     # winning bids: {@bidding.wins}
     # fingerprint of the winning bids: {@bidding.fingerprint.hex(16)}
-    # row column direction pips
+    {panels_line}# row column direction pips
 
     """
 }
 
-// Prints a row at a time. The tiles are in reading order, which is the order to lay them in.
 pub fn Plan.print(self) {
   claim io.printed() == @text()
 
   Stdout.write(@heading())
   ends = @ends()
-  column_words = List.filled_by(@board.width, column => Word.of("{column + 1} "))
-  var lines = List<u8>()
-  for row in 0..@board.height {
-    invariant io.printed() == @heading_text() + range_list(0, row).flat_map(done => @row_text(done))
+  if @panel_size is none {
+    @print_lines(Panel.whole(@board), ends)
+  } else {
+    for number in 1..@panels().count() + 1 { @print_sheet(number, ends) }
+  }
+}
 
-    @write_row(row, ends, column_words, edit lines)
+// Prints a row at a time. The tiles are in reading order, which is the order to lay them in.
+fn Plan.print_lines(self, panel: Panel, ends: [End]) {
+  proved require @has_ends(ends), panel.is_within(@board)
+  claim io.printed() == @lines_text(panel)
+
+  column_words = List.filled_by(panel.right - panel.left, at => Word.of("{panel.left + at + 1} "))
+  var lines = List<u8>()
+  for row in panel.top..panel.bottom {
+    invariant io.printed() == range_list(panel.top, row).flat_map(done => @row_text(panel, done))
+
+    @write_row(panel, row, ends, column_words, edit lines)
     Stdout.write(lines)
   }
 }
 
-fn Plan.write_row(self, row: Int, ends: [End], column_words: [Word], edit lines: List<u8>) {
+fn Plan.write_row(
+  self,
+  panel: Panel,
+  row: Int,
+  ends: [End],
+  column_words: [Word],
+  edit lines: List<u8>,
+) {
   proved require 0 <= row < @board.height
-  proved require @has_ends(ends)
-  proved require column_words.size == @board.width
-  proved require every column, word in column_words { word.text() == "{column + 1} ".bytes }
-  claim lines == @row_text(row)
+  proved require @has_ends(ends), panel.is_within(@board)
+  proved require column_words.size == panel.right - panel.left
+  proved require every at, word in column_words { word.text() == "{panel.left + at + 1} ".bytes }
+  claim lines == @row_text(panel, row)
 
   (columns, row_word) = (@board.width, Word.of("{row + 1} "))
   lines.clear()
-  for column, column_word in column_words {
-    invariant lines == range_list(0, column).flat_map(done => @line_at(row, done))
+  for at, column_word in column_words {
+    invariant lines == range_list(panel.left, panel.left + at).flat_map(done => @line_at(row, done))
 
+    column = panel.left + at
     cell = row * columns + column
     end = ends[cell]
     prove times_covered(@places, columns, cell) == 1

@@ -43,3 +43,53 @@ test "the check refuses a missing tile, or one in place of another" {
   expect not is_whole_sets(set[1..], 1)
   expect not is_whole_sets(set[1..] + [set[1]], 1)
 }
+
+// The plain version draws the panel's tiles one by one, on a page of spaces.
+fn plain_sheet(laid: Plan, number: Int) -> Text {
+  Panel { top, bottom, left, right } = laid.panels().panel(number)
+  var page = List.filled(2 * (bottom - top) - 1, List<u8>.filled(2 * (right - left) - 1, ' '))
+  var lines = List<(u32, Text)>(), tiles = List<Tile>()
+  for at, place in laid.places {
+    (row, column) = (place.first / laid.board.width, place.first % laid.board.width)
+    if not (top <= row < bottom and left <= column < right) { continue }
+
+    tile = laid.tiles[at]
+    is_turned = laid.board.greys[place.first] < laid.board.greys[place.second(laid.board.width)]
+    (a, b) = if is_turned { (tile.low, tile.high) } else { (tile.high, tile.low) }
+    tiles.push(tile)
+    lines.push((place.first, "{row + 1} {column + 1} {place.direction.name} {a}-{b}\n"))
+
+    (y, x, is_down) = (2 * (row - top), 2 * (column - left), place.direction is :down)
+    marks = if is_down { "{a}|{b}" } else { "{a}-{b}" }
+    for step, mark in marks.bytes {
+      if is_down { page[y + step][x] = mark } else { page[y][x + step] = mark }
+    }
+  }
+
+  entries = complete_set()
+    .filter(kind => tiles.has(kind))
+    .map(kind => "{kind.high}-{kind.low} x{tiles.count(tile => tile == kind)}")
+  var sheet = "# panel {number}: rows {top + 1}-{bottom}, columns {left + 1}-{right}, "
+  sheet.add("tiles {tiles.size}\n# fetch: {entries.join(", ")}\n")
+  for marks in page {
+    line = "# {marks.utf8_lossy()}"
+    sheet.add("{line.trim_end()}\n")
+  }
+
+  for (_, line) in lines.sorted() { sheet.add(line) }
+  sheet
+}
+
+test "each panel has the plain version's sheet, in order" (sets: FewSets, seed: u16)
+    with Stdout, Console = FakeStdout.new() {
+  var rng = random.new(seed)
+  size = Extent { columns: rng.between(1, 12), rows: 2 * rng.between(1, 6) }
+  laid = arrange(random_board(sets, seed), sets, seed, size)
+  laid.print()
+
+  count = laid.panels().count()
+  sheets = List.filled_by(count, at => plain_sheet(laid, at + 1)).join("")
+  text = Stdout.out.utf8_lossy()
+  expect text.cut_text("\n# panels: {count}\n# row column direction pips\n").1 == sheets[..]
+  expect sheets.lines().count(line => not line.starts_with("#")) == 55 * sets
+}

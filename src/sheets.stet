@@ -1,0 +1,164 @@
+// Each panel's sheet: its title, the tiles to fetch, a chart and the tiles' lines.
+part of plan
+
+pub spec fn Plan.sheet_text(self, number: Int) -> [u8] {
+  if not (1 <= number <= @panels().count()) { return [] }
+
+  panel = @panels().panel(number)
+  title_text(number, panel, @tiles_on(panel).size)
+    + fetch_text(@tiles_on(panel))
+    + range_list(panel.top, panel.bottom).flat_map(row => @chart_text(panel, row))
+    + @lines_text(panel)
+}
+
+fn Plan.print_sheet(self, number: Int, ends: [End]) {
+  require 1 <= number <= @panels().count()
+  proved require @has_ends(ends)
+  claim io.printed() == @sheet_text(number)
+
+  panel = @panels().panel(number)
+  tiles = @find_tiles(panel, ends)
+  Stdout.write(title(number, panel, tiles.size))
+  Stdout.write(fetch_line(tiles))
+  @print_chart(panel, ends)
+  @print_lines(panel, ends)
+}
+
+spec fn title_text(number: Int, panel: Panel, tiles: Int) -> [u8] {
+  "# panel {number}: rows {panel.top + 1}-{panel.bottom}, ".bytes
+    + "columns {panel.left + 1}-{panel.right}, tiles {tiles}\n".bytes
+}
+
+fn title(number: Int, panel: Panel, tiles: Size) -> Text {
+  claim result.bytes == title_text(number, panel, tiles)
+
+  Panel { top, bottom, left, right } = panel
+  "# panel {number}: rows {top + 1}-{bottom}, columns {left + 1}-{right}, tiles {tiles}\n"
+}
+
+// The tile that starts on this cell, which is the one that `line_at` describes, or nothing.
+spec fn Plan.tile_at(self, row: Int, column: Int) -> [Tile] {
+  at = @places.find_where(place => place.first == row * @board.width + column) else return []
+  [@tiles[at]]
+}
+
+spec fn Plan.tiles_in_row(self, panel: Panel, row: Int) -> [Tile] {
+  range_list(panel.left, panel.right).flat_map(column => @tile_at(row, column))
+}
+
+spec fn Plan.tiles_on(self, panel: Panel) -> [Tile] {
+  range_list(panel.top, panel.bottom).flat_map(row => @tiles_in_row(panel, row))
+}
+
+fn Plan.find_tiles(self, panel: Panel, ends: [End]) -> List<Tile> {
+  proved require @has_ends(ends), panel.is_within(@board)
+  claim result == @tiles_on(panel)
+
+  var tiles = List<Tile>()
+  for row in panel.top..panel.bottom {
+    for column in panel.left..panel.right {
+      cell = row * @board.width + column
+      end = ends[cell]
+      if end.half is :right | :bottom { continue }
+
+      other = ends[cell + if end.half is :top { @board.width } else { 1 }]
+      tiles.push(Tile { high: max(end.pips, other.pips), low: min(end.pips, other.pips) })
+    }
+  }
+
+  tiles
+}
+
+// A kind's two ends are the digits of `kind`, which puts them in the order 0-0, 1-0, 1-1, 2-0.
+spec fn fetch_entry(tiles: [Tile], kind: Int) -> [u8] {
+  count = tiles.count(tile => tile.high == kind / 10 and tile.low == kind % 10)
+  if count == 0 { [] } else { ", {kind / 10}-{kind % 10} x{count}".bytes }
+}
+
+spec fn fetch_text(tiles: [Tile]) -> [u8] {
+  entries = range_list(0, 100).flat_map(kind => fetch_entry(tiles, kind))
+  "# fetch:".bytes + entries[min(1, entries.size)..] + "\n".bytes
+}
+
+fn fetch_line(tiles: [Tile]) -> Text {
+  claim result.bytes == fetch_text(tiles)
+
+  var counts = [0; 100], entries = ""
+  for tile in tiles { counts[10 * tile.high + tile.low] += 1 }
+  for kind, count in counts {
+    if count > 0 { entries.add(", {kind / 10}-{kind % 10} x{count}") }
+  }
+
+  // The first entry needs no comma. No panel is empty, so there is one.
+  "# fetch:{entries[1..]}\n"
+}
+
+// What lies on this cell. A spec needs a value for any cell, so one that's off the board is blank.
+spec fn Plan.end_on(self, cell: Int) -> End {
+  at = @places.find_where(place => place.first == cell or place.second(@board.width) == cell)
+    else return End { half: :left, pips: 0 }
+  (first, second) = ends_of(@tiles[at], @places[at], @board)
+  if @places[at].first == cell { first } else { second }
+}
+
+// A row's line of the chart, and the line between it and the panel's next row.
+spec fn Plan.chart_text(self, panel: Panel, row: Int) -> [u8] {
+  ends = range_list(panel.left, panel.right).map(column => @end_on(row * @board.width + column))
+  pips_text(ends) + if row + 1 < panel.bottom { bars_text(ends) } else { [] }
+}
+
+fn Plan.print_chart(self, panel: Panel, ends: [End]) {
+  proved require @has_ends(ends), panel.is_within(@board)
+  claim io.printed() == range_list(panel.top, panel.bottom).flat_map(row => @chart_text(panel, row))
+
+  for row in panel.top..panel.bottom {
+    in_row = ends[row * @board.width + panel.left..row * @board.width + panel.right]
+    Stdout.write(pips_line(in_row))
+    if row + 1 < panel.bottom { Stdout.write(bars_line(in_row)) }
+  }
+}
+
+spec fn pips_text(row: [End]) -> [u8] {
+  "#".bytes
+    + row.flat_map(end => if end.half is :right {
+      "-{end.pips}".bytes
+    } else {
+      " {end.pips}".bytes
+    })
+    + "\n".bytes
+}
+
+fn pips_line(row: [End]) -> List<u8> {
+  claim result == pips_text(row)
+
+  var line: List<u8> = ['#']
+  for end in row {
+    line.push(if end.half is :right { '-' } else { ' ' })
+    line.push('0' + end.pips)
+  }
+
+  line.push('\n')
+  line
+}
+
+spec fn without_trailing_spaces(line: [u8]) -> [u8] {
+  if line.last() == ' ' { without_trailing_spaces(line[..line.size - 1]) } else { line }
+}
+
+spec fn bars_text(row: [End]) -> [u8] {
+  bars = row.flat_map(end => if end.half is :top { " |".bytes } else { "  ".bytes })
+  without_trailing_spaces("#".bytes + bars) + "\n".bytes
+}
+
+fn bars_line(row: [End]) -> List<u8> {
+  claim result == bars_text(row)
+
+  var line: List<u8> = ['#']
+  for end in row {
+    line.extend(if end.half is :top { " |" } else { "  " })
+  }
+
+  while line.last() == ' ' { line.truncate(line.size - 1) }
+  line.push('\n')
+  line
+}
