@@ -4,6 +4,7 @@ import cores
 import io
 import ./board { Sets }
 import ./invent
+import ./panels { Extent, Panels }
 import ./pgm
 import ./photo
 import ./picture { Picture }
@@ -20,9 +21,10 @@ data Options {
   seed: Int = 1,      // chooses the pairing of the cells, and the invented face
   threads: Threads?,  // use at most this many threads, and not one for each core
   preview: Bool,      // print a PGM picture of the laid tiles in place of the plan
+  panel: Extent?,     // lay the tiles on panels of W columns and H rows, with a sheet for each
 }
 
-Options is cli.Cli { picture as "PICTURE" }
+Options is cli.Cli { picture as "PICTURE", panel as "--panel WxH" }
 
 // Returns a picture with a pixel for each cell of the board.
 fn board_picture(options: Options) -> Picture {
@@ -37,6 +39,13 @@ fn board_picture(options: Options) -> Picture {
   }
 
   photo.read_board(file.path(), options.sets)
+}
+
+// Returns why the board can't be laid in these panels.
+fn refusal(panels: Panels) -> LogLine? {
+  odd = try panels.first_odd()
+  size = panels.panel(odd).size()
+  "the board is {panels.board}, so panel {odd} is {size}, and an odd number of cells can't be tiled"
 }
 
 fn print(laid: Plan, is_preview: Bool) {
@@ -56,16 +65,19 @@ fn print(laid: Plan, is_preview: Bool) {
 }
 
 fn main() -> u8 {
-  // What's printed is one plan, for the picture and the sets that were asked for. So a picture
-  // that's refused gives none.
+  // What's printed is one plan, for the picture, the sets and the panels that were asked for. So a
+  // picture that's refused gives none.
   claim before print(laid, is_preview) {
     any board_picture(options) returned picture {
-      laid.board == picture and laid.sets == options.sets and is_preview == options.preview
+      laid.board == picture
+        and laid.sets == options.sets
+        and laid.panel_size == options.panel
+        and is_preview == options.preview
     }
   }
 
   // The plan is made with the seed that was asked for, whatever the number of threads.
-  claim before plan.arrange(_, _, seed) {
+  claim before plan.arrange(_, _, seed, _) {
     any board_picture(options) returned _ { seed == options.seed }
   }
 
@@ -88,7 +100,11 @@ fn main() -> u8 {
     }
   }
 
-  print(plan.arrange(picture, options.sets, options.seed), options.preview)
+  if refusal(Panels.of(picture, options.panel)) is some(reason) {
+    return io.report(2, "dominoes: {reason}")
+  }
+
+  print(plan.arrange(picture, options.sets, options.seed, options.panel), options.preview)
   if Stdout.flush() is :failed(reason) {
     error = io.Error { path: "standard output", reason }
     return io.report(3, "dominoes: the output is incomplete: {error}")

@@ -1,11 +1,52 @@
 // These tests run the real main on a simulated machine.
 import random
 import server/scenarios { CommandResult, run_command, start_command, write_file }
+import ./tiles
 
 const corners = "P2 2 2 9  0 3  6 9"
 
+const upright = """
+  P2
+  10 11
+  255
+  198 85 28 198 0 57 113 142 198 142
+  57 142 0 198 28 170 85 28 113 0
+  170 142 85 113 85 0 113 28 0 227
+  255 255 170 255 170 85 113 198 0 28
+  142 85 57 57 28 28 0 170 227 198
+  255 142 227 227 142 227 170 170 255 0
+  142 142 85 227 85 85 170 113 255 28
+  255 57 198 255 170 227 113 57 113 113
+  198 198 28 142 255 85 0 0 255 113
+  57 28 255 227 113 227 57 198 57 227
+  170 57 85 57 170 198 28 227 142 0
+
+  """
+
+const wide = """
+  P2
+  22 10
+  255
+  57 85 142 142 142 28 170 198 142 85 227 0 198 57 85 227 28 255 227 227 198 57
+  198 113 0 255 113 85 170 170 28 85 227 57 113 142 85 227 28 0 85 0 198 57
+  85 170 57 85 170 142 170 28 170 57 113 255 85 255 28 85 227 142 113 28 170 255
+  0 57 28 255 142 227 28 142 227 227 113 0 227 113 227 57 170 57 227 113 57 198
+  198 198 255 0 113 57 113 198 142 227 57 170 142 142 85 255 170 0 113 142 28 255
+  57 227 198 0 142 57 28 0 0 57 28 85 142 198 198 227 0 227 198 170 198 142
+  255 255 113 0 57 142 28 170 198 85 28 113 85 142 57 28 0 255 0 113 170 142
+  28 227 0 57 85 227 227 170 170 28 0 57 198 142 255 170 0 113 198 113 255 85
+  198 28 255 113 142 57 57 255 0 113 255 0 170 170 85 170 28 198 28 142 113 255
+  227 198 255 227 198 113 255 255 113 170 28 170 113 85 0 255 0 198 28 85 85 85
+
+  """
+
 fn with_tool(scene: fn()) {
-  files = [("corners.pgm", corners), ("short.pgm", "P5 2 2 255\nabc")]
+  files = [
+    ("corners.pgm", corners),
+    ("upright.pgm", upright),
+    ("wide.pgm", wide),
+    ("short.pgm", "P5 2 2 255\nabc"),
+  ]
   scenarios.run(main, autostart: false, files: files.map(x => (x.0, x.1.bytes)), scene)
 }
 
@@ -86,5 +127,79 @@ test "a reader that goes away ends the tool with 141" with scenarios {
     process = start_command("corners.pgm --sets 1")
     process.close_output()
     expect process.wait_for_exit(1m) == 141
+  })
+}
+
+test "one panel that covers the board has the tiles and the bids of the plan without it"
+    with scenarios {
+  heading = """
+    # sets: 1
+    # tiles: 55
+    # columns: 10
+    # rows: 11
+    # mismatch: 967536
+    # rounds: 1059
+    # winning bids: 2147
+    # fingerprint of the winning bids: 1b01965ccb60ee48
+    # panels: 1
+    # row column direction pips
+    # panel 1: rows 1-11, columns 1-10, tiles 55
+
+    """
+  fetch = tiles.complete_set().map(tile => "{tile.high}-{tile.low} x1").join(", ")
+  chart = """
+    # 7 0-0 6-0 1-2 3 7 3
+    # |             | | |
+    # 4 2-0 6-2 4 3 1 5 0
+    #           | |
+    # 6-6 2-3 4 0 3 1 1-8
+    #         |     |
+    # 8 9 6 9 6 3-4 6 1 1
+    # | | | |         | |
+    # 7 5 3 3 1 2 0-5 7 5
+    #         | |
+    # 9 5 8 9 4 7 7-7 9-0
+    # | | | |
+    # 7 5 5 9 4 4 6-5 9-2
+    #         | |
+    # 9-4 8-9 5 8 2-2 4-4
+    #
+    # 7 5 1 6 9 1-0 0 8-6
+    # | | | | |     |
+    # 3 2 9 7 6 8-3 7 2 8
+    #                 | |
+    # 5-3 1-1 8-8 2-8 4 0
+
+    """
+
+  with_tool(() => {
+    plain = run_command("upright.pgm --sets 1").stdout
+    (figures, some(lines)) =
+      plain.cut_text("# row column direction pips\n") else panic("no heading")
+    expect heading.starts_with(figures)
+    expect run_command("upright.pgm --sets 1 --panel {each("11x11", "10x11")}")
+      == CommandResult { stdout: "{heading}# fetch: {fetch}\n{chart}{lines}" }
+  })
+}
+
+test "a size that leaves an odd panel is refused" with scenarios {
+  with_tool(() => {
+    message = "the board is 10x11, so panel 21 is 3x1, and an odd number of cells can't be tiled"
+    expect run_command("upright.pgm --sets 1 --panel 3x2 {each("", "--preview")}")
+      == CommandResult { exit_code: 2, stderr: "dominoes: {message}\n" }
+  })
+}
+
+test "a malformed size is refused" with scenarios {
+  with_tool(() => {
+    result = run_command("upright.pgm --sets 1 --panel {each("4", "0x2", "2x0", "-2x2", "2x2x2")}")
+    expect result.exit_code == 2 and result.stdout == ""
+    expect result.stderr.contains("--panel") and result.stderr.contains("joined by x")
+  })
+}
+
+test "a damaged picture is reported before its panels" with scenarios {
+  with_tool(() => {
+    expect run_command("short.pgm --sets 1 --panel 1x1") == run_command("short.pgm")
   })
 }
