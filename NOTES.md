@@ -28,6 +28,6 @@ None.
 - `--threads` only lowers the number of threads, from one for each core. The variable STET_CORES sets the number of cores. At most four threads work out bids.
 - `--sets` goes up to 39,045,157, because cells are numbered in 32 bits. Memory, at 2 to 3 KB a set, will usually run out first.
 - A preview has 16 by 16 pixels for each cell.
-- A panel's size is written in digits alone, with a small `x`. It has no upper limit, since a panel is cut short to fit the board.
+- A panel's size and number are written without signs, and the size with a small `x`. A size has no upper limit, since a panel is cut short to fit the board.
 - A malformed size, an `--only` below 1 and an `--only` without `--panel` are refused before the picture is read, so they exit with 2 even if it's damaged.
 - An odd panel is refused even if `--only` names another, or is past the last.

@@ -4,7 +4,7 @@ import cores
 import io
 import ./board { Sets }
 import ./invent
-import ./panels { Extent, Panels }
+import ./panels { Extent, Panel, PanelNumber, Panels }
 import ./pgm
 import ./photo
 import ./picture { Picture }
@@ -17,14 +17,17 @@ type Threads = Int where it >= 1
 data Options {
   // a greyscale PGM picture, or - for standard input; without one, a face is invented
   picture: cli.FileOrDash?,
-  sets: Sets = 1000,  // how many sets of 55 tiles to use
-  seed: Int = 1,      // chooses the pairing of the cells, and the invented face
-  threads: Threads?,  // use at most this many threads, and not one for each core
-  preview: Bool,      // print a PGM picture of the laid tiles in place of the plan
-  panel: Extent?,     // lay the tiles on panels of W columns and H rows, with a sheet for each
-}
+  sets: Sets = 1000,   // how many sets of 55 tiles to use
+  seed: Int = 1,       // chooses the pairing of the cells, and the invented face
+  threads: Threads?,   // use at most this many threads, and not one for each core
+  preview: Bool,       // print a PGM picture of the laid tiles in place of the plan
+  panel: Extent?,      // lay the tiles on panels of W columns and H rows, with a sheet for each
+  only: PanelNumber?,  // print just this panel's sheet, or with --preview draw just this panel
+} where only is none or panel is not none, "--only needs --panel"
 
-Options is cli.Cli { picture as "PICTURE", panel as "--panel WxH" }
+Options is cli.Cli {
+  picture as "PICTURE", panel as "--panel WxH", only as "--only N"
+}
 
 // Returns a picture with a pixel for each cell of the board.
 fn board_picture(options: Options) -> Picture {
@@ -41,38 +44,55 @@ fn board_picture(options: Options) -> Picture {
   photo.read_board(file.path(), options.sets)
 }
 
-// Returns why the board can't be laid in these panels.
-fn refusal(panels: Panels) -> LogLine? {
-  odd = try panels.first_odd()
-  size = panels.panel(odd).size()
-  "the board is {panels.board}, so panel {odd} is {size}, and an odd number of cells can't be tiled"
+// Returns why the board can't be laid in these panels, or why there's no panel `only`.
+fn refusal(panels: Panels, only: Size?) -> LogLine? {
+  if panels.first_odd() is some(odd) {
+    (board, size) = (panels.board, panels.panel(odd).size())
+    return "the board is {board}, so panel {odd} is {size}, and an odd number of cells can't be tiled"
+  }
+
+  if only is some(number) and number > panels.count() {
+    return "--only is past the last panel: the number of panels is {panels.count()}"
+  }
+
+  none
 }
 
-fn print(laid: Plan, is_preview: Bool) {
-  claim if not is_preview { io.printed() == laid.text() }
+fn print(laid: Plan, is_preview: Bool, only: Size?) {
+  claim if not is_preview {
+    io.printed() == if only is some(number) { laid.sheet_text(number) } else { laid.text() }
+  }
+
   claim if is_preview {
     any Plan.ends(_) returned ends {
       laid.has_ends(ends)
-        and io.printed() == preview.file_of(ends, laid.board.width, laid.board.height)
+        and io.printed() == preview.file_of(
+          ends,
+          laid.board.width,
+          if only is some(number) { laid.panels().panel(number) } else { Panel.whole(laid.board) },
+        )
     }
   }
 
-  if is_preview {
-    preview.print(laid.ends(), laid.board.width, laid.board.height)
-  } else {
-    laid.print()
+  match (is_preview, only) {
+    (false, none) => laid.print()
+    (false, some(number)) => laid.print_sheet(number, laid.ends())
+    (true, none) => preview.print(laid.ends(), laid.board.width, Panel.whole(laid.board))
+    (true, some(number)) =>
+      preview.print(laid.ends(), laid.board.width, laid.panels().panel(number))
   }
 }
 
 fn main() -> u8 {
   // What's printed is one plan, for the picture, the sets and the panels that were asked for. So a
   // picture that's refused gives none.
-  claim before print(laid, is_preview) {
+  claim before print(laid, is_preview, only) {
     any board_picture(options) returned picture {
       laid.board == picture
         and laid.sets == options.sets
         and laid.panel_size == options.panel
         and is_preview == options.preview
+        and only == options.only?.value
     }
   }
 
@@ -86,7 +106,7 @@ fn main() -> u8 {
     cli.report called or (print called and Stdout.flush returned :done)
   }
 
-  claim before print(_, _) { Stdout.flush never called }
+  claim before print(_, _, _) { Stdout.flush never called }
   claim print.calls.size <= 1
   claim never uses Stdout.write except [print, cli.read, cli.report]
 
@@ -100,11 +120,12 @@ fn main() -> u8 {
     }
   }
 
-  if refusal(Panels.of(picture, options.panel)) is some(reason) {
+  only = options.only?.value
+  if refusal(Panels.of(picture, options.panel), only) is some(reason) {
     return io.report(2, "dominoes: {reason}")
   }
 
-  print(plan.arrange(picture, options.sets, options.seed, options.panel), options.preview)
+  print(plan.arrange(picture, options.sets, options.seed, options.panel), options.preview, only)
   if Stdout.flush() is :failed(reason) {
     error = io.Error { path: "standard output", reason }
     return io.report(3, "dominoes: the output is incomplete: {error}")

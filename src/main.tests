@@ -185,7 +185,7 @@ test "one panel that covers the board has the tiles and the bids of the plan wit
 test "a size that leaves an odd panel is refused" with scenarios {
   with_tool(() => {
     message = "the board is 10x11, so panel 21 is 3x1, and an odd number of cells can't be tiled"
-    expect run_command("upright.pgm --sets 1 --panel 3x2 {each("", "--preview")}")
+    expect run_command("upright.pgm --sets 1 --panel 3x2 {each("", "--preview", "--only 1")}")
       == CommandResult { exit_code: 2, stderr: "dominoes: {message}\n" }
   })
 }
@@ -200,6 +200,117 @@ test "a malformed size is refused" with scenarios {
 
 test "a damaged picture is reported before its panels" with scenarios {
   with_tool(() => {
-    expect run_command("short.pgm --sets 1 --panel 1x1") == run_command("short.pgm")
+    options = each("--panel 1x1", "--panel 2x2 --only 999")
+    expect run_command("short.pgm --sets 1 {options}") == run_command("short.pgm")
+  })
+}
+
+fn printed_by(arguments: Str) -> Text {
+  result = run_command(arguments)
+  expect result.exit_code == 0 and result.stderr == ""
+  result.stdout
+}
+
+test "--only prints one sheet, with no heading" with scenarios {
+  with_tool(() => {
+    expect printed_by("upright.pgm --sets 1 --panel 4x1 --only 5") == """
+      # panel 5: rows 2-2, columns 5-8, tiles 2
+      # fetch: 3-1 x1, 6-1 x1
+      # 1-6 3-1
+      2 5 across 1-6
+      2 7 across 3-1
+
+      """
+
+    expect printed_by("upright.pgm --sets 1 --panel 4x1 --only 33 --seed 9 --threads 1") == """
+      # panel 33: rows 11-11, columns 9-10, tiles 1
+      # fetch: 5-0 x1
+      # 5-0
+      11 9 across 5-0
+
+      """
+
+    expect printed_by("wide.pgm --sets 2 --panel 1x6 --only 1") == """
+      # panel 1: rows 1-6, columns 1-1, tiles 3
+      # fetch: 3-0 x1, 7-2 x2
+      # 2
+      # |
+      # 7
+      #
+      # 3
+      # |
+      # 0
+      #
+      # 7
+      # |
+      # 2
+      1 1 down 2-7
+      3 1 down 3-0
+      5 1 down 7-2
+
+      """
+
+    expect printed_by("wide.pgm --sets 2 --panel 1x6 --only 24") == """
+      # panel 24: rows 7-10, columns 2-2, tiles 2
+      # fetch: 7-1 x1, 9-8 x1
+      # 9
+      # |
+      # 8
+      #
+      # 1
+      # |
+      # 7
+      7 2 down 9-8
+      9 2 down 1-7
+
+      """
+  })
+}
+
+test "the sheets that --only prints are those of the whole plan" with scenarios {
+  with_tool(() => {
+    command = "wide.pgm --sets 2 --panel 9x6"
+    sheets = List.filled_by(6, at => printed_by("{command} --only {at + 1}")).join("")
+    expect printed_by(command).ends_with("# panels: 6\n# row column direction pips\n{sheets}")
+  })
+}
+
+fn drawn_by(arguments: Str) -> Picture {
+  process = start_command("{arguments} --preview")
+  expect process.wait_for_exit(1m) == 0
+  pgm.decode(process.stdout_bytes())
+}
+
+test "one panel's preview is its part of the whole preview" with scenarios {
+  with_tool(() => {
+    (number, top, left, rows, columns) = each((2, 0, 9, 6, 9), (6, 6, 18, 4, 4))
+    whole = drawn_by("wide.pgm --sets 2 --panel 9x6")
+    lines = List.filled_by(16 * rows, y => {
+      copy whole.greys.chunk(16 * top + y, whole.width)[16 * left..16 * (left + columns)]
+    })
+
+    expect drawn_by("wide.pgm --sets 2 --panel 9x6 --only {number}")
+      == Picture { width: 16 * columns, height: 16 * rows, greys: lines.flatten() }
+  })
+}
+
+test "--only is refused without --panel, or below 1" with scenarios {
+  with_tool(() => {
+    (options, message) = each(
+      ("--only 1", "--only needs --panel"),
+      ("--panel 4x1 --only 0", "from 1 up"),
+      ("--panel 4x1 --only -1", "from 1 up"),
+    )
+    result = run_command("upright.pgm --sets 1 {options}")
+    expect result.exit_code == 2 and result.stdout == "" and result.stderr.contains(message)
+  })
+}
+
+test "--only is refused past the last panel, however far" with scenarios {
+  with_tool(() => {
+    only = each("34", "34 --preview", "99999999999999999999")
+    message = "dominoes: --only is past the last panel: the number of panels is 33\n"
+    expect run_command("upright.pgm --sets 1 --panel 4x1 --only {only}")
+      == CommandResult { exit_code: 2, stderr: message }
   })
 }

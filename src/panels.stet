@@ -11,14 +11,29 @@ pub Extent is Shown {
 pub Extent is FromText {
   misfit = "must be two whole numbers from 1 up, joined by x, such as 25x20"
 
-  // A side that's too long for a Size is longer than any board's, so clamping it changes no panel.
   fn read(text: Str) -> Extent? {
-    (before, after) = text.cut('x')
-    columns = try before.bytes.parse_size_clamped()
-    rows = try (try after).bytes.parse_size_clamped()
-    if columns == 0 or rows == 0 { return none }
-    Extent { columns, rows }
+    (columns, some(rows)) = text.cut('x') else return none
+    Extent { columns: try read_positive(columns), rows: try read_positive(rows) }
   }
+}
+
+// A panel's number as it's asked for. However large, it's only refused once the panels are counted.
+pub data PanelNumber { value: Size } where value > 0
+
+pub PanelNumber is Shown {
+  fn text(self) -> Text { "{@value}" }
+}
+
+pub PanelNumber is FromText {
+  misfit = "must be a whole number from 1 up"
+
+  fn read(text: Str) -> PanelNumber? { PanelNumber { value: try read_positive(text) } }
+}
+
+// A number that's too large for a Size is beyond any board, so clamping it changes no answer.
+fn read_positive(text: Str) -> Size? {
+  number = try text.bytes.parse_size_clamped()
+  if number > 0 { number } else { none }
 }
 
 // The board's rows `top..bottom` and its columns `left..right`, counting from 0.

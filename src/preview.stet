@@ -1,6 +1,7 @@
 // Draws the finished portrait, pip by pip.
 import io
 import ./pairing { Half }
+import ./panels { Panel }
 import ./pgm
 import ./plan { End }
 import ./tiles { Pips }
@@ -49,26 +50,30 @@ spec fn band_of(row: [End]) -> [u8] {
   range_list(0, 16 * width).map(at => pixel_of(row[at % width / 16], at % 16, at / width))
 }
 
-pub spec fn file_of(ends: [End], columns: Int, rows: Int) -> [u8] {
-  require columns > 0, ends.size == columns * rows
+// `ends` are those of the whole board, which has this many columns.
+pub spec fn file_of(ends: [End], columns: Int, panel: Panel) -> [u8] {
+  require panel.right <= columns, panel.bottom * columns <= ends.size
 
-  "P5\n{16 * columns} {16 * rows}\n255\n".bytes
-    + range_list(0, rows).flat_map(row => band_of(ends[row * columns..(row + 1) * columns]))
+  Panel { top, bottom, left, right } = panel
+  "P5\n{16 * (right - left)} {16 * (bottom - top)}\n255\n".bytes + range_list(top, bottom)
+    .flat_map(row => band_of(ends[row * columns + left..row * columns + right]))
 }
 
-// Prints a PGM picture of the board's cells, a row of cells at a time.
-pub fn print(ends: [End], columns: Size, rows: Size) {
-  require columns > 0, ends.size == columns * rows
-  claim io.printed() == file_of(ends, columns, rows)
+// Prints a PGM picture of the panel's cells, a row of cells at a time.
+pub fn print(ends: [End], columns: Size, panel: Panel) {
+  require panel.right <= columns, panel.bottom * columns <= ends.size
+  claim io.printed() == file_of(ends, columns, panel)
 
-  Stdout.write(pgm.header(columns * cell_pixels, rows * cell_pixels))
-  var band = List<u8>.filled(columns * cell_pixels * cell_pixels, 0)
-  for row in 0..rows {
+  Panel { top, bottom, left, right } = panel
+  Stdout.write(pgm.header((right - left) * cell_pixels, (bottom - top) * cell_pixels))
+  var band = List<u8>.filled((right - left) * cell_pixels * cell_pixels, 0)
+  for row in top..bottom {
     invariant io.printed()
-      == "P5\n{16 * columns} {16 * rows}\n255\n".bytes
-        + range_list(0, row).flat_map(done => band_of(ends[done * columns..(done + 1) * columns]))
+      == "P5\n{16 * (right - left)} {16 * (bottom - top)}\n255\n".bytes
+        + range_list(top, row)
+          .flat_map(done => band_of(ends[done * columns + left..done * columns + right]))
 
-    draw_row(ends.chunk(row, columns), edit band)
+    draw_row(ends[row * columns + left..row * columns + right], edit band)
     Stdout.write(band)
   }
 }

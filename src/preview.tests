@@ -9,7 +9,7 @@ fn draw(direction: Direction, first: Pips, second: Pips) -> Picture {
   var ends = List.filled(6, End { half: :left, pips: 0 })
   ends[1] = End { half: direction.first_half, pips: first }
   ends[if direction is :down { 4 } else { 2 }] = End { half: direction.second_half, pips: second }
-  print(ends, 3, 2)
+  print(ends, 3, Panel { top: 0, bottom: 2, left: 0, right: 3 })
   pgm.decode(Stdout.out)
 }
 

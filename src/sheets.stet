@@ -11,7 +11,7 @@ pub spec fn Plan.sheet_text(self, number: Int) -> [u8] {
     + @lines_text(panel)
 }
 
-fn Plan.print_sheet(self, number: Int, ends: [End]) {
+pub fn Plan.print_sheet(self, number: Int, ends: [End]) {
   require 1 <= number <= @panels().count()
   proved require @has_ends(ends)
   claim io.printed() == @sheet_text(number)
