@@ -20,8 +20,8 @@ def run(arguments, cores, picture=b""):
     ).stdout
 
 
-def lay(plan, columns, rows):
-    """Returns each tile's two cells and its two ends, and checks that tiles and cells are used once."""
+def read_tiles(plan):
+    """Returns each tile's two cells and its two ends."""
     laid = []
     for line in plan.decode().splitlines():
         if line.startswith("#"):
@@ -30,7 +30,12 @@ def lay(plan, columns, rows):
         x, y = int(column) - 1, int(row) - 1
         second = {"across": (x + 1, y), "down": (x, y + 1)}[direction]
         laid.append((((x, y), second), tuple(map(int, pips.split("-")))))
+    return laid
 
+
+def lay(plan, columns, rows):
+    """Returns the tiles, and checks that tiles and cells are used once."""
+    laid = read_tiles(plan)
     used = collections.Counter((max(ends), min(ends)) for _, ends in laid)
     assert used == {tile: columns * rows // 110 for tile in TILES}, "the tiles aren't complete sets"
     covered = sorted(cell for cells, _ in laid for cell in cells)
@@ -62,3 +67,13 @@ def check_least_mismatch(plan, laid, picture):
     for via in range(len(TILES)):
         rings = [[min(direct, row[via] + on) for direct, on in zip(row, rings[via])] for row in rings]
     assert all(row[tile] >= 0 for tile, row in enumerate(rings)), "some tiles could be traded"
+
+
+def check_preview(preview, laid, columns, rows):
+    header = f"P5\n{16 * columns} {16 * rows}\n255\n".encode()
+    assert preview.startswith(header) and len(preview) == len(header) + 256 * columns * rows
+    middles = [16 * columns * down + across for down in (2, 7, 12) for across in (2, 7, 12)]
+    for cells, ends in laid:
+        corners = (len(header) + 256 * columns * y + 16 * x for x, y in cells)
+        shown = tuple(sum(preview[corner + at] == 255 for at in middles) for corner in corners)
+        assert shown == ends, f"the preview has {shown} on {cells}, and the plan has {ends}"

@@ -2,7 +2,7 @@
 """Varies the real threads on a file that's read in bands, with so many places that tags run out."""
 import random
 
-from plans import check_least_mismatch, lay, run
+from plans import check_least_mismatch, check_preview, lay, run
 
 SETS, COLUMNS, ROWS = 2400, 480, 550
 MARGIN = 3
@@ -31,13 +31,7 @@ shades = {tuple(sorted(picture[cell] for cell in cells)) for cells, _ in laid}
 assert len(shades) > 1 << (32 - (len(laid) - 1).bit_length()), "every shade has a tag"
 
 preview = run([*options, "--preview"], cores=1)
-header = f"P5\n{16 * COLUMNS} {16 * ROWS}\n255\n".encode()
-assert preview.startswith(header) and len(preview) == len(header) + 256 * COLUMNS * ROWS
-middles = [16 * COLUMNS * down + across for down in (2, 7, 12) for across in (2, 7, 12)]
-for cells, ends in laid:
-    corners = (len(header) + 256 * COLUMNS * y + 16 * x for x, y in cells)
-    shown = tuple(sum(preview[corner + at] == 255 for at in middles) for corner in corners)
-    assert shown == ends, f"the preview has {shown} on {cells}, and the plan has {ends}"
+check_preview(preview, laid, COLUMNS, ROWS)
 
 for cores in (2, 3, 4, 16):
     assert run(options, cores) == plan, f"{cores} threads gave other bids or another plan"
