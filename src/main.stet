@@ -46,9 +46,11 @@ fn board_picture(options: Options) -> Picture {
 
 // Returns why the board can't be laid in these panels, or why there's no panel `only`.
 fn refusal(panels: Panels, only: Size?) -> LogLine? {
+  claim (result is none) == (panels.first_odd() is none and (only else 1) <= panels.count())
+
   if panels.first_odd() is some(odd) {
-    (board, size) = (panels.board, panels.panel(odd).size())
-    return "the board is {board}, so panel {odd} is {size}, and an odd number of cells can't be tiled"
+    sizes: LogLine = "the board is {panels.board}, so panel {odd} is {panels.panel(odd).size()}"
+    return "{sizes}, and an odd number of cells can't be tiled"
   }
 
   if only is some(number) and number > panels.count() {

@@ -1,5 +1,5 @@
 // A laying plan: which tile goes where, and which way around.
-part sheets
+part sheets, proofs/sheets
 
 import io
 import ./auction
@@ -221,7 +221,12 @@ pub fn Plan.print(self) {
   if @panel_size is none {
     @print_lines(Panel.whole(@board), ends)
   } else {
-    for number in 1..@panels().count() + 1 { @print_sheet(number, ends) }
+    for number in 1..@panels().count() + 1 {
+      invariant io.printed()
+        == @heading_text() + range_list(1, number).flat_map(done => @sheet_text(done))
+
+      @print_sheet(number, ends)
+    }
   }
 }
 

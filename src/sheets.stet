@@ -56,13 +56,23 @@ fn Plan.find_tiles(self, panel: Panel, ends: [End]) -> List<Tile> {
 
   var tiles = List<Tile>()
   for row in panel.top..panel.bottom {
+    invariant tiles == range_list(panel.top, row).flat_map(done => @tiles_in_row(panel, done))
+
+    spec above = tiles
     for column in panel.left..panel.right {
+      invariant tiles
+        == above + range_list(panel.left, column).flat_map(done => @tile_at(row, done))
+
       cell = row * @board.width + column
       end = ends[cell]
+      prove times_covered(@places, @board.width, cell) == 1
+      prove if end.half is :right | :bottom { @tile_at(row, column) == [] }
       if end.half is :right | :bottom { continue }
 
       other = ends[cell + if end.half is :top { @board.width } else { 1 }]
-      tiles.push(Tile { high: max(end.pips, other.pips), low: min(end.pips, other.pips) })
+      tile = Tile { high: max(end.pips, other.pips), low: min(end.pips, other.pips) }
+      prove @tile_at(row, column) == [tile]
+      tiles.push(tile)
     }
   }
 
@@ -84,8 +94,17 @@ fn fetch_line(tiles: [Tile]) -> Text {
   claim result.bytes == fetch_text(tiles)
 
   var counts = [0; 100], entries = ""
-  for tile in tiles { counts[10 * tile.high + tile.low] += 1 }
+  for at, tile in tiles {
+    invariant every kind in 0..100 {
+      counts[kind] == tiles[..at].count(done => done.high == kind / 10 and done.low == kind % 10)
+    }
+
+    counts[10 * tile.high + tile.low] += 1
+  }
+
   for kind, count in counts {
+    invariant entries.bytes == range_list(0, kind).flat_map(done => fetch_entry(tiles, done))
+
     if count > 0 { entries.add(", {kind / 10}-{kind % 10} x{count}") }
   }
 
@@ -112,27 +131,34 @@ fn Plan.print_chart(self, panel: Panel, ends: [End]) {
   claim io.printed() == range_list(panel.top, panel.bottom).flat_map(row => @chart_text(panel, row))
 
   for row in panel.top..panel.bottom {
+    invariant io.printed() == range_list(panel.top, row).flat_map(done => @chart_text(panel, done))
+
+    proof @row_has_its_ends(ends, panel, row)
     in_row = ends[row * @board.width + panel.left..row * @board.width + panel.right]
     Stdout.write(pips_line(in_row))
     if row + 1 < panel.bottom { Stdout.write(bars_line(in_row)) }
   }
 }
 
+spec fn pip_text(end: End) -> [u8] {
+  if end.half is :right { "-{end.pips}".bytes } else { " {end.pips}".bytes }
+}
+
 spec fn pips_text(row: [End]) -> [u8] {
-  "#".bytes
-    + row.flat_map(end => if end.half is :right {
-      "-{end.pips}".bytes
-    } else {
-      " {end.pips}".bytes
-    })
-    + "\n".bytes
+  "#".bytes + row.flat_map(end => pip_text(end)) + "\n".bytes
 }
 
 fn pips_line(row: [End]) -> List<u8> {
   claim result == pips_text(row)
 
   var line: List<u8> = ['#']
-  for end in row {
+  for at, end in row {
+    invariant line == "#".bytes + row[..at].flat_map(done => pip_text(done))
+
+    prove pip_text(end) == [if end.half is :right { '-' } else { ' ' }, '0' + end.pips] by {
+      cases end.pips
+    }
+
     line.push(if end.half is :right { '-' } else { ' ' })
     line.push('0' + end.pips)
   }
@@ -145,20 +171,31 @@ spec fn without_trailing_spaces(line: [u8]) -> [u8] {
   if line.last() == ' ' { without_trailing_spaces(line[..line.size - 1]) } else { line }
 }
 
+spec fn bar_text(end: End) -> [u8] {
+  if end.half is :top { " |".bytes } else { "  ".bytes }
+}
+
 spec fn bars_text(row: [End]) -> [u8] {
-  bars = row.flat_map(end => if end.half is :top { " |".bytes } else { "  ".bytes })
-  without_trailing_spaces("#".bytes + bars) + "\n".bytes
+  without_trailing_spaces("#".bytes + row.flat_map(end => bar_text(end))) + "\n".bytes
 }
 
 fn bars_line(row: [End]) -> List<u8> {
   claim result == bars_text(row)
 
   var line: List<u8> = ['#']
-  for end in row {
+  for at, end in row {
+    invariant line == "#".bytes + row[..at].flat_map(done => bar_text(done))
+
     line.extend(if end.half is :top { " |" } else { "  " })
   }
 
-  while line.last() == ' ' { line.truncate(line.size - 1) }
+  spec untrimmed = line
+  while line.last() == ' ' {
+    invariant without_trailing_spaces(line) == without_trailing_spaces(untrimmed)
+
+    line.truncate(line.size - 1)
+  }
+
   line.push('\n')
   line
 }
