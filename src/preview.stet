@@ -50,6 +50,19 @@ spec fn band_of(row: [End]) -> [u8] {
   range_list(0, 16 * width).map(at => pixel_of(row[at % width / 16], at % 16, at / width))
 }
 
+// Some cells of a row are drawn by themselves just as they are in the whole row.
+pub proof fn part_looks_the_same(row: [End], left: Int, right: Int, x: Int, y: Int) {
+  require 0 <= left < right <= row.size, 0 <= x < 16 * (right - left), 0 <= y < 16
+  claim band_of(row[left..right])[y * 16 * (right - left) + x]
+    == band_of(row)[y * 16 * row.size + 16 * left + x]
+
+  // Each index is that of line `y` and the same cell. Without these steps, the search is long.
+  (narrow, wide) = (16 * (right - left), 16 * row.size)
+  prove (y * narrow + x) / narrow == y and (y * narrow + x) % narrow == x
+  prove (y * wide + 16 * left + x) / wide == y
+    and (y * wide + 16 * left + x) % wide == 16 * left + x
+}
+
 // `ends` are those of the whole board, which has this many columns.
 pub spec fn file_of(ends: [End], columns: Int, panel: Panel) -> [u8] {
   require panel.right <= columns, panel.bottom * columns <= ends.size

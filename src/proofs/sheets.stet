@@ -17,3 +17,15 @@ proof fn Plan.row_has_its_ends(self, ends: [End], panel: Panel, row: Int) {
     @cell_has_one_end(ends, cell)
   }
 }
+
+proof fn Plan.tile_shows_its_ends(self, at: Int) {
+  require 0 <= at < @places.size
+
+  spec place = @places[at]
+  claim @end_on(place.first) == ends_of(@tiles[at], place, @board).0
+  claim @end_on(place.second(@board.width)) == ends_of(@tiles[at], place, @board).1
+
+  prove every earlier in 0..at { are_apart(@places[earlier], place, @board.width) } by {
+    places_are_apart(@places, @board, earlier, at)
+  }
+}
