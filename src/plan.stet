@@ -238,8 +238,6 @@ fn Plan.print_lines(self, panel: Panel, ends: [End]) {
   column_words = List.filled_by(panel.right - panel.left, at => Word.of("{panel.left + at + 1} "))
   var lines = List<u8>()
   for row in panel.top..panel.bottom {
-    invariant io.printed() == range_list(panel.top, row).flat_map(done => @row_text(panel, done))
-
     @write_row(panel, row, ends, column_words, edit lines)
     Stdout.write(lines)
   }

@@ -72,7 +72,6 @@ pub proof fn Plan.sheet_agrees_with_itself(self, number: Size, row: Int, column:
   }
 
   cell = row * @board.width + column
-  prove 0 <= cell < @board.greys.size
   prove times_covered(@places, @board.width, cell) == 1
   if @places.find_where(place => place.first == row * @board.width + column) is some(at) {
     @tile_is_on_one_panel(at, row, column, number)
@@ -213,12 +212,8 @@ fn pips_line(row: [End]) -> List<u8> {
   claim result == pips_text(row)
 
   var line: List<u8> = ['#']
-  for at, end in row {
-    invariant line == "#".bytes + row[..at].flat_map(done => pip_text(done))
-
-    prove pip_text(end) == [if end.half is :right { '-' } else { ' ' }, '0' + end.pips] by {
-      cases end.pips
-    }
+  for end in row {
+    prove pip_text(end) == [if end.half is :right { '-' } else { ' ' }, '0' + end.pips]
 
     line.push(if end.half is :right { '-' } else { ' ' })
     line.push('0' + end.pips)

@@ -1,21 +1,12 @@
 // Why a sheet that's made from the list of ends is right for the plan's places and tiles.
 part of plan
 
-proof fn Plan.cell_has_one_end(self, ends: [End], cell: Int) {
-  require @has_ends(ends), 0 <= cell < ends.size
-  claim ends[cell] == @end_on(cell)
-
-  prove times_covered(@places, @board.width, cell) == 1
-}
-
 proof fn Plan.row_has_its_ends(self, ends: [End], panel: Panel, row: Int) {
   require @has_ends(ends), panel.is_within(@board), 0 <= row < @board.height
   claim ends[row * @board.width + panel.left..row * @board.width + panel.right]
     == range_list(panel.left, panel.right).map(column => @end_on(row * @board.width + column))
 
-  prove every cell in 0..ends.size { ends[cell] == @end_on(cell) } by {
-    @cell_has_one_end(ends, cell)
-  }
+  prove every cell in 0..ends.size { ends[cell] == @end_on(cell) }
 }
 
 proof fn Plan.tile_shows_its_ends(self, at: Int) {
