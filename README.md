@@ -6,10 +6,12 @@ Arranges a thousand complete double-nine domino sets into a portrait, and prints
     tmp/main > tmp/plan.txt                        # invents a face
     tmp/main --seed 7 --preview > tmp/face.pgm     # another face, drawn as laid tiles
     tmp/main tmp/face.pgm --sets 48 --threads 2    # a picture from a file, in fewer sets
+    tmp/main --panel 25x20 > tmp/sheets.txt        # in panels, with a sheet for each
+    tmp/main --panel 25x20 --only 5                # one of those sheets again
 
 A picture is a greyscale PGM file (P2 or P5, up to 16 bits), or `-` for standard input. The board is the rectangle that the sets fill exactly and that crops the least from the picture, such as 275 by 400 cells for an upright photograph.
 
-The exit code is 1 for a damaged picture, 2 for a wrong option or a file that can't be read or that changed while it was read, and 3 if the plan or the preview couldn't be written. It's 141 if their reader went away, and 101 if a check failed or `--help` couldn't be written.
+The exit code is 1 for a damaged picture, 2 for a wrong option, an odd panel or a file that can't be read or that changed while it was read, and 3 if the plan or the preview couldn't be written. It's 141 if their reader went away, and 101 if a check failed or `--help` couldn't be written.
 
 ## The plan
 Lines that begin with `#` give the board's size, the total mismatch and a fingerprint of all the winning bids. Each other line is a tile, in reading order:
@@ -18,15 +20,32 @@ Lines that begin with `#` give the board's size, the total mismatch and a finger
 
 That tile has its 9 in row 1, column 3, counting from 1 at the top left, and its 7 in the cell below. With `across`, the second end is in the cell to the right.
 
+## Panels
+`--panel WxH` cuts the board into panels of W columns and H rows, from the top left, and no tile crosses a seam. Those at the right and bottom edges are cut short to fit, and a size that leaves any panel with an odd number of cells is refused. The whole board shares the sets, so a panel needn't hold complete ones.
+
+The heading then gives the number of panels, and their sheets follow, numbered from 1 in reading order. A sheet has a title, the tiles to fetch, a chart and the panel's tile lines, whose rows and columns are still those of the whole board:
+
+    # panel 7000: rows 203-204, columns 121-124, tiles 4
+    # fetch: 8-8 x1, 9-8 x3
+    # 9 9-8 8
+    # |     |
+    # 8 9-8 8
+    203 121 down 9-8
+    203 122 across 9-8
+    203 124 down 8-8
+    204 122 across 9-8
+
+`--only N` prints just panel N's sheet, or with `--preview` draws just that panel. To replace a lost sheet, give the same picture, sets, seed and panel size as before. A preview has no marks for seams.
+
 ## How it works
 - **Mismatch.** A cell of grey `g`, from 0 to 255, that shows `p` pips has a mismatch of `(85p - 3g)²`.
-- **Pairing** (src/pairing.stet). Most tiles have unequal ends, so cells are paired across the picture's contrasts, and at random where it has none. `--seed` chooses the randomness.
+- **Pairing** (src/pairing.stet). Most tiles have unequal ends, so cells are paired across the picture's contrasts, and at random where it has none. `--seed` chooses the randomness. It starts within each panel, and never turns places over a seam.
 - **The auction** (src/auction.stet). In each round, the unfilled places bid against the same prices. The copies of a tile are one lot with one price, which is its lowest held bid, so they start no price war and there's no table of tiles against places. Epsilon shrinks fourfold from phase to phase, until it's too small to hide any improvement.
 - **Ties.** A place that likes two kinds equally bids for the earlier in the order 0-0, 1-0, 1-1, 2-0 and so on. Of two equal bids, the earlier place wins, in an order that the seed shuffles.
 - **Threads** share the bidders and then the lots, in rounds of more than 8,192 bids. They also share the reading of a picture, and one takes the fingerprint while the auction goes on.
 
 ## Speed
-On four cores, a thousand sets from a photograph of 3000 by 4000 pixels take about 0.07 s and 11 MB, with or without `--preview`. Ten thousand sets take 0.5 s and 33 MB, and a hundred thousand take 8 s and 225 MB. Threads save only about a quarter, because most rounds are small and each waits for the last. bench/load.sh times an artist's run of trials, which takes 2 s.
+On four cores, a thousand sets from a photograph of 3000 by 4000 pixels take about 0.07 s and 11 MB, with or without `--preview`. Ten thousand sets take 0.5 s and 33 MB, and a hundred thousand take 8 s and 225 MB. Threads save only about a quarter, because most rounds are small and each waits for the last. bench/load.sh times an artist's run of trials, which takes 2 s. Panels of any size take less than twice as long, and `--only` still works out the whole plan.
 
 - A binary file whose white is 255 is read in bands (src/photo.stet). Any other picture, or one from a pipe, is held whole.
 - The choice for a pair of shades is kept until a price that it rests on changes (src/desk.stet).
@@ -39,13 +58,16 @@ A proof covers the runs that don't stop at a failed check. The longer arguments 
 These rules are checked before anything is printed, and the program stops if one fails. It's **proved** that no plan skips the checks, and that in a plan that passes them:
 - each of the 55 tiles is used once for each set;
 - each cell is covered once, by a place that lies within the board;
+- with `--panel`, each tile lies wholly on one panel, and no other panel has any of it;
 - no other arrangement of those tiles on those places has less mismatch, whichever way around they're turned.
 
 That the pairing and the auction always pass these checks is only tested. It's also checked, whenever a kind's price changes within a phase, that it rises. The proofs about remembered choices and about the auction's ending rest on that check.
 
 ### Proved
-- **The plan that's printed** is the one that was checked, and a run that prints neither it, its preview nor the help can't exit with 0. Each tile has one line, with its own row, column and direction, in reading order. Its higher end is on the brighter cell, or on the first if they're the same. The stated mismatch is that of the tiles as they're printed, by the formula above, and no moving or turning of them gives less.
-- **The preview** draws that same plan: every pixel follows from the end that lies on its cell, and a cell shows as many pips as that end has. The shape and pattern of the pips are only tested.
+- **The plan that's printed** is the one that was checked, and a run that prints neither it, its preview nor the help can't exit with 0. Each tile has one line, with its own row, column and direction, in reading order on the board or on its panel's sheet. Its higher end is on the brighter cell, or on the first if they're the same. The stated mismatch is that of the tiles as they're printed, by the formula above, and no moving or turning of them gives less.
+- **The panels** leave no gap and don't overlap, and each cell is on the panel that its row, its column and the size give. The first odd panel is found, if there is one.
+- **The sheets** are printed once each, in order. A sheet's title counts its tile lines, and its fetch list and chart give the same tiles as they do. `--only` prints just the bytes that the whole plan has for that sheet.
+- **The preview** draws that same plan: every pixel follows from the end that lies on its cell, and a cell shows as many pips as that end has. With `--only`, it has just that panel's pixels. The shape and pattern of the pips are only tested.
 - **A picture that's refused** gives no plan and no preview. No bytes can make the decoder crash or hang. Which files it refuses, and that it reads the others rightly, are only tested.
 - **The board** has just as many cells as the tiles have ends, and is centred on the picture and as large as will fit. Each cell is the mean grey of its area, to the nearest grey. That holds for a picture that's held whole, and for one that's read in bands if its file doesn't change meanwhile. Opening the file that was named, finding the pixels from its header, and choosing the shape that crops the least, are only tested.
 - **The auction's packed numbers** hold their fields and rank as the plain numbers do. That covers bids, keys, quotes, and tickets for any number of places. The choice of a kind is the cheapest, with ties going to the earlier.
@@ -56,15 +78,16 @@ That the pairing and the auction always pass these checks is only tested. It's a
 ### Threads
 The compiler checks that the code which invents a face, fits a whole picture, pairs the cells and runs the auction can't learn how many threads there are, or which finished first. So the bids, the fingerprint and the plan are the same on any number. That takes Stet's word that a parallel loop gives a plain loop's result, and so does the proof about the bands.
 
-Real threads are tested too, on 1, 2, 3, 4 and 16. test/full_size.py does that for a thousand sets. test/threads.py does it for a file in bands, for its preview, and for so many places that tickets lose tag bits.
+Real threads are tested too, on 1, 2, 3, 4 and 16. test/full_size.py does that for a thousand sets, and test/panels.py tries them in panels on all of those but 2. test/threads.py does it for a file in bands, for its preview, and for so many places that tickets lose tag bits.
 
 ### Only tested
 - The pairing ends, and the auction finds the least mismatch. It's compared with exhaustive search on tiny cases.
 - A lot gives its copies to the highest bids. The auction is compared bid for bid with a plain version, and so is the fingerprint.
-- The pairing agrees with a plain version, and test/same_answers.py holds digests of whole outputs from before the program was tuned.
+- The pairing agrees with a plain version, in panels too, and test/same_answers.py holds digests of whole outputs from before the program was tuned and from when panels were added.
+- One panel that covers the board gives the same tiles and bids as no `--panel`.
 - A file that's cut anywhere, or whose line ends became CR LF, is refused or gives the same picture.
 - A file that comes up short or is rewritten while its bands are read is refused.
-- A thousand sets take seconds, even for a blank picture.
-- The invented face, the options and the exit codes.
+- A thousand sets take seconds, even for a blank picture or the smallest panels.
+- The invented face, the options, the refusals of `--panel` and `--only`, and the exit codes.
 
-test/full_size.py and test/threads.py also read the printed plans back, and confirm the three checked rules by their own means.
+test/full_size.py, test/threads.py and test/panels.py also read the printed plans back, and confirm the checked rules by their own means.
