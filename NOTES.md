@@ -1,25 +1,25 @@
 # Notes
 
 ## Open questions
-None.
+- What should `--columns N` do if N doesn't divide the cells, which are 110 for each set? A thousand sets at 300 columns make 366 rows and 200 cells over. The ticket doesn't refuse that, but 366 rows would leave tiles unused (rule 1), and 367 would leave cells bare (rule 2). So it's refused with exit code 2, and the message gives the widest board below N that the sets fill, here 275. Would a short last row be better?
 
 ## Rules that must always hold
 1. I use every tile that I own exactly once: each of the 55 kinds appears once for each set.
 2. Every cell is covered once, by a tile that lies on two neighbouring cells of the board.
 3. For the places in my plan, no other way of laying the same tiles has less mismatch. In panels, that's over the whole board.
 4. I get the same winning bids and the same plan however many threads run.
-5. A thousand sets take seconds, with panels of any size, even if the picture is blank and every place wants the same tile.
+5. A thousand sets take seconds, at any width and with panels of any size, even if the picture is blank and every place wants the same tile.
 6. A damaged picture is refused with a message, and never turned into a plan. PGM has no checksum, so damage that leaves a valid file can't be seen.
 7. Every tile lies wholly on one panel, and is on that panel's sheet alone.
 8. A sheet's fetch list, chart and tile lines give the same tiles, and `--only` gives just the sheet that the whole plan has.
 
 ## Other rules
-- The picture is never stretched or padded, and there's no warning of what's cropped. A square picture loses 31% of its area, or 89% with 997 sets.
+- The picture is never stretched or padded, and there's no warning of what's cropped. Without `--columns`, a square picture loses 31% of its area, or 89% with 997 sets.
 - The picture is cropped evenly from both sides, and each cell takes the mean grey of the area that it covers. Greys are used as they're stored, with no gamma correction. If white isn't 255, each pixel is first rounded to the nearest of 256 greys.
 - An invented face is never cropped. On a board of another shape, it gets more background.
-- A picture, a number of sets, a seed and any panel size give the same output from one version to the next, down to the fingerprint.
-- A square picture gets an upright board.
-- A number of sets with few factors gets a narrow board: 997 sets make 110 by 997 cells.
+- A picture, a number of sets, a seed, any `--columns` and any panel size give the same output from one version to the next, down to the fingerprint.
+- Without `--columns`, a square picture gets an upright board, and a number of sets with few factors gets a narrow one: 997 sets make 110 by 997 cells.
+- `--columns` takes any width that divides the cells, from a single column to a single row, however much of the picture that crops.
 - A PGM file holds one picture. Anything but blanks after its last pixel is refused, apart from comments in a plain file. Greys 9 to 13 and 32 look like blanks, so a binary file that has gained a byte and ends in one of those is read out of step.
 - A binary file whose header ends in CR LF, as when it's saved as text, is refused. The LF only counts as the first pixel if no byte is then left over.
 - A plain file that stops right after its last digit is refused if another digit could have followed, since it may have been cut. With a white of 255, that's a last pixel of 25 or less. A line end makes it whole.
@@ -29,5 +29,5 @@ None.
 - `--sets` goes up to 39,045,157, because cells are numbered in 32 bits. Memory, at 2 to 3 KB a set, will usually run out first.
 - A preview has 16 by 16 pixels for each cell.
 - A panel's size and number are written without signs, and the size with a small `x`. A size has no upper limit, since a panel is cut short to fit the board.
-- A malformed size, an `--only` below 1 and an `--only` without `--panel` are refused before the picture is read, so they exit with 2 even if it's damaged.
+- A malformed size, an `--only` below 1, an `--only` without `--panel` and a `--columns` that's malformed or doesn't divide the cells are refused before the picture is read, so they exit with 2 even if it's damaged.
 - An odd panel is refused even if `--only` names another, or is past the last.
