@@ -10,13 +10,25 @@ pub const cells_per_set = 2 * tiles_per_set
 // Cells are numbered in 32 bits, which is the only limit on the number of sets.
 pub type Sets = Int where 1 <= it <= 39_045_157
 
-// Returns the columns and rows of the board that crops the least from a picture of this size. Of
-// two that crop the same, it's the upright one.
-pub fn shape(sets: Sets, width: Size, height: Size) -> (Size, Size) {
-  require width > 0, height > 0
+// A width that the artist chose for the board.
+pub type Columns = Int where it >= 1
+
+// True if the sets make whole rows of the chosen width, or if none was chosen.
+pub fn can_fill(sets: Sets, chosen: Columns?) -> Bool {
+  columns = chosen else return true
+  cells_per_set * sets % columns == 0
+}
+
+// Returns the board's columns and rows. Unless its width was chosen, it's the board that crops the
+// least from a picture of this size. Of two that crop the same, it's the upright one.
+pub fn shape(sets: Sets, width: Size, height: Size, chosen: Columns? = none) -> (Size, Size) {
+  require width > 0, height > 0, can_fill(sets, chosen)
   claim result.0 * result.1 == 110 * sets
+  claim if chosen is some(columns) { result.0 == columns }
 
   cells = cells_per_set * sets
+  if chosen is some(columns) { return (columns, cells / columns) }
+
   var best: (Size, Size) = (1, cells)
   for short in 1..=cells.isqrt() {
     if cells % short != 0 { continue }
@@ -122,12 +134,13 @@ pub spec fn Frame.gives(self, pixels: [u8], board: Picture) -> Bool {
   }
 }
 
-pub fn Frame.new(sets: Sets, width: Size, height: Size) -> Frame {
-  require width > 0, height > 0
+pub fn Frame.new(sets: Sets, width: Size, height: Size, chosen: Columns? = none) -> Frame {
+  require width > 0, height > 0, can_fill(sets, chosen)
   claim result.columns * result.rows == 110 * sets
+  claim if chosen is some(columns) { result.columns == columns }
   claim result.width == width and result.height == height
 
-  (columns, rows) = shape(sets, width, height)
+  (columns, rows) = shape(sets, width, height, chosen)
   is_too_wide = width * rows > height * columns
   pixel = 2 * if is_too_wide { rows } else { columns }
   cell = 2 * if is_too_wide { height } else { width }
@@ -240,11 +253,12 @@ simd fn add_lines(lines: [u8], width: Size, span: Span, pixel: Int, edit sums: [
 }
 
 // Returns a picture with a pixel for each cell.
-pub fn fit(picture: Picture, sets: Sets) -> Picture uses nothing {
+pub fn fit(picture: Picture, sets: Sets, chosen: Columns? = none) -> Picture uses nothing {
+  require can_fill(sets, chosen)
   claim result.greys.size == 110 * sets
-  claim Frame.new(sets, picture.width, picture.height).gives(picture.greys, result)
+  claim Frame.new(sets, picture.width, picture.height, chosen).gives(picture.greys, result)
 
-  frame = Frame.new(sets, picture.width, picture.height)
+  frame = Frame.new(sets, picture.width, picture.height, chosen)
   var greys = List<u8>.filled(frame.columns * frame.rows, 0)
   parallel.each_index(frame.rows, row => {
     invariant every done in 0..row {

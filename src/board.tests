@@ -54,6 +54,12 @@ test "the margins are cropped evenly" {
   expect fit(framed, 1) == drawn(10, 11, (_, y) => y + 1)
 }
 
+test "a chosen width crops the picture evenly, and doesn't stretch or turn it" {
+  picture = drawn(22, 11, (x, y) => 10 * x + y)
+  expect fit(picture, 1, 22) == drawn(22, 5, (x, y) => 10 * x + y + 3)
+  expect fit(picture, 1, 10) == drawn(10, 11, (x, y) => 10 * (x + 6) + y)
+}
+
 test "an even grey stays even at any size" (width: Side, height: Side, sets: FewSets, grey: u8) {
   expect fit(drawn(width, height, (_, _) => grey), sets).greys == List.filled(110 * sets, grey)
 }
@@ -67,8 +73,9 @@ test "white stays white in a picture that's a hundred million times as tall as i
 }
 
 // The plain version, which weighs every pixel of every cell.
-fn plain_fit(picture: Picture, sets: Sets) -> Picture {
-  (columns, rows) = shape(sets, picture.width, picture.height)
+fn plain_fit(picture: Picture, sets: Sets, chosen: Columns? = none) -> Picture {
+  columns = chosen else shape(sets, picture.width, picture.height).0
+  rows = 110 * sets / columns
 
   // Lengths are in a unit that makes a pixel, a cell and the margins whole numbers.
   is_too_wide = picture.width * rows > picture.height * columns
@@ -104,4 +111,13 @@ test "the greys are the plain version's" (width: Side, height: Side, sets: FewSe
   (across, down) = (width * rng.between(1, 4), height * rng.between(1, 4))
   picture = Picture { width: across, height: down, greys: rng.bytes(across * down) }
   expect fit(picture, sets) == plain_fit(picture, sets)
+}
+
+test "they are at every width too" (width: Side, height: Side, sets: FewSets, seed: u32) {
+  var rng = random.new(seed)
+  picture = Picture { width, height, greys: rng.bytes(width * height) }
+  for columns in 1..=110 * sets {
+    if 110 * sets % columns != 0 { continue }
+    expect fit(picture, sets, columns) == plain_fit(picture, sets, columns)
+  }
 }

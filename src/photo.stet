@@ -4,7 +4,7 @@ part proofs/photo
 
 import cores
 import io
-import ./board { Frame, Sets }
+import ./board { Columns, Frame, Sets }
 import ./pgm { Raster }
 import ./picture { Picture }
 
@@ -13,13 +13,15 @@ const head_bytes = 4096
 const bytes_per_band = 1 << 19
 
 // Returns a picture with a pixel for each cell. With no path, it reads standard input.
-pub fn read_board(path: Path?, sets: Sets) -> Picture {
+pub fn read_board(path: Path?, sets: Sets, chosen: Columns? = none) -> Picture {
+  require board.can_fill(sets, chosen)
   claim if succeeds { result.greys.size == 110 * sets }
+  claim if succeeds and chosen is some(columns) { result.width == columns }
 
   // Either way, the frame is the picture's own, and the cells are returned as they were fitted.
   claim if succeeds {
     (any pgm.decode(_) returned whole {
-      Frame.new(sets, whole.width, whole.height).gives(whole.greys, result)
+      Frame.new(sets, whole.width, whole.height, chosen).gives(whole.greys, result)
     })
       or any read_bands(_, raster, frame) returned fitted {
         frame.width == raster.width and frame.height == raster.height and result == fitted
@@ -27,11 +29,11 @@ pub fn read_board(path: Path?, sets: Sets) -> Picture {
   }
 
   file = (if path is some(name) { io.open(name) } else { io.open_stdin() })
-    else return fit_whole(io.stdin().read_all(), sets)
+    else return fit_whole(io.stdin().read_all(), sets, chosen)
 
   before = file.stat()
-  raster = find_raster(file, before) else return fit_whole(file.read_all(), sets)
-  fitted = read_bands(file, raster, Frame.new(sets, raster.width, raster.height))
+  raster = find_raster(file, before) else return fit_whole(file.read_all(), sets, chosen)
+  fitted = read_bands(file, raster, Frame.new(sets, raster.width, raster.height, chosen))
 
   // If the file was written meanwhile, the bands may be parts of different pictures.
   after = file.stat()
@@ -39,7 +41,9 @@ pub fn read_board(path: Path?, sets: Sets) -> Picture {
   fitted
 }
 
-fn fit_whole(file: [u8], sets: Sets) -> Picture { board.fit(pgm.decode(file), sets) }
+fn fit_whole(file: [u8], sets: Sets, chosen: Columns?) -> Picture {
+  board.fit(pgm.decode(file), sets, chosen)
+}
 
 fn find_raster(file: io.File, stat: io.Stat) -> Raster? {
   if stat.kind is not :file { return none }

@@ -37,6 +37,14 @@ test "they still do when there are several, or more than the board has rows" {
   expect read_board("photo.pgm", 1) == board.fit(picture, 1)
 }
 
+test "they still do at a chosen width, however unlike the picture's shape" {
+  (width, height) = each((7, 9), (300, 2), (2, 300), (700, 900))
+  columns = each(1, 5, 11, 110)
+  picture = noise(width, height, 1)
+  Fs.write_file("photo.pgm", file_of(picture))
+  expect read_board("photo.pgm", 1, columns) == board.fit(picture, 1, columns)
+}
+
 test "a header that's longer than the first read gives the same board" {
   picture = noise(10, 11, 1)
   comment = "x".repeat(head_bytes - each(0..20))
