@@ -19,6 +19,21 @@ pub fn can_fill(sets: Sets, chosen: Columns?) -> Bool {
   cells_per_set * sets % columns == 0
 }
 
+// Returns the most columns, up to `limit`, at which the sets make whole rows.
+pub fn widest_within(sets: Sets, limit: Columns) -> Columns {
+  claim result <= limit and can_fill(sets, result)
+
+  cells = cells_per_set * sets
+  var widest: Columns = 1
+  for short in 1..=min(cells.isqrt(), limit) {
+    if cells % short != 0 { continue }
+    if cells / short <= limit { return cells / short }
+    widest = short
+  }
+
+  widest
+}
+
 // Returns the board's columns and rows. Unless its width was chosen, it's the board that crops the
 // least from a picture of this size. Of two that crop the same, it's the upright one.
 pub fn shape(sets: Sets, width: Size, height: Size, chosen: Columns? = none) -> (Size, Size) {

@@ -28,6 +28,14 @@ test "no board keeps more of the picture" (width: Side, height: Side, sets: FewS
   expect width != height or columns <= rows
 }
 
+test "the widest board within a limit is the first that counting down finds" (sets: FewSets) {
+  for limit in 1..=110 * sets + 1 {
+    var columns = limit
+    while 110 * sets % columns != 0 { columns -= 1 }
+    expect widest_within(sets, limit) == columns
+  }
+}
+
 test "the most sets have no more cells than 32 bits can number" {
   most = u32.max_value() / cells_per_set
   expect Sets.of(most) is not none and Sets.of(most + 1) is none

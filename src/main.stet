@@ -2,7 +2,7 @@
 import cli
 import cores
 import io
-import ./board { Sets }
+import ./board { Columns, Sets }
 import ./invent
 import ./panels { Extent, Panel, PanelNumber, Panels }
 import ./pgm
@@ -18,6 +18,7 @@ data Options {
   // a greyscale PGM picture, or - for standard input; without one, a face is invented
   picture: cli.FileOrDash?,
   sets: Sets = 1000,   // how many sets of 55 tiles to use
+  columns: Columns?,   // make the board N cells wide, where N divides 110 times the sets
   seed: Int = 1,       // chooses the pairing of the cells, and the invented face
   threads: Threads?,   // use at most this many threads, and not one for each core
   preview: Bool,       // print a PGM picture of the laid tiles in place of the plan
@@ -26,22 +27,26 @@ data Options {
 } where only is none or panel is not none, "--only needs --panel"
 
 Options is cli.Cli {
-  picture as "PICTURE", panel as "--panel WxH", only as "--only N"
+  picture as "PICTURE", columns as "--columns N", panel as "--panel WxH", only as "--only N"
 }
 
 // Returns a picture with a pixel for each cell of the board.
 fn board_picture(options: Options) -> Picture {
+  proved require board.can_fill(options.sets, options.columns)
+  claim if succeeds and options.columns is some(columns) { result.width == columns }
+
   // A face is never invented in place of a picture that was named.
   claim if succeeds and options.picture is not none {
     any photo.read_board(_, _) returned fitted { result == fitted }
   }
 
   file = options.picture else {
-    (columns, rows) = board.shape(options.sets, invent.width_share, invent.height_share)
+    (columns, rows) =
+      board.shape(options.sets, invent.width_share, invent.height_share, options.columns)
     return invent.portrait(columns, rows, options.seed)
   }
 
-  photo.read_board(file.path(), options.sets)
+  photo.read_board(file.path(), options.sets, options.columns)
 }
 
 // Returns why the board can't be laid in these panels, or why there's no panel `only`.
@@ -58,6 +63,11 @@ fn refusal(panels: Panels, only: Size?) -> LogLine? {
   }
 
   none
+}
+
+fn width_refusal(sets: Sets, columns: Columns) -> LogLine {
+  (cells, widest) = (board.cells_per_set * sets, board.widest_within(sets, columns))
+  "--columns must divide the {cells} cells into whole rows: the next width down is {widest}"
 }
 
 fn print(laid: Plan, is_preview: Bool, only: Size?) {
@@ -86,12 +96,13 @@ fn print(laid: Plan, is_preview: Bool, only: Size?) {
 }
 
 fn main() -> u8 {
-  // What's printed is one plan, for the picture, the sets and the panels that were asked for. So a
-  // picture that's refused gives none.
+  // What's printed is one plan, for the picture, the sets, the width and the panels that were asked
+  // for. So a picture that's refused gives none.
   claim before print(laid, is_preview, only) {
     any board_picture(options) returned picture {
       laid.board == picture
         and laid.sets == options.sets
+        and (options.columns is none or options.columns == laid.board.width)
         and laid.panel_size == options.panel
         and is_preview == options.preview
         and only == options.only?.value
@@ -114,6 +125,11 @@ fn main() -> u8 {
 
   options = cli.read<Options>("dominoes") catch e { return cli.report(e) }
   if options.threads is some(threads) { cores.at_most(threads) }
+
+  // Such a width would leave tiles over, or cells bare.
+  if options.columns is some(columns) and not board.can_fill(options.sets, columns) {
+    return io.report(2, "dominoes: {width_refusal(options.sets, columns)}")
+  }
 
   picture = board_picture(options) catch e {
     return match e {
