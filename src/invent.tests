@@ -14,3 +14,11 @@ test "a portrait has a lit face under dark hair" (seed: Int) {
 test "it can be drawn in any shape" (width: Side, height: Side, seed: Int) {
   expect portrait(width, height, seed).greys.size == width * height
 }
+
+test "a wider or a taller board has the same face in its middle" (seed: Int) {
+  (left, top) = each((7, 0), (0, 9))
+  larger = portrait(11 + 2 * left, 16 + 2 * top, seed)
+  middle =
+    List.filled_by(11 * 16, at => larger.greys[(top + at / 11) * larger.width + left + at % 11])
+  expect middle == portrait(11, 16, seed).greys
+}

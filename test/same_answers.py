@@ -1,8 +1,8 @@
 #!/usr/bin/env python3
 """An artist who has kept a picture and a seed gets the same plan again, bids and all.
 
-The digests are of what the program printed before it was first tuned, or for panels when they
-were added. A lost sheet has to fit the panels that are already glued.
+The digests are of what the program printed before it was first tuned, or for panels and
+--columns when they were added. A lost sheet has to fit the panels that are already glued.
 """
 import hashlib
 import os
@@ -41,6 +41,7 @@ CASES = [
     ("- --sets 120", PLAIN, "5dede9521475ba46"),
     ("--panel 25x20", b"", "fe2534b1f0d4eec2"),
     ("--panel 7x4 --seed 3 --only 80 --preview", b"", "586516558f007167"),
+    ("--columns 250", b"", "380a0688f31f03f1"),
 ]
 
 for arguments, file, digest in CASES:
