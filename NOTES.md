@@ -16,7 +16,7 @@
 ## Other rules
 - The picture is never stretched or padded, and there's no warning of what's cropped. Without `--columns`, a square picture loses 31% of its area, or 89% with 997 sets.
 - The picture is cropped evenly from both sides, and each cell takes the mean grey of the area that it covers. Greys are used as they're stored, with no gamma correction. If white isn't 255, each pixel is first rounded to the nearest of 256 greys.
-- An invented face is never cropped. On a board of another shape, it gets more background.
+- An invented face is never cropped. On a board of another shape, it gets more background. On a very wide board that fades to black and to white, which takes the darkest and lightest tiles from the face.
 - A picture, a number of sets, a seed, any `--columns` and any panel size give the same output from one version to the next, down to the fingerprint.
 - Without `--columns`, a square picture gets an upright board, and a number of sets with few factors gets a narrow one: 997 sets make 110 by 997 cells.
 - `--columns` takes any width that divides the cells, from a single column to a single row, however much of the picture that crops.

@@ -6,12 +6,15 @@ Arranges a thousand complete double-nine domino sets into a portrait, and prints
     tmp/main > tmp/plan.txt                        # invents a face
     tmp/main --seed 7 --preview > tmp/face.pgm     # another face, drawn as laid tiles
     tmp/main tmp/face.pgm --sets 48 --threads 2    # a picture from a file, in fewer sets
+    tmp/main --columns 250 > tmp/narrow.txt        # for a wall that has room for 250 cells
     tmp/main --panel 25x20 > tmp/sheets.txt        # in panels, with a sheet for each
     tmp/main --panel 25x20 --only 5                # one of those sheets again
 
 A picture is a greyscale PGM file (P2 or P5, up to 16 bits), or `-` for standard input. The board is the rectangle that the sets fill exactly and that crops the least from the picture, such as 275 by 400 cells for an upright photograph.
 
-The exit code is 1 for a damaged picture, 2 for a wrong option, an odd panel or a file that can't be read or that changed while it was read, and 3 if the plan or the preview couldn't be written. It's 141 if their reader went away, and 101 if a check failed or `--help` couldn't be written.
+`--columns N` makes the board N cells wide instead, so a thousand sets with `--columns 250` get 440 rows. The picture is centred and cropped evenly to fit, and an invented face gets more background. A set covers 110 cells, and N has to divide their total, or tiles would be left over. Any other N is refused, and the message gives the next width down that works.
+
+The exit code is 1 for a damaged picture, 2 for a wrong option, a width that the sets can't fill, an odd panel or a file that can't be read or that changed while it was read, and 3 if the plan or the preview couldn't be written. It's 141 if their reader went away, and 101 if a check failed or `--help` couldn't be written.
 
 ## The plan
 Lines that begin with `#` give the board's size, the total mismatch and a fingerprint of all the winning bids. Each other line is a tile, in reading order:
@@ -35,7 +38,7 @@ The heading then gives the number of panels, and their sheets follow, numbered f
     203 124 down 8-8
     204 122 across 9-8
 
-`--only N` prints just panel N's sheet, or with `--preview` draws just that panel. To replace a lost sheet, give the same picture, sets, seed and panel size as before. A preview has no marks for seams.
+`--only N` prints just panel N's sheet, or with `--preview` draws just that panel. To replace a lost sheet, give the same picture, sets, seed, `--columns` and panel size as before. A preview has no marks for seams.
 
 ## How it works
 - **Mismatch.** A cell of grey `g`, from 0 to 255, that shows `p` pips has a mismatch of `(85p - 3g)²`.
@@ -70,6 +73,7 @@ That the pairing and the auction always pass these checks is only tested. It's a
 - **The preview** draws that same plan: every pixel follows from the end that lies on its cell, and a cell shows as many pips as that end has. With `--only`, it has just that panel's pixels. The shape and pattern of the pips are only tested.
 - **A picture that's refused** gives no plan and no preview. No bytes can make the decoder crash or hang. Which files it refuses, and that it reads the others rightly, are only tested.
 - **The board** has just as many cells as the tiles have ends, and is centred on the picture and as large as will fit. Each cell is the mean grey of its area, to the nearest grey. That holds for a picture that's held whole, and for one that's read in bands if its file doesn't change meanwhile. Opening the file that was named, finding the pixels from its header, and choosing the shape that crops the least, are only tested.
+- **A chosen width** is the width of the board that's printed or drawn, for a picture or an invented face.
 - **The auction's packed numbers** hold their fields and rank as the plain numbers do. That covers bids, keys, quotes, and tickets for any number of places. The choice of a kind is the cheapest, with ties going to the earlier.
 - **A remembered choice** gives just the bid that working it out afresh would.
 - **Prices** never leave their range.
@@ -83,11 +87,12 @@ Real threads are tested too, on 1, 2, 3, 4 and 16. test/full_size.py does that f
 ### Only tested
 - The pairing ends, and the auction finds the least mismatch. It's compared with exhaustive search on tiny cases.
 - A lot gives its copies to the highest bids. The auction is compared bid for bid with a plain version, and so is the fingerprint.
-- The pairing agrees with a plain version, in panels too, and test/same_answers.py holds digests of whole outputs from before the program was tuned and from when panels were added.
+- The pairing agrees with a plain version, in panels too, and test/same_answers.py holds digests of whole outputs from before the program was tuned and from when panels and `--columns` were added.
 - One panel that covers the board gives the same tiles and bids as no `--panel`.
+- `--columns` gives the plan that a picture of that board's greys would, and changes nothing if the board has that width anyway. It takes the widths that divide the cells, and names the next one down when it refuses another.
 - A file that's cut anywhere, or whose line ends became CR LF, is refused or gives the same picture.
 - A file that comes up short or is rewritten while its bands are read is refused.
-- A thousand sets take seconds, even for a blank picture or the smallest panels.
+- A thousand sets take seconds, even for a blank picture, a single row or column, or the smallest panels.
 - The invented face, the options, the refusals of `--panel` and `--only`, and the exit codes.
 
-test/full_size.py, test/threads.py and test/panels.py also read the printed plans back, and confirm the checked rules by their own means.
+test/full_size.py, test/threads.py, test/panels.py and test/columns.py also read the printed plans back, and confirm the checked rules by their own means.
