@@ -63,7 +63,9 @@ fn read_bands(file: io.File, raster: Raster, frame: Frame) -> Picture {
     }
   }
 
-  count = min((raster.width * raster.height).ceil_div(bytes_per_band), frame.rows)
+  // A band reads whole lines, so with more bands than lines, several would read the same one.
+  most_bands = min(frame.rows, raster.height)
+  count = min((raster.width * raster.height).ceil_div(bytes_per_band), most_bands)
   bands = split_rows(frame.rows, count)
   parts = cores.map(bands, band => read_band(file, raster, frame, band.0, band.1))
   prove every contents: List<u8> {
@@ -114,7 +116,18 @@ fn read_band(
   }
 
   var greys = List<u8>.filled((end_row - first_row) * frame.columns, 0), buffer = List<u8>()
+
+  // The pixels that are in the buffer. On a narrow board, thousands of rows may lie on one line.
+  var held: (Size, Size) = (0, 0)
   for row in first_row..end_row {
+    invariant held.0 <= held.1 and held.1 - held.0 <= buffer.size
+    invariant every contents: List<u8> {
+      if held.0 < held.1 and io.holds(file.name, contents) and raster.start <= contents.size {
+        raster.start + held.1 <= contents.size
+          and buffer[..held.1 - held.0] == contents[raster.start..][held.0..held.1]
+      }
+    }
+
     invariant every contents: List<u8> {
       if io.holds(file.name, contents) and raster.start <= contents.size {
         every at in 0..row - first_row {
@@ -128,9 +141,14 @@ fn read_band(
     }
 
     (start, end) = frame.pixels_under(row)
-    buffer.grow_to(end - start, 0)
-    edit lines = buffer[..end - start]
-    if file.read_at(raster.start + start, edit lines) < lines.size { fail file.error(:changed) }
+    if held != (start, end) {
+      buffer.grow_to(end - start, 0)
+      count = file.read_at(raster.start + start, edit buffer[..end - start])
+      if count < end - start { fail file.error(:changed) }
+      held = (start, end)
+    }
+
+    lines = buffer[..end - start]
     prove every contents: List<u8> {
       if io.holds(file.name, contents) and raster.start <= contents.size {
         frame.are_under(row, lines, contents[raster.start..])

@@ -34,3 +34,11 @@ for sets, columns, rows in [(1000, 250, 440), (800, 400, 220)]:
     check_least_mismatch(plan, lay(plan, columns, rows), board)
     cropped = f"P5 {columns} {rows} 255\n".encode() + bytes(board.values())
     assert run(["-", "--sets", str(sets)], 4, cropped) == plan, "cropping by hand gave another plan"
+
+# Tens of thousands of rows lie on each line. Reading it again for each of them would take minutes.
+print("a very wide picture in one column", flush=True)
+strip = b"P5 20000000 3 255\n" + rng.randbytes(60_000_000)
+with open("strip.pgm", "wb") as file:
+    file.write(strip)
+plan = run(["strip.pgm", "--columns", "1"], cores=1)
+assert run(["-", "--columns", "1"], 4, strip) == plan, "a pipe gave another plan than the file"
