@@ -50,7 +50,8 @@ The heading then gives the number of panels, and their sheets follow, numbered f
 ## Speed
 On four cores, a thousand sets from a photograph of 3000 by 4000 pixels take about 0.07 s and 11 MB, with or without `--preview`. Ten thousand sets take 0.5 s and 33 MB, and a hundred thousand take 8 s and 225 MB. Threads save only about a quarter, because most rounds are small and each waits for the last. bench/load.sh times an artist's run of trials, which takes 2 s. Panels of any size take less than twice as long, and `--only` still works out the whole plan.
 
-- A binary file whose white is 255 is read in bands (src/photo.stet). Any other picture, or one from a pipe, is held whole.
+- A binary file whose white is 255 is read in bands (src/photo.stet), and rows of cells that lie on the same pixels share one read. Any other picture, or one from a pipe, is held whole.
+- A preview is drawn a row of cells at a time, which takes 256 bytes for each column. So a hundred thousand sets in a single row need 2.8 GB.
 - The choice for a pair of shades is kept until a price that it rests on changes (src/desk.stet).
 - A lot holds its bids in a level for each amount, and sorts only the lowest (src/lot.stet).
 
@@ -92,7 +93,7 @@ Real threads are tested too, on 1, 2, 3, 4 and 16. test/full_size.py does that f
 - `--columns` gives the plan that a picture of that board's greys would, and changes nothing if the board has that width anyway. It takes the widths that divide the cells, and names the next one down when it refuses another.
 - A file that's cut anywhere, or whose line ends became CR LF, is refused or gives the same picture.
 - A file that comes up short or is rewritten while its bands are read is refused.
-- A thousand sets take seconds, even for a blank picture, a single row or column, or the smallest panels.
+- A thousand sets take seconds, even for a blank picture, a single row or column, a very wide picture in one column, or the smallest panels.
 - The invented face, the options, the refusals of `--panel` and `--only`, and the exit codes.
 
 test/full_size.py, test/threads.py, test/panels.py and test/columns.py also read the printed plans back, and confirm the checked rules by their own means.
