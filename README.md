@@ -56,34 +56,36 @@ On four cores, a thousand sets from a photograph of 3000 by 4000 pixels take abo
 - A lot holds its bids in a level for each amount, and sorts only the lowest (src/lot.stet).
 
 ## What's proved, and what isn't
-A proof covers the runs that don't stop at a failed check. The longer arguments are in src/proofs/.
+A proof covers the runs that don't stop at a failed check or run out of memory. It starts from the options and the pixels as they were read. That they're read rightly, and that a damaged picture is noticed, are only tested. The longer arguments are in src/proofs/.
 
 ### Checked on every run
 These rules are checked before anything is printed, and the program stops if one fails. It's **proved** that no plan skips the checks, and that in a plan that passes them:
 - each of the 55 tiles is used once for each set;
 - each cell is covered once, by a place that lies within the board;
 - with `--panel`, each tile lies wholly on one panel, and no other panel has any of it;
-- no other arrangement of those tiles on those places has less mismatch, whichever way around they're turned.
+- no other arrangement of those tiles on those places has less mismatch, whichever way around they're turned. Pairing the cells into other places might give less.
 
-That the pairing and the auction always pass these checks is only tested. It's also checked, whenever a kind's price changes within a phase, that it rises. The proofs about remembered choices and about the auction's ending rest on that check.
+That the pairing and the auction always pass these checks is only tested.
+
+The auction also checks that prices only rise within a phase. The proofs below about remembered choices and about its ending rest on that check.
 
 ### Proved
-- **The plan that's printed** is the one that was checked, and a run that prints neither it, its preview nor the help can't exit with 0. Each tile has one line, with its own row, column and direction, in reading order on the board or on its panel's sheet. Its higher end is on the brighter cell, or on the first if they're the same. The stated mismatch is that of the tiles as they're printed, by the formula above, and no moving or turning of them gives less.
-- **The panels** leave no gap and don't overlap, and each cell is on the panel that its row, its column and the size give. The first odd panel is found, if there is one.
+- **The plan that's printed** is the one that was checked. Each tile has one line, with its own row, column and direction, in reading order on the board or on its panel's sheet. Its higher end is on the brighter cell, or on the first if they're the same. The stated mismatch is that of the tiles as they're printed, by the formula above, and no moving or turning of them gives less.
+- **Exit code 0** means that all of the plan, sheet or preview was written, if the options were well formed and didn't ask for help. That a malformed option exits with 2 is only tested.
+- **The panels** leave no gap, don't overlap, and are numbered in reading order. The first odd panel is found, if there is one.
 - **The sheets** are printed once each, in order. A sheet's title counts its tile lines, and its fetch list and chart give the same tiles as they do. `--only` prints just the bytes that the whole plan has for that sheet.
 - **The preview** draws that same plan: every pixel follows from the end that lies on its cell, and a cell shows as many pips as that end has. With `--only`, it has just that panel's pixels. The shape and pattern of the pips are only tested.
-- **A picture that's refused** gives no plan and no preview. No bytes can make the decoder crash or hang. Which files it refuses, and that it reads the others rightly, are only tested.
-- **The board** has just as many cells as the tiles have ends, and is centred on the picture and as large as will fit. Each cell is the mean grey of its area, to the nearest grey. That holds for a picture that's held whole, and for one that's read in bands if its file doesn't change meanwhile. Opening the file that was named, finding the pixels from its header, and choosing the shape that crops the least, are only tested.
+- **A picture that's refused** gives no plan and no preview. However a file is damaged, decoding it can't crash or hang.
+- **The board** has just as many cells as the tiles have ends, and is centred on the picture and as large as will fit. Each cell is the mean grey of its area, to the nearest grey. That assumes that the file doesn't change while it's read. Choosing the shape that crops the least is only tested.
 - **A chosen width** is the width of the board that's printed or drawn, for a picture or an invented face.
-- **The auction's packed numbers** hold their fields and rank as the plain numbers do. That covers bids, keys, quotes, and tickets for any number of places. The choice of a kind is the cheapest, with ties going to the earlier.
-- **A remembered choice** gives just the bid that working it out afresh would.
-- **Prices** never leave their range.
-- **The auction ends.** Every round uses up some of a finite amount of work, every phase lowers epsilon, and each thread's share of a round ends. These are proved loop by loop, and no one claim covers the whole auction, so a new loop would need its own proof. They don't say how soon it ends, and the loops that start threads are trusted to wait only for those shares.
+- **A place bids for its cheapest kind,** counting both mismatch and price, and ties go to the earlier kind. Remembering a choice, and packing several numbers into one for speed, change no bid.
+- **Prices** never overflow.
+- **The auction ends.** Every round uses up some of a finite amount of work, every phase lowers epsilon, and each thread's share of a round ends. That's proved for each loop separately, so a new loop would need its own proof. It doesn't say how soon the auction ends, and it trusts Stet to return once the threads have finished.
 
 ### Threads
-The compiler checks that the code which invents a face, fits a whole picture, pairs the cells and runs the auction can't learn how many threads there are, or which finished first. So the bids, the fingerprint and the plan are the same on any number. That takes Stet's word that a parallel loop gives a plain loop's result, and so does the proof about the bands.
+The compiler checks that the code which invents a face, fits a whole picture, pairs the cells and runs the auction can't learn how many threads there are, or which finished first. So the bids, the fingerprint and the plan are the same on any number. That takes Stet's word that a parallel loop gives a plain loop's result, and so does the proof about the board's greys.
 
-Real threads are tested too, on 1, 2, 3, 4 and 16. test/full_size.py does that for a thousand sets, and test/panels.py tries them in panels on all of those but 2. test/threads.py does it for a file in bands, for its preview, and for so many places that tickets lose tag bits.
+Real threads are tested too, on 1, 2, 3, 4 and 16. test/full_size.py does that for a thousand sets, and test/panels.py tries them in panels on all of those but 2. test/threads.py does it for a file in bands, for its preview, and for 2,400 sets, where bids are packed more tightly.
 
 ### Only tested
 - The pairing ends, and the auction finds the least mismatch. It's compared with exhaustive search on tiny cases.
