@@ -279,6 +279,67 @@ test "the sheets that --only prints are those of the whole plan" with scenarios 
   })
 }
 
+test "a replacement sheet shows that the seed was forgotten" with scenarios {
+  with_tool(() => {
+    expect printed_by("square.pgm --sets 1 --seed 7 --panel 4x4 --only 5") == """
+      # panel 5: rows 5-8, columns 5-8, tiles 8
+      # plan: seed 7, fingerprint fee08bb141e25084
+      # fetch: 1-1 x1, 5-2 x1, 6-2 x1, 6-5 x1, 9-0 x1, 9-3 x1, 9-4 x1, 9-5 x1
+      # 9-0 1-1
+      #
+      # 9-3 2 2
+      #     | |
+      # 9-5 6 5
+      #
+      # 9-4 6-5
+      5 5 across 9-0
+      5 7 across 1-1
+      6 5 across 9-3
+      6 7 down 2-6
+      6 8 down 2-5
+      7 5 across 9-5
+      8 5 across 9-4
+      8 7 across 6-5
+
+      """
+
+    expect printed_by("square.pgm --sets 1 --panel 4x4 --only 5") == """
+      # panel 5: rows 5-8, columns 5-8, tiles 8
+      # plan: seed 1, fingerprint 9a3813b8390befce
+      # fetch: 3-1 x1, 4-0 x1, 6-4 x1, 7-4 x1, 8-1 x1, 9-4 x1, 9-5 x1, 9-6 x1
+      # 8-1 0 1
+      #     | |
+      # 9-4 4 3
+      #
+      # 9-5 7-4
+      #
+      # 9-6 6-4
+      5 5 across 8-1
+      5 7 down 0-4
+      5 8 down 1-3
+      6 5 across 9-4
+      7 5 across 9-5
+      7 7 across 7-4
+      8 5 across 9-6
+      8 7 across 6-4
+
+      """
+  })
+}
+
+test "each sheet of a whole plan gives the seed and the heading's fingerprint" with scenarios {
+  with_tool(() => {
+    lines = printed_by("square.pgm --sets 1 --seed -30 --panel 10x6").lines()
+    expect lines.filter(line => line.contains("fingerprint") or line.starts_with("# panel ")) == [
+      "# fingerprint of the winning bids: 1482bed02a1c86a8",
+      "# panel 1: rows 1-6, columns 1-10, tiles 30",
+      "# plan: seed -30, fingerprint 1482bed02a1c86a8",
+      "# panel 2: rows 7-11, columns 1-10, tiles 25",
+      "# plan: seed -30, fingerprint 1482bed02a1c86a8",
+    ]
+  })
+}
+
 fn drawn_by(arguments: Str) -> Picture {
   process = start_command("{arguments} --preview")
   expect process.wait_for_exit(1m) == 0
