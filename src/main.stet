@@ -96,12 +96,13 @@ fn print(laid: Plan, is_preview: Bool, only: Size?) {
 }
 
 fn main() -> u8 {
-  // What's printed is one plan, for the picture, the sets, the width and the panels that were asked
-  // for. So a picture that's refused gives none.
+  // What's printed is one plan, for the picture, the sets, the seed, the width and the panels that
+  // were asked for. So a picture that's refused gives none.
   claim before print(laid, is_preview, only) {
     any board_picture(options) returned picture {
       laid.board == picture
         and laid.sets == options.sets
+        and laid.seed == options.seed
         and (options.columns is none or options.columns == laid.board.width)
         and laid.panel_size == options.panel
         and is_preview == options.preview

@@ -17,6 +17,7 @@ import ./tiles { Pips, Shades, Tile, cell_mismatch, complete_set, mismatch }
 // `tiles[i]` lies on `places[i]`.
 pub type Plan {
   pub readonly sets: Sets,
+  pub readonly seed: Int,
   pub readonly board: Picture,
   pub readonly panel_size: Extent?,
   places: List<Place>,
@@ -38,6 +39,7 @@ pub fn arrange(take board: Picture, sets: Sets, seed: Int, panel_size: Extent? =
     uses nothing {
   require board.greys.size == cells_per_set * sets
   claim result.sets == sets and result.board == old board and result.panel_size == panel_size
+  claim result.seed == seed
 
   places = pair_cells(board, seed, panel_size)
   if not is_exact_cover(places, board) { panic("the places don't cover each cell once") }
@@ -54,7 +56,7 @@ pub fn arrange(take board: Picture, sets: Sets, seed: Int, panel_size: Extent? =
   if not is_whole_sets(tiles, sets) { panic("the tiles don't make complete sets") }
   if not is_optimal(shades, tiles) { panic("the auction missed the least mismatch") }
 
-  Plan { sets, board, panel_size, places, tiles, bidding }
+  Plan { sets, seed, board, panel_size, places, tiles, bidding }
 }
 
 fn is_whole_sets(tiles: [Tile], sets: Sets) -> Bool {

@@ -45,7 +45,7 @@ test "the check refuses a missing tile, or one in place of another" {
 }
 
 // The plain version draws the panel's tiles one by one, on a page of spaces.
-fn plain_sheet(laid: Plan, number: Int) -> Text {
+fn plain_sheet(laid: Plan, number: Int, seed: Int, fingerprint: Str) -> Text {
   Panel { top, bottom, left, right } = laid.panels().panel(number)
   var page = List.filled(2 * (bottom - top) - 1, List<u8>.filled(2 * (right - left) - 1, ' '))
   var lines = List<(u32, Text)>(), tiles = List<Tile>()
@@ -70,7 +70,8 @@ fn plain_sheet(laid: Plan, number: Int) -> Text {
     .filter(kind => tiles.has(kind))
     .map(kind => "{kind.high}-{kind.low} x{tiles.count(tile => tile == kind)}")
   var sheet = "# panel {number}: rows {top + 1}-{bottom}, columns {left + 1}-{right}, "
-  sheet.add("tiles {tiles.size}\n# fetch: {entries.join(", ")}\n")
+  sheet.add("tiles {tiles.size}\n# plan: seed {seed}, fingerprint {fingerprint}\n")
+  sheet.add("# fetch: {entries.join(", ")}\n")
   for marks in page {
     line = "# {marks.utf8_lossy()}"
     sheet.add("{line.trim_end()}\n")
@@ -80,7 +81,7 @@ fn plain_sheet(laid: Plan, number: Int) -> Text {
   sheet
 }
 
-test "each panel has the plain version's sheet, in order" (sets: FewSets, seed: u16)
+test "each panel has the plain version's sheet, in order" (sets: FewSets, seed: Int)
     with Stdout, Console = FakeStdout.new() {
   var rng = random.new(seed)
   size = Extent { columns: rng.between(1, 12), rows: 2 * rng.between(1, 6) }
@@ -88,8 +89,10 @@ test "each panel has the plain version's sheet, in order" (sets: FewSets, seed: 
   laid.print()
 
   count = laid.panels().count()
-  sheets = List.filled_by(count, at => plain_sheet(laid, at + 1)).join("")
   text = Stdout.out.utf8_lossy()
+  fingerprint =
+    text.lines()[7].strip_prefix("# fingerprint of the winning bids: ") else panic("a bad heading")
+  sheets = List.filled_by(count, at => plain_sheet(laid, at + 1, seed, fingerprint)).join("")
   expect text.cut_text("\n# panels: {count}\n# row column direction pips\n").1 == sheets[..]
   expect sheets.lines().count(line => not line.starts_with("#")) == 55 * sets
 }

@@ -1,4 +1,5 @@
-// Each panel's sheet: its title, the tiles to fetch, a chart and the tiles' lines.
+// Each panel's sheet: its title, which plan it's from, the tiles to fetch, a chart and the tiles'
+// lines.
 part of plan
 
 pub spec fn Plan.sheet_text(self, number: Int) -> [u8] {
@@ -6,6 +7,7 @@ pub spec fn Plan.sheet_text(self, number: Int) -> [u8] {
 
   panel = @panels().panel(number)
   title_text(number, panel, @tiles_on(panel).size)
+    + @origin_text()
     + fetch_text(@tiles_on(panel))
     + @chart_text(panel)
     + @lines_text(panel)
@@ -89,6 +91,11 @@ fn title(number: Int, panel: Panel, tiles: Size) -> Text {
 
   Panel { top, bottom, left, right } = panel
   "# panel {number}: rows {top + 1}-{bottom}, columns {left + 1}-{right}, tiles {tiles}\n"
+}
+
+// The seed that made the plan, and the fingerprint that's in its heading.
+spec fn Plan.origin_text(self) -> [u8] {
+  "# plan: seed {@seed}, fingerprint {@bidding.fingerprint.hex(16)}\n".bytes
 }
 
 // The tile that starts on this cell, which is the one that `line_at` describes, or nothing.
