@@ -12,6 +12,7 @@
 6. A damaged picture is refused with a message, and never turned into a plan. PGM has no checksum, so damage that leaves a valid file can't be seen.
 7. Every tile lies wholly on one panel, and is on that panel's sheet alone.
 8. A sheet's fetch list, chart and tile lines give the same tiles, and `--only` gives just the sheet that the whole plan has.
+9. Every sheet gives the seed and the fingerprint of the plan that it's from.
 
 ## Other rules
 - The picture is never stretched or padded, and there's no warning of what's cropped. Without `--columns`, a square picture loses 31% of its area, or 89% with 997 sets.
@@ -30,4 +31,5 @@
 - A preview has 16 by 16 pixels for each cell.
 - A panel's size and number are written without signs, and the size with a small `x`. A size has no upper limit, since a panel is cut short to fit the board.
 - A malformed size, an `--only` below 1, an `--only` without `--panel` and a `--columns` that's malformed or doesn't divide the cells are refused before the picture is read, so they exit with 2 even if it's damaged.
+- The fingerprint is of the winning bids, and not of where the places lie. So sheets of a blank picture at two widths can have the same `# plan:` line and other tiles.
 - An odd panel is refused even if `--only` names another, or is past the last.

@@ -26,9 +26,10 @@ That tile has its 9 in row 1, column 3, counting from 1 at the top left, and its
 ## Panels
 `--panel WxH` cuts the board into panels of W columns and H rows, from the top left, and no tile crosses a seam. Those at the right and bottom edges are cut short to fit, and a size that leaves any panel with an odd number of cells is refused. The whole board shares the sets, so a panel needn't hold complete ones.
 
-The heading then gives the number of panels, and their sheets follow, numbered from 1 in reading order. A sheet has a title, the tiles to fetch, a chart and the panel's tile lines, whose rows and columns are still those of the whole board:
+The heading then gives the number of panels, and their sheets follow, numbered from 1 in reading order. A sheet has a title, the plan's seed and fingerprint, the tiles to fetch, a chart and the panel's tile lines, whose rows and columns are still those of the whole board:
 
     # panel 7000: rows 203-204, columns 121-124, tiles 4
+    # plan: seed 1, fingerprint 64581e189e999260
     # fetch: 8-8 x1, 9-8 x3
     # 9 9-8 8
     # |     |
@@ -38,7 +39,9 @@ The heading then gives the number of panels, and their sheets follow, numbered f
     203 124 down 8-8
     204 122 across 9-8
 
-`--only N` prints just panel N's sheet, or with `--preview` draws just that panel. To replace a lost sheet, give the same picture, sets, seed, `--columns` and panel size as before. A preview has no marks for seams.
+`--only N` prints just panel N's sheet, or with `--preview` draws just that panel. A preview has no marks for seams.
+
+To replace a lost sheet, take the seed from the `# plan:` line of any other sheet, and give the same picture, sets, `--columns` and panel size as before. **Before you glue, compare the new sheet's `# plan:` line with that one.** If they differ, the new sheet is from another plan, and won't fit.
 
 ## How it works
 - **Mismatch.** A cell of grey `g`, from 0 to 255, that shows `p` pips has a mismatch of `(85p - 3g)²`.

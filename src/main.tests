@@ -148,6 +148,7 @@ test "one panel that covers the board has the tiles and the bids of the plan wit
     # panels: 1
     # row column direction pips
     # panel 1: rows 1-11, columns 1-10, tiles 55
+    # plan: seed 1, fingerprint 1b01965ccb60ee48
 
     """
   fetch = tiles.complete_set().map(tile => "{tile.high}-{tile.low} x1").join(", ")
@@ -219,6 +220,7 @@ test "--only prints one sheet, with no heading" with scenarios {
   with_tool(() => {
     expect printed_by("upright.pgm --sets 1 --panel 4x1 --only 5") == """
       # panel 5: rows 2-2, columns 5-8, tiles 2
+      # plan: seed 1, fingerprint 65da754cbc2d24fe
       # fetch: 3-1 x1, 6-1 x1
       # 1-6 3-1
       2 5 across 1-6
@@ -228,6 +230,7 @@ test "--only prints one sheet, with no heading" with scenarios {
 
     expect printed_by("upright.pgm --sets 1 --panel 4x1 --only 33 --seed 9 --threads 1") == """
       # panel 33: rows 11-11, columns 9-10, tiles 1
+      # plan: seed 9, fingerprint bbfac3315ba1b87c
       # fetch: 5-0 x1
       # 5-0
       11 9 across 5-0
@@ -236,6 +239,7 @@ test "--only prints one sheet, with no heading" with scenarios {
 
     expect printed_by("wide.pgm --sets 2 --panel 1x6 --only 1") == """
       # panel 1: rows 1-6, columns 1-1, tiles 3
+      # plan: seed 1, fingerprint 16e4fd4b1867f138
       # fetch: 3-0 x1, 7-2 x2
       # 2
       # |
@@ -256,6 +260,7 @@ test "--only prints one sheet, with no heading" with scenarios {
 
     expect printed_by("wide.pgm --sets 2 --panel 1x6 --only 24") == """
       # panel 24: rows 7-10, columns 2-2, tiles 2
+      # plan: seed 1, fingerprint 16e4fd4b1867f138
       # fetch: 7-1 x1, 9-8 x1
       # 9
       # |
@@ -513,6 +518,7 @@ test "the width that the board has anyway changes nothing" with scenarios {
 test "panels are cut from the board that was chosen" with scenarios {
   sheet = """
     # panel 8: rows 5-8, columns 19-22, tiles 8
+    # plan: seed 1, fingerprint a98208280c0dd211
     # fetch: 4-3 x1, 4-4 x2, 5-3 x1, 8-3 x2, 9-3 x1, 9-4 x1
     # 9 8 9 8
     # | | | |

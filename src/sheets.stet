@@ -21,12 +21,15 @@ pub fn Plan.print_sheet(self, number: Int, ends: [End]) {
   panel = @panels().panel(number)
   tiles = @find_tiles(panel, ends)
   Stdout.write(title(number, panel, tiles.size))
+  Stdout.write(@origin())
   Stdout.write(fetch_line(tiles))
 
-  // This step keeps the search short.
-  prove io.printed()
-    == title_text(number, panel, @tiles_on(panel).size) + fetch_text(@tiles_on(panel))
+  // These steps keep the search short.
+  spec top =
+    title_text(number, panel, @tiles_on(panel).size) + @origin_text() + fetch_text(@tiles_on(panel))
+  prove io.printed() == top
   @print_chart(panel, ends)
+  prove io.printed() == top + @chart_text(panel)
   @print_lines(panel, ends)
 }
 
@@ -96,6 +99,12 @@ fn title(number: Int, panel: Panel, tiles: Size) -> Text {
 // The seed that made the plan, and the fingerprint that's in its heading.
 spec fn Plan.origin_text(self) -> [u8] {
   "# plan: seed {@seed}, fingerprint {@bidding.fingerprint.hex(16)}\n".bytes
+}
+
+fn Plan.origin(self) -> Text {
+  claim result.bytes == @origin_text()
+
+  "# plan: seed {@seed}, fingerprint {@bidding.fingerprint.hex(16)}\n"
 }
 
 // The tile that starts on this cell, which is the one that `line_at` describes, or nothing.

@@ -23,13 +23,14 @@ def read_chart(chart, left, top):
     return tiles
 
 
-def check_sheet(sheet, number, columns, rows):
+def check_sheet(sheet, number, fingerprint, columns, rows):
     tiles = read_tiles(sheet)
     assert all(x in columns and y in rows for cells, _ in tiles for x, y in cells), "a tile is off its panel"
 
-    title, fetch, *rest = sheet.decode().splitlines()
+    title, origin, fetch, *rest = sheet.decode().splitlines()
     spans = f"rows {rows.start + 1}-{rows.stop}, columns {columns.start + 1}-{columns.stop}"
     assert title == f"# panel {number}: {spans}, tiles {len(tiles)}"
+    assert origin == f"# plan: seed 1, fingerprint {fingerprint}"
     kinds = collections.Counter((max(ends), min(ends)) for _, ends in tiles)
     assert fetch == "# fetch: " + ", ".join(f"{a}-{b} x{kinds[a, b]}" for a, b in sorted(kinds))
     assert len(rest) == 2 * len(rows) - 1 + len(tiles)
@@ -60,8 +61,9 @@ for picture, width, height in [(SITTER, 25, 20), (SITTER, 64, 6), (SITTER, 1, 2)
     sheets = [b"# panel " + rest for rest in rests]
     assert heading.endswith(f"# panels: {len(panels)}\n# row column direction pips\n".encode())
     assert len(sheets) == len(panels)
+    fingerprint = heading.decode().split("# fingerprint of the winning bids: ")[1][:16]
     for number, (sheet, panel) in enumerate(zip(sheets, panels), 1):
-        check_sheet(sheet, number, *panel)
+        check_sheet(sheet, number, fingerprint, *panel)
     assert run([*options, "--only", str(len(panels))], 2, file) == sheets[-1]
 
 plain, covered = run([], 4), run(["--panel", "275x400"], 4)

@@ -1,8 +1,9 @@
 #!/usr/bin/env python3
 """An artist who has kept a picture and a seed gets the same plan again, bids and all.
 
-The digests are of what the program printed before it was first tuned, or for panels and
---columns when they were added. A lost sheet has to fit the panels that are already glued.
+The digests are of what the program printed before it was first tuned, or for panels, --columns
+and a sheet's `# plan:` line when they were added. A lost sheet has to fit the panels that are
+already glued.
 """
 import hashlib
 import os
@@ -28,6 +29,7 @@ SITTER = picture(600, 800, 255, sitter)
 NOISE = picture(150, 90, 255, lambda x, y: int(256 * rng.random()))
 DEEP = picture(333, 217, 60000, lambda x, y: 100 * x + y * y // 2)
 PLAIN = picture(7, 5, 40, lambda x, y: x * y + x, is_plain=True)
+SQUARE = b"P2 4 4 255 0 60 120 180 240 200 30 90 10 255 140 70 220 40 170 110\n"
 
 CASES = [
     ("", b"", "6455995f34234d5b"),
@@ -39,8 +41,9 @@ CASES = [
     ("- --sets 300", NOISE, "9a940c419fa1f5df"),
     ("- --sets 37 --preview", DEEP, "ec8abf1a515f4e61"),
     ("- --sets 120", PLAIN, "5dede9521475ba46"),
-    ("--panel 25x20", b"", "fe2534b1f0d4eec2"),
+    ("--panel 25x20", b"", "c44ce5006821d9d9"),
     ("--panel 7x4 --seed 3 --only 80 --preview", b"", "586516558f007167"),
+    ("- --sets 1 --seed -30 --panel 10x6", SQUARE, "4c29ffb873521085"),
     ("--columns 250", b"", "380a0688f31f03f1"),
 ]
 
