@@ -117,6 +117,16 @@ test "a missing or damaged picture gives no plan" with scenarios {
   })
 }
 
+test "a sixteen-bit picture that has gained a byte gives no plan" with scenarios {
+  with_tool(() => {
+    message = "dominoes: can't use the picture: there's more after its last pixel\n"
+    write_file("deep.pgm", "P5 2 2 65535 \n!~A0z#P ")
+    expect run_command("deep.pgm --sets 1") == CommandResult { exit_code: 1, stderr: message }
+    expect run_command("- --sets 1", input: "P5 2 2 65535\n!~A0z#Pe\n")
+      == CommandResult { exit_code: 1, stderr: message }
+  })
+}
+
 test "a number that's out of range is refused" with scenarios {
   with_tool(() => {
     option = each("--sets 0", "--sets 39045158", "--threads 0", "--seed x")

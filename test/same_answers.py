@@ -41,6 +41,8 @@ CASES = [
     ("- --sets 300", NOISE, "9a940c419fa1f5df"),
     ("- --sets 37 --preview", DEEP, "ec8abf1a515f4e61"),
     ("- --sets 120", PLAIN, "5dede9521475ba46"),
+    ("- --sets 1", b"P5 2 2 65535\n!~A0z#P ", "11a4634de4dd7388"),
+    ("- --sets 1", b"P5 2 2 255\n!~A0\n", "89ec2d47a8ea5247"),
     ("--panel 25x20", b"", "c44ce5006821d9d9"),
     ("--panel 7x4 --seed 3 --only 80 --preview", b"", "586516558f007167"),
     ("- --sets 1 --seed -30 --panel 10x6", SQUARE, "4c29ffb873521085"),
