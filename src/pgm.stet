@@ -83,6 +83,11 @@ fn Reader.plain_greys(edit self, count: Size, white: Int) -> List<u8> {
 }
 
 fn Reader.binary_greys(edit self, count: Size, white: Int) -> List<u8> {
+  // Pixels of two bytes are only accepted if they fill the file, from the header's last blank on.
+  spec tail = old @rest
+  spec comment = if tail.starts_with("#") { tail.find_in(line_ends) else tail.size } else { 0 }
+  claim if succeeds and white > 255 { tail.size == comment + 1 + 2 * count }
+
   // Just one blank ends the header, since the first pixel may look like another.
   @skip_comment()
   separator = @rest.first() else fail Problem.cut_short

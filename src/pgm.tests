@@ -84,6 +84,7 @@ table Depth | white: Int {
   one_digit | 9
   percent   | 100
   one_byte  | 255
+  nine_bits | 256
   ten_bits  | 1023
   two_bytes | 65_535
 }
@@ -132,6 +133,24 @@ test "a file that's cut never gives another picture" (is_plain: Bool, depth: Dep
     decoded = decode(file[..size]) catch _ { continue }
     expect decoded == picture
   }
+}
+
+test "a binary picture of two bytes a pixel is refused wherever it gains a byte" (seed: u32) {
+  for depth in Depth.all.filter(depth => depth.white > 255) {
+    (picture, file) = any_file(false, depth, seed)
+    for at in file.size - 2 * picture.greys.size..=file.size {
+      for byte in " \t\r\n\u{b}\u{c}#a\0".bytes {
+        expect decode(concat([file[..at], [byte], file[at..]])) fails :extra_data
+      }
+    }
+  }
+}
+
+test "blanks may follow any other picture" (is_plain: Bool, depth: Depth, seed: u32) {
+  if not is_plain and depth.white > 255 { return }
+
+  (picture, file) = any_file(is_plain, depth, seed)
+  for spare in ["\n", "\r\n", " \t\n\n"] { expect decode(concat([file, spare])) == picture }
 }
 
 test "a binary picture whose header ends in CR LF isn't read one pixel out of step" {
