@@ -13,6 +13,7 @@
 7. Every tile lies wholly on one panel, and is on that panel's sheet alone.
 8. A sheet's fetch list, chart and tile lines give the same tiles, and `--only` gives just the sheet that the whole plan has.
 9. Every sheet gives the seed and the fingerprint of the plan that it's from.
+10. A binary picture whose white is above 255 is accepted only if it has exactly the bytes that its header calls for.
 
 ## Other rules
 - The picture is never stretched or padded, and there's no warning of what's cropped. Without `--columns`, a square picture loses 31% of its area, or 89% with 997 sets.
@@ -21,7 +22,7 @@
 - A picture, a number of sets, a seed, any `--columns` and any panel size give the same output from one version to the next, down to the fingerprint.
 - Without `--columns`, a square picture gets an upright board, and a number of sets with few factors gets a narrow one: 997 sets make 110 by 997 cells.
 - `--columns` takes any width that divides the cells, from a single column to a single row, however much of the picture that crops.
-- A PGM file holds one picture. Anything but blanks after its last pixel is refused, apart from comments in a plain file. Greys 9 to 13 and 32 look like blanks, so a binary file that has gained a byte and ends in one of those is read out of step.
+- A PGM file holds one picture. Where blanks may follow its last pixel, anything else there is refused, apart from comments in a plain file.
 - A binary file whose header ends in CR LF, as when it's saved as text, is refused. The LF only counts as the first pixel if no byte is then left over.
 - A plain file that stops right after its last digit is refused if another digit could have followed, since it may have been cut. With a white of 255, that's a last pixel of 25 or less. A line end makes it whole.
 - A picture's file that's written to while it's being read is either read again, or refused with exit code 2. A change is only noticed by the file's size and time, so a write that was already under way, or that puts the time back, may give a plan of parts of two pictures.

@@ -97,8 +97,9 @@ fn Reader.binary_greys(edit self, count: Size, white: Int) -> List<u8> {
   end = 1 + if is_wide { 2 * count } else { count }
   levels = @rest.slice(1, end) else fail Problem.cut_short
 
-  // If a file was saved as text, the LF isn't a pixel, and the bytes that seem to be left over are.
-  if @rest.starts_with("\r\n") and @rest.size > end { fail Problem.extra_data }
+  // What seems to be a spare blank may be the last of the pixels, which are then out of step. That
+  // would scramble wide ones. And if a file was saved as text, its LF is sure not to be a pixel.
+  if @rest.size > end and (is_wide or @rest.starts_with("\r\n")) { fail Problem.extra_data }
   @rest = @rest[end..]
   if white == 255 { return copy levels }
 
