@@ -581,3 +581,15 @@ test "a damaged picture gives no plan at a chosen width" with scenarios {
       == CommandResult { exit_code: 1, stderr: message }
   })
 }
+
+fn crop_warning(percent: Int, board: Str) -> Text {
+  "dominoes: {percent}% of the picture is cropped to fit a board of {board}\n"
+}
+
+test "there's a warning when most of the picture is cropped" with scenarios {
+  with_tool(() => {
+    result = run_command("square.pgm --sets 1 --columns 5")
+    expect result.exit_code == 0 and result.stderr == crop_warning(77, "5x22")
+    expect result.stdout.starts_with(heading_of(5, 22, 1350477, 1427, 3072, "35e35ac9b7c4bf4e"))
+  })
+}

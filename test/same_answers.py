@@ -47,6 +47,7 @@ CASES = [
     ("--panel 7x4 --seed 3 --only 80 --preview", b"", "586516558f007167"),
     ("- --sets 1 --seed -30 --panel 10x6", SQUARE, "4c29ffb873521085"),
     ("--columns 250", b"", "380a0688f31f03f1"),
+    ("- --sets 1 --columns 5", SQUARE, "96e7e0404e84739b"),
 ]
 
 for arguments, file, digest in CASES:
