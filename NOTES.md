@@ -16,7 +16,8 @@
 10. A binary picture whose white is above 255 is accepted only if it has exactly the bytes that its header calls for.
 
 ## Other rules
-- The picture is never stretched or padded, and there's no warning of what's cropped. Without `--columns`, a square picture loses 31% of its area, or 89% with 997 sets.
+- The picture is never stretched or padded. Without `--columns`, a square picture loses 31% of its area in a thousand sets, which gets no warning.
+- The warning of a heavy crop comes before the output, so it's given even if the output then can't be written. Just over half is given as 50%.
 - The picture is cropped evenly from both sides, and each cell takes the mean grey of the area that it covers. Greys are used as they're stored, with no gamma correction. If white isn't 255, each pixel is first rounded to the nearest of 256 greys.
 - An invented face is never cropped. On a board of another shape, it gets more background. On a very wide board that fades to black and to white, which takes the darkest and lightest tiles from the face.
 - A picture, a number of sets, a seed, any `--columns` and any panel size give the same output from one version to the next, down to the fingerprint.

@@ -16,6 +16,10 @@ In a binary picture (P5) whose white is above 255, nothing may follow the last p
 
 `--columns N` makes the board N cells wide instead, so a thousand sets with `--columns 250` get 440 rows. The picture is centred and cropped evenly to fit, and an invented face gets more background. A set covers 110 cells, and N has to divide their total, or tiles would be left over. Any other N is refused, and the message gives the next width down that works.
 
+If more than half of a picture's area is cropped, a line on standard error gives the share that's lost, rounded down, and the board's size. The output and the exit code are the same as without it. An invented face and a run that's refused get no warning. This one is for a square picture in 997 sets:
+
+    dominoes: 88% of the picture is cropped to fit a board of 110x997
+
 The exit code is 1 for a damaged picture, 2 for a wrong option, a width that the sets can't fill, an odd panel or a file that can't be read or that changed while it was read, and 3 if the plan or the preview couldn't be written. It's 141 if their reader went away, and 101 if a check failed or `--help` couldn't be written.
 
 ## The plan

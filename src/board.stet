@@ -287,3 +287,31 @@ pub fn fit(picture: Picture, sets: Sets, chosen: Columns? = none) -> Picture use
 
   Picture { width: frame.columns, height: frame.rows, greys }
 }
+
+// A board with a pixel for each cell, and the size of the picture that it was fitted to.
+pub data Fitted { board: Picture, source_width: Size, source_height: Size }
+  where source_width > 0, source_height > 0
+
+// If more than half of the picture's area is cropped, returns the percentage, rounded down.
+pub fn Fitted.heavy_crop(self) -> Int? {
+  // The board spans the picture one way, so what's kept is the ratio of their proportions.
+  (a, b) = (i128(@board.width) * @source_height, i128(@board.height) * @source_width)
+  (kept, whole) = (min(a, b), max(a, b))
+  if 2 * kept >= whole { return none }
+  Int(100 * (whole - kept) / whole)
+}
+
+// That's the share of the picture that lies outside the frame, whose cells the board has.
+pub proof fn Fitted.crop_is_the_frames(self, frame: Frame) {
+  require frame.columns == @board.width, frame.rows == @board.height
+  require frame.width == @source_width, frame.height == @source_height
+
+  spec area = (frame.width * frame.pixel) * (frame.height * frame.pixel)
+  spec lost = area - (frame.columns * frame.cell) * (frame.rows * frame.cell)
+  claim (@heavy_crop() is not none) == (2 * lost > area)
+  claim if @heavy_crop() is some(percent) { percent * area <= 100 * lost < (percent + 1) * area }
+
+  (a, b) = (frame.columns * frame.height, frame.rows * frame.width)
+  board_keeps_the_ratio(frame)
+  equal_shares_round_alike(lost, area, max(a, b) - min(a, b), max(a, b))
+}

@@ -2,12 +2,11 @@
 import cli
 import cores
 import io
-import ./board { Columns, Sets }
+import ./board { Columns, Fitted, Sets }
 import ./invent
 import ./panels { Extent, Panel, PanelNumber, Panels }
 import ./pgm
 import ./photo
-import ./picture { Picture }
 import ./plan { Plan }
 import ./preview
 
@@ -30,20 +29,23 @@ Options is cli.Cli {
   picture as "PICTURE", columns as "--columns N", panel as "--panel WxH", only as "--only N"
 }
 
-// Returns a picture with a pixel for each cell of the board.
-fn board_picture(options: Options) -> Picture {
+fn board_picture(options: Options) -> Fitted {
   proved require board.can_fill(options.sets, options.columns)
-  claim if succeeds and options.columns is some(columns) { result.width == columns }
+  claim if succeeds and options.columns is some(columns) { result.board.width == columns }
 
   // A face is never invented in place of a picture that was named.
   claim if succeeds and options.picture is not none {
     any photo.read_board(_, _) returned fitted { result == fitted }
   }
 
+  // A face is drawn to fit, so none of it is cropped.
+  claim if succeeds and options.picture is none { result.heavy_crop() is none }
+
   file = options.picture else {
     (columns, rows) =
       board.shape(options.sets, invent.width_share, invent.height_share, options.columns)
-    return invent.portrait(columns, rows, options.seed)
+    face = invent.portrait(columns, rows, options.seed)
+    return Fitted { board: face, source_width: columns, source_height: rows }
   }
 
   photo.read_board(file.path(), options.sets, options.columns)
@@ -68,6 +70,10 @@ fn refusal(panels: Panels, only: Size?) -> LogLine? {
 fn width_refusal(sets: Sets, columns: Columns) -> LogLine {
   (cells, widest) = (board.cells_per_set * sets, board.widest_within(sets, columns))
   "--columns must divide the {cells} cells into whole rows: the next width down is {widest}"
+}
+
+fn warn_of_crop(percent: Int, size: Extent) {
+  Log.line("dominoes: {percent}% of the picture is cropped to fit a board of {size}")
 }
 
 fn print(laid: Plan, is_preview: Bool, only: Size?) {
@@ -99,8 +105,8 @@ fn main() -> u8 {
   // What's printed is one plan, for the picture, the sets, the seed, the width and the panels that
   // were asked for. So a picture that's refused gives none.
   claim before print(laid, is_preview, only) {
-    any board_picture(options) returned picture {
-      laid.board == picture
+    any board_picture(options) returned fitted {
+      laid.board == fitted.board
         and laid.sets == options.sets
         and laid.seed == options.seed
         and (options.columns is none or options.columns == laid.board.width)
@@ -113,6 +119,23 @@ fn main() -> u8 {
   // The plan is made with the seed that was asked for, whatever the number of threads.
   claim before plan.arrange(_, _, seed, _) {
     any board_picture(options) returned _ { seed == options.seed }
+  }
+
+  // Nothing is printed of a picture that's mostly cropped without a warning, and no other run gets
+  // one.
+  claim before print(_, _, _) {
+    any board_picture(_) returned fitted {
+      warn_of_crop.calls.size == Int(fitted.heavy_crop() is not none)
+    }
+  }
+
+  claim after warn_of_crop(_, _) returned _ { print called }
+  claim before warn_of_crop(percent, size) {
+    any board_picture(_) returned fitted {
+      fitted.heavy_crop() == percent
+        and size.columns == fitted.board.width
+        and size.rows == fitted.board.height
+    }
   }
 
   // Apart from `--help`, success means that a plan was printed, and that none of it was lost.
@@ -132,7 +155,7 @@ fn main() -> u8 {
     return io.report(2, "dominoes: {width_refusal(options.sets, columns)}")
   }
 
-  picture = board_picture(options) catch e {
+  fitted = board_picture(options) catch e {
     return match e {
       io.Error(reason) => io.report(2, "dominoes: {reason}")
       pgm.Problem(problem) => io.report(1, "dominoes: can't use the picture: {problem.message}")
@@ -140,11 +163,12 @@ fn main() -> u8 {
   }
 
   only = options.only?.value
-  if refusal(Panels.of(picture, options.panel), only) is some(reason) {
-    return io.report(2, "dominoes: {reason}")
-  }
+  panels = Panels.of(fitted.board, options.panel)
+  if refusal(panels, only) is some(reason) { return io.report(2, "dominoes: {reason}") }
+  if fitted.heavy_crop() is some(percent) { warn_of_crop(percent, panels.board) }
 
-  print(plan.arrange(picture, options.sets, options.seed, options.panel), options.preview, only)
+  laid = plan.arrange(take fitted.board, options.sets, options.seed, options.panel)
+  print(laid, options.preview, only)
   if Stdout.flush() is :failed(reason) {
     error = io.Error { path: "standard output", reason }
     return io.report(3, "dominoes: the output is incomplete: {error}")

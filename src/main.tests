@@ -2,6 +2,7 @@
 import random
 import server/scenarios { CommandResult, run_command, start_command, write_file }
 import ./tiles
+import ./picture { Picture }
 
 const corners = "P2 2 2 9  0 3  6 9"
 const square = "P2\n# c\n4 4\n255\n0 60 120 180 240 200 30 90 10 255 140 70 220 40 170 110\n"
@@ -418,8 +419,8 @@ fn heading_of(
 }
 
 // In `laid`, a comma stands for a line end.
-fn plan_of(heading: Str, laid: Str) -> CommandResult {
-  CommandResult { stdout: "{heading}\n{laid.replace(", ", "\n")}\n" }
+fn plan_of(heading: Str, laid: Str, stderr: Str = "") -> CommandResult {
+  CommandResult { stdout: "{heading}\n{laid.replace(", ", "\n")}\n", stderr }
 }
 
 test "--columns lays a square picture on a wide board" with scenarios {
@@ -460,7 +461,8 @@ test "--columns crops the sides of a picture from standard input" with scenarios
     """
 
   with_tool(() => {
-    expect run_command("- --sets 1 --columns 5 --seed 7", input: small) == plan_of(heading, laid)
+    expect run_command("- --sets 1 --columns 5 --seed 7", input: small)
+      == plan_of(heading, laid, crop_warning(69, "5x22"))
   })
 }
 
@@ -481,7 +483,8 @@ test "--columns crops the top and the bottom of a binary file" with scenarios {
     """
 
   with_tool(() => {
-    expect run_command("binary.pgm --sets 1 --columns 22") == plan_of(heading, laid)
+    expect run_command("binary.pgm --sets 1 --columns 22")
+      == plan_of(heading, laid, crop_warning(82, "22x5"))
   })
 }
 
@@ -509,8 +512,15 @@ test "--columns works with an invented face" with scenarios {
 test "a plan and a preview are as wide as was asked, from one column to one row" with scenarios {
   with_tool(() => {
     columns = each(1, 2, 55, 110)
-    command = "{each("", "square.pgm", "binary.pgm")} --sets 1 --columns {columns}"
-    expect printed_by(command).contains("# columns: {columns}\n# rows: {110 / columns}\n")
+    (file, warning) = each(
+      ("", ""),
+      ("square.pgm", plain_warning(4, 4, columns, 110 / columns)),
+      ("binary.pgm", plain_warning(3, 4, columns, 110 / columns)),
+    )
+    command = "{file} --sets 1 --columns {columns}"
+    result = run_command(command)
+    expect result.exit_code == 0 and result.stderr == warning
+    expect result.stdout.contains("# columns: {columns}\n# rows: {110 / columns}\n")
     drawn = drawn_by(command)
     expect drawn.width == 16 * columns and drawn.height == 16 * 110 / columns
   })
@@ -550,7 +560,7 @@ test "panels are cut from the board that was chosen" with scenarios {
 
   with_tool(() => {
     expect run_command("- --sets 2 --columns 22 --panel 6x4 --only 8", input: small)
-      == CommandResult { stdout: sheet }
+      == CommandResult { stdout: sheet, stderr: crop_warning(65, "22x10") }
     message = "the board is 22x5, so panel 17 is 3x1, and an odd number of cells can't be tiled"
     expect run_command("- --sets 1 --columns 22 --panel 3x2", input: square)
       == CommandResult { exit_code: 2, stderr: "dominoes: {message}\n" }

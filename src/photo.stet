@@ -4,7 +4,7 @@ part proofs/photo
 
 import cores
 import io
-import ./board { Columns, Frame, Sets }
+import ./board { Columns, Fitted, Frame, Sets }
 import ./pgm { Raster }
 import ./picture { Picture }
 
@@ -12,19 +12,24 @@ import ./picture { Picture }
 const head_bytes = 4096
 const bytes_per_band = 1 << 19
 
-// Returns a picture with a pixel for each cell. With no path, it reads standard input.
-pub fn read_board(path: Path?, sets: Sets, chosen: Columns? = none) -> Picture {
+// With no path, it reads standard input.
+pub fn read_board(path: Path?, sets: Sets, chosen: Columns? = none) -> Fitted {
   require board.can_fill(sets, chosen)
-  claim if succeeds { result.greys.size == 110 * sets }
-  claim if succeeds and chosen is some(columns) { result.width == columns }
+  claim if succeeds { result.board.greys.size == 110 * sets }
+  claim if succeeds and chosen is some(columns) { result.board.width == columns }
 
   // Either way, the frame is the picture's own, and the cells are returned as they were fitted.
   claim if succeeds {
     (any pgm.decode(_) returned whole {
-      Frame.new(sets, whole.width, whole.height, chosen).gives(whole.greys, result)
+      Frame.new(sets, whole.width, whole.height, chosen).gives(whole.greys, result.board)
+        and result.source_width == whole.width
+        and result.source_height == whole.height
     })
       or any read_bands(_, raster, frame) returned fitted {
-        frame.width == raster.width and frame.height == raster.height and result == fitted
+        frame.width == raster.width
+          and frame.height == raster.height
+          and result
+            == Fitted { board: fitted, source_width: frame.width, source_height: frame.height }
       }
   }
 
@@ -38,11 +43,16 @@ pub fn read_board(path: Path?, sets: Sets, chosen: Columns? = none) -> Picture {
   // If the file was written meanwhile, the bands may be parts of different pictures.
   after = file.stat()
   if after.size != before.size or after.modified != before.modified { fail file.error(:changed) }
-  fitted
+  Fitted { board: fitted, source_width: raster.width, source_height: raster.height }
 }
 
-fn fit_whole(file: [u8], sets: Sets, chosen: Columns?) -> Picture {
-  board.fit(pgm.decode(file), sets, chosen)
+fn fit_whole(file: [u8], sets: Sets, chosen: Columns?) -> Fitted {
+  whole = pgm.decode(file)
+  Fitted {
+    board: board.fit(whole, sets, chosen),
+    source_width: whole.width,
+    source_height: whole.height,
+  }
 }
 
 fn find_raster(file: io.File, stat: io.Stat) -> Raster? {

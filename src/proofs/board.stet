@@ -107,3 +107,29 @@ proof fn between_so_far(
       == ((count - 1) * pixel - from).clamp(0, cell) + length
   }
 }
+
+// The board's share of the picture's area is the ratio of their proportions.
+proof fn board_keeps_the_ratio(frame: Frame) {
+  spec a = frame.columns * frame.height
+  spec b = frame.rows * frame.width
+  spec area = (frame.width * frame.pixel) * (frame.height * frame.pixel)
+  claim (frame.columns * frame.cell) * (frame.rows * frame.cell) * max(a, b) == area * min(a, b)
+
+  if frame.left == 0 {
+    prove a * frame.cell * frame.pixel == area
+    prove b * frame.cell * frame.pixel == (frame.columns * frame.cell) * (frame.rows * frame.cell)
+    prove (a - b) * frame.cell == 2 * frame.top * frame.width
+    prove b <= a
+  } else {
+    prove b * frame.cell * frame.pixel == area
+    prove a * frame.cell * frame.pixel == (frame.columns * frame.cell) * (frame.rows * frame.cell)
+    prove (b - a) * frame.cell == 2 * frame.left * frame.height
+    prove a <= b
+  }
+}
+
+proof fn equal_shares_round_alike(lost: Int, area: Int, part: Int, whole: Int) {
+  require area > 0, whole > 0, part >= 0, lost * whole == part * area
+  claim (2 * lost > area) == (2 * part > whole)
+  claim 100 * part / whole * area <= 100 * lost < (100 * part / whole + 1) * area
+}
