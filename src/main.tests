@@ -128,6 +128,16 @@ test "a sixteen-bit picture that has gained a byte gives no plan" with scenarios
   })
 }
 
+test "input that isn't a picture is refused without waiting for its end" with scenarios {
+  with_tool(() => {
+    process = start_command("- --sets 1")
+    process.type_text("GIF89a")
+    expect process.wait_for_exit(1m) == 1 and process.stdout() == ""
+    expect process.stderr()
+      == "dominoes: can't use the picture: it isn't a greyscale PGM picture (P2 or P5)\n"
+  })
+}
+
 test "a number that's out of range is refused" with scenarios {
   with_tool(() => {
     option = each("--sets 0", "--sets 39045158", "--threads 0", "--seed x")
