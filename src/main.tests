@@ -138,6 +138,22 @@ test "input that isn't a picture is refused without waiting for its end" with sc
   })
 }
 
+test "a picture may arrive a byte at a time" with scenarios {
+  with_tool(() => {
+    file = each(corners, "P5 2 2 255\n!~A0", "P", "")
+    process = start_command("- --sets 1")
+    for at in 0..file.size {
+      process.type_text(file[at..at + 1])
+      scenarios.wait(1s)
+    }
+
+    process.close_input()
+    whole = run_command("- --sets 1", input: file)
+    expect process.wait_for_exit(1m) == whole.exit_code
+    expect process.stdout() == whole.stdout and process.stderr() == whole.stderr
+  })
+}
+
 test "a number that's out of range is refused" with scenarios {
   with_tool(() => {
     option = each("--sets 0", "--sets 39045158", "--threads 0", "--seed x")

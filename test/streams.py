@@ -1,17 +1,60 @@
 #!/usr/bin/env python3
-"""Gives the built program, $PROGRAM, real streams that can't be written."""
+"""Gives the built program, $PROGRAM, real streams that can't be written, or that never end."""
 import os
+import resource
+import socket
 import subprocess
 
 from plans import SECONDS_ALLOWED
 
 
-def run(command, **streams):
+def run(command, seconds=SECONDS_ALLOWED, **streams):
     """Runs the program in a shell, so that the command can redirect or close its streams."""
     streams = {"stdout": subprocess.PIPE, "stderr": subprocess.PIPE, **streams}
-    done = subprocess.run(f'exec "$PROGRAM" {command}', shell=True, timeout=SECONDS_ALLOWED, **streams)
+    done = subprocess.run(f'exec "$PROGRAM" {command}', shell=True, timeout=seconds, **streams)
     return done.returncode, done.stdout, done.stderr
 
+
+def check_refused(command, **streams):
+    """A refusal takes milliseconds. The short time limit stops a run that reads on for ever."""
+    message = b"dominoes: can't use the picture: it isn't a greyscale PGM picture (P2 or P5)\n"
+    assert run(command, 5, **streams) == (1, b"", message), f"'{command}' wasn't refused"
+
+
+def most_kilobytes():
+    """Returns the most memory that any run so far has taken, so these checks have to come first."""
+    return resource.getrusage(resource.RUSAGE_CHILDREN).ru_maxrss
+
+
+with open("small", "wb") as file:
+    file.write(b"GIF89a")
+check_refused("small")
+kilobytes_allowed = most_kilobytes() + 4096
+
+os.mkfifo("fifo")
+for start in (b"\0", b"G", b"\nP5", b"p5", b"P6", b"PK", b"P\n"):
+    print(f"input that begins with {start}", flush=True)
+    with open("large", "wb") as file:
+        file.write(start)
+        file.truncate(1 << 30)
+    for command in ("large", "- < large", "/dev/stdin < large"):
+        check_refused(command)
+        assert most_kilobytes() <= kilobytes_allowed, f"'{command}' took {most_kilobytes()} KB"
+
+    # Each writer stalls after those bytes, and never closes its end.
+    with open("fifo", "r+b", buffering=0) as writer:
+        for command in ("fifo", "- < fifo", "/dev/stdin < fifo"):
+            writer.write(start)
+            check_refused(command)
+    near, far = socket.socketpair()
+    with near, far:
+        near.sendall(start)
+        check_refused("-", stdin=far)
+os.remove("large")
+
+for command in ("/dev/zero", "- < /dev/zero"):
+    check_refused(command)
+    assert most_kilobytes() <= kilobytes_allowed, f"'{command}' took {most_kilobytes()} KB"
 
 reader, unread_pipe = os.pipe()
 os.close(reader)
