@@ -12,6 +12,8 @@ Arranges a thousand complete double-nine domino sets into a portrait, and prints
 
 A picture is a greyscale PGM file (P2 or P5, up to 16 bits), or `-` for standard input. The board is the rectangle that the sets fill exactly and that crops the least from the picture, such as 275 by 400 cells for an upright photograph.
 
+Input that doesn't begin with `P2` or `P5` is refused at once, however long it is, and even if it never ends.
+
 In a binary picture (P5) whose white is above 255, nothing may follow the last pixel, not even a line end. Such a file can't be told from one that has gained a byte, which would scramble every grey, so it's refused. Blanks may follow any other picture. So an 8-bit binary picture that has gained a byte isn't noticed if its last byte looks like a blank (9 to 13, or 32), and its pixels from there on are read one place late.
 
 `--columns N` makes the board N cells wide instead, so a thousand sets with `--columns 250` get 440 rows. The picture is centred and cropped evenly to fit, and an invented face gets more background. A set covers 110 cells, and N has to divide their total, or tiles would be left over. Any other N is refused, and the message gives the next width down that works.

@@ -19,6 +19,11 @@ type Reader { rest: [u8] }
 // Returns what goes before a picture's greys, to make a file of them.
 pub fn header(width: Size, height: Size) -> Text { "P5\n{width} {height}\n255\n" }
 
+// True if a file that begins with these bytes, however few, could be a picture.
+pub fn could_begin(head: [u8]) -> Bool {
+  ["P2", "P5"].any(magic => magic.bytes.starts_with(head.first_items(magic.size)))
+}
+
 pub fn decode(file: [u8]) -> Picture {
   // However a file is damaged, it's refused with a Problem and not with a crash.
   claim never panics

@@ -34,16 +34,39 @@ pub fn read_board(path: Path?, sets: Sets, chosen: Columns? = none) -> Fitted {
   }
 
   file = (if path is some(name) { io.open(name) } else { io.open_stdin() })
-    else return fit_whole(io.stdin().read_all(), sets, chosen)
+    else return fit_whole(read_stream(io.stdin()), sets, chosen)
 
   before = file.stat()
-  raster = find_raster(file, before) else return fit_whole(file.read_all(), sets, chosen)
+  if before.kind is not :file { return fit_whole(read_stream(file.reader()), sets, chosen) }
+
+  raster = find_raster(file, before) else return fit_whole(read_file(file), sets, chosen)
   fitted = read_bands(file, raster, Frame.new(sets, raster.width, raster.height, chosen))
 
   // If the file was written meanwhile, the bands may be parts of different pictures.
   after = file.stat()
   if after.size != before.size or after.modified != before.modified { fail file.error(:changed) }
   Fitted { board: fitted, source_width: raster.width, source_height: raster.height }
+}
+
+// Refuses input that isn't a picture before the rest is read, since that may be vast or endless.
+fn check_start(edit input: io.Reader) {
+  // A writer may stall, so this doesn't wait for a second byte if the first is wrong.
+  for size in 1..=2 {
+    _ = input.fill(size)
+    if not pgm.could_begin(input.buffered()) { fail pgm.Problem.not_pgm }
+  }
+}
+
+fn read_stream(take input: io.Reader) -> List<u8> {
+  check_start(edit input)
+  input.read_all()
+}
+
+// Unlike a stream, a file is read again if it changes meanwhile.
+fn read_file(file: io.File) -> List<u8> {
+  var start = file.reader()
+  check_start(edit start)
+  file.read_all()
 }
 
 fn fit_whole(file: [u8], sets: Sets, chosen: Columns?) -> Fitted {
@@ -56,7 +79,6 @@ fn fit_whole(file: [u8], sets: Sets, chosen: Columns?) -> Fitted {
 }
 
 fn find_raster(file: io.File, stat: io.Stat) -> Raster? {
-  if stat.kind is not :file { return none }
   pgm.find_raster(try file.read_exact(0, min(stat.size, head_bytes)), stat.size)
 }
 
