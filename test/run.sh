@@ -22,9 +22,9 @@ mkfifo pipe
 cat large.pgm > pipe &
 "$PROGRAM" pipe --sets 30 | cmp - plan
 
-# A plan that couldn't be written isn't reported as a success.
+# A plan or help that couldn't be written isn't reported as a success.
 if [ -e /dev/full ]; then
-  for options in '--sets 2' '--sets 1000' '--preview'; do
+  for options in '--sets 2' '--sets 1000' '--preview' '--help'; do
     code=0
     "$PROGRAM" corners.pgm $options > /dev/full 2> err || code=$?
     test "$code" = 3
