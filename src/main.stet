@@ -138,12 +138,19 @@ fn main() -> u8 {
     }
   }
 
-  // Apart from `--help`, success means that a plan was printed, and that none of it was lost.
+  // Success means that the help or a plan was printed, and that none of it was lost. Whatever is
+  // printed, losing it gives 3, and nothing ends the program before that's known.
   claim if result == 0 {
-    cli.report called or (print called and Stdout.flush returned :done)
+    (cli.report returned 0 or print called) and Stdout.flush returned :done
   }
 
+  claim if cli.report returned 0 or print called {
+    result == if Stdout.flush returned :done { 0 } else { 3 }
+  }
+
+  claim Exit.quit never called
   claim before print(_, _, _) { Stdout.flush never called }
+  claim before cli.report(_) { Stdout.flush never called }
   claim print.calls.size <= 1
   claim never uses Stdout.write except [print, cli.read, cli.report]
 
