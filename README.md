@@ -22,7 +22,7 @@ If more than half of a picture's area is cropped, a line on standard error gives
 
     dominoes: 88% of the picture is cropped to fit a board of 110x997
 
-The exit code is 1 for a damaged picture, 2 for a wrong option, a width that the sets can't fill, an odd panel or a file that can't be read or that changed while it was read, and 3 if the plan or the preview couldn't be written. It's 141 if their reader went away, and 101 if a check failed or `--help` couldn't be written.
+The exit code is 1 for a damaged picture, 2 for a wrong option, a width that the sets can't fill, an odd panel or a file that can't be read or that changed while it was read, and 3 if the plan, the preview or the help couldn't be written. It's 141 if their reader went away, and 101 if a check failed.
 
 ## The plan
 Lines that begin with `#` give the board's size, the total mismatch and a fingerprint of all the winning bids. Each other line is a tile, in reading order:

@@ -101,6 +101,13 @@ fn print(laid: Plan, is_preview: Bool, only: Size?) {
   }
 }
 
+// Returns the exit code of a run that has printed all that it has to.
+fn finish_output() -> u8 {
+  :failed(reason) = Stdout.flush() else return 0
+  error = io.Error { path: "standard output", reason }
+  io.report(3, "dominoes: the output is incomplete: {error}")
+}
+
 fn main() -> u8 {
   // What's printed is one plan, for the picture, the sets, the seed, the width and the panels that
   // were asked for. So a picture that's refused gives none.
@@ -154,7 +161,13 @@ fn main() -> u8 {
   claim print.calls.size <= 1
   claim never uses Stdout.write except [print, cli.read, cli.report]
 
-  options = cli.read<Options>("dominoes") catch e { return cli.report(e) }
+  // If `cli.read` printed the help itself, it would end the program without our check of the
+  // output.
+  options = cli.read<Options>("dominoes", prints_help: false) catch e {
+    code = cli.report(e)
+    return if code == 0 { finish_output() } else { code }
+  }
+
   if options.threads is some(threads) { cores.at_most(threads) }
 
   // Such a width would leave tiles over, or cells bare.
@@ -176,10 +189,5 @@ fn main() -> u8 {
 
   laid = plan.arrange(take fitted.board, options.sets, options.seed, options.panel)
   print(laid, options.preview, only)
-  if Stdout.flush() is :failed(reason) {
-    error = io.Error { path: "standard output", reason }
-    return io.report(3, "dominoes: the output is incomplete: {error}")
-  }
-
-  0
+  finish_output()
 }
