@@ -1,7 +1,7 @@
 # Notes
 
 ## Open questions
-- What should `--columns N` do if N doesn't divide the cells, which are 110 for each set? A thousand sets at 300 columns make 366 rows and 200 cells over. The ticket doesn't refuse that, but 366 rows would leave tiles unused (rule 1), and 367 would leave cells bare (rule 2). So it's refused with exit code 2, and the message gives the widest board below N that the sets fill, here 275. Would a short last row be better?
+None.
 
 ## Rules that must always hold
 1. I use every tile that I own exactly once: each of the 55 kinds appears once for each set.
@@ -22,8 +22,9 @@
 - An invented face is never cropped. On a board of another shape, it gets more background. On a very wide board that fades to black and to white, which takes the darkest and lightest tiles from the face.
 - A picture, a number of sets, a seed, any `--columns` and any panel size give the same output from one version to the next, down to the fingerprint.
 - Without `--columns`, a square picture gets an upright board, and a number of sets with few factors gets a narrow one: 997 sets make 110 by 997 cells.
-- `--columns` takes any width that divides the cells, from a single column to a single row, however much of the picture that crops.
+- `--columns` takes any width that divides the cells, from a single column to a single row, however much of the picture that crops. There's never a short last row.
 - A PGM file holds one picture. Where blanks may follow its last pixel, anything else there is refused, apart from comments in a plain file.
+- Only the first two bytes are checked before a file is read. One that begins with `P2` or `P5` and is damaged further on may be read whole before it's refused.
 - A binary file whose header ends in CR LF, as when it's saved as text, is refused. The LF only counts as the first pixel if no byte is then left over.
 - A plain file that stops right after its last digit is refused if another digit could have followed, since it may have been cut. With a white of 255, that's a last pixel of 25 or less. A line end makes it whole.
 - A picture's file that's written to while it's being read is either read again, or refused with exit code 2. A change is only noticed by the file's size and time, so a write that was already under way, or that puts the time back, may give a plan of parts of two pictures.

@@ -82,11 +82,12 @@ The auction also checks that prices only rise within a phase. The proofs below a
 
 ### Proved
 - **The plan that's printed** is the one that was checked. Each tile has one line, with its own row, column and direction, in reading order on the board or on its panel's sheet. Its higher end is on the brighter cell, or on the first if they're the same. The stated mismatch is that of the tiles as they're printed, by the formula above, and no moving or turning of them gives less.
-- **Exit code 0** means that all of the plan, sheet or preview was written, if the options were well formed and didn't ask for help. That a malformed option exits with 2 is only tested.
+- **Exit code 0** means that all of the plan, sheet, preview or help was written, and a run that ends with some of it lost exits with 3, unless its reader went away. That a malformed option exits with 2 is only tested.
 - **The panels** leave no gap, don't overlap, and are numbered in reading order. The first odd panel is found, if there is one.
-- **The sheets** are printed once each, in order. A sheet's title counts its tile lines, and its fetch list and chart give the same tiles as they do. `--only` prints just the bytes that the whole plan has for that sheet.
+- **The sheets** are printed once each, in order. A sheet's title counts its tile lines, and its fetch list and chart give the same tiles as they do. Each gives the seed that the plan was made with, and the heading's fingerprint. `--only` prints just the bytes that the whole plan has for that sheet.
 - **The preview** draws that same plan: every pixel follows from the end that lies on its cell, and a cell shows as many pips as that end has. With `--only`, it has just that panel's pixels. The shape and pattern of the pips are only tested.
-- **A picture that's refused** gives no plan and no preview. However a file is damaged, decoding it can't crash or hang.
+- **A picture that's refused** gives no plan and no preview. However a file is damaged, decoding it can't crash or hang. Binary pixels whose white is above 255 are accepted only if they fill the rest of the file exactly. Reading the header's numbers is only tested.
+- **The crop warning** is given once before any output of a picture that loses more than half of its area, with the right share and size. Other pictures, an invented face and a refused run never get it. Its wording, and that failing to write it changes nothing, are only tested.
 - **The board** has just as many cells as the tiles have ends, and is centred on the picture and as large as will fit. Each cell is the mean grey of its area, to the nearest grey. That assumes that the file doesn't change while it's read. Choosing the shape that crops the least is only tested.
 - **A chosen width** is the width of the board that's printed or drawn, for a picture or an invented face.
 - **A place bids for its cheapest kind,** counting both mismatch and price, and ties go to the earlier kind. Remembering a choice, and packing several numbers into one for speed, change no bid.
@@ -101,10 +102,11 @@ Real threads are tested too, on 1, 2, 3, 4 and 16. test/full_size.py does that f
 ### Only tested
 - The pairing ends, and the auction finds the least mismatch. It's compared with exhaustive search on tiny cases.
 - A lot gives its copies to the highest bids. The auction is compared bid for bid with a plain version, and so is the fingerprint.
-- The pairing agrees with a plain version, in panels too, and test/same_answers.py holds digests of whole outputs from before the program was tuned and from when panels and `--columns` were added.
+- The pairing agrees with a plain version, in panels too, and test/same_answers.py holds digests of whole outputs from before the program was tuned and from when panels, `--columns` and a sheet's `# plan:` line were added.
 - One panel that covers the board gives the same tiles and bids as no `--panel`.
 - `--columns` gives the plan that a picture of that board's greys would, and changes nothing if the board has that width anyway. It takes the widths that divide the cells, and names the next one down when it refuses another.
 - A file that's cut anywhere, or whose line ends became CR LF, is refused or gives the same picture.
+- Input that doesn't begin with `P2` or `P5` is refused at once and in little memory, from a file, a pipe, a socket or a device (test/streams.py).
 - A file that comes up short or is rewritten while its bands are read is refused.
 - A thousand sets take seconds, even for a blank picture, a single row or column, a very wide picture in one column, or the smallest panels.
 - The invented face, the options, the refusals of `--panel` and `--only`, and the exit codes.

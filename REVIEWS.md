@@ -36,3 +36,6 @@ None of these counts as a bug. The four above are still open.
 6. **Most walls' widths are refused.** From 150 to 450 columns, a thousand sets take only 176, 200, 220, 250, 275, 400 and 440. So a wall with room for 399 gets 275. The message says so. This is the open question in NOTES.md.
 7. **An invented face floats on a tall board.** At `--columns 125` or `--sets 997`, the shoulders end in an oval, with background below them for about the last third of the board.
 8. **A file that isn't a picture is read whole before it's refused.** One of 4 GB took 4 GB of memory to get "it isn't a greyscale PGM picture". So naming a large video by mistake could use up the memory.
+
+## 2027-01-07: what the owner decided
+Points 3, 5 and 8 are mended, and so is 1 for 16-bit pictures. README.md gives the limit that's left for 8-bit ones. Points 2, 4, 6 and 7 stay as they are.
