@@ -116,12 +116,9 @@ proof fn board_keeps_the_ratio(frame: Frame) {
   claim (frame.columns * frame.cell) * (frame.rows * frame.cell) * max(a, b) == area * min(a, b)
 
   if frame.left == 0 {
-    prove a * frame.cell * frame.pixel == area
-    prove b * frame.cell * frame.pixel == (frame.columns * frame.cell) * (frame.rows * frame.cell)
     prove (a - b) * frame.cell == 2 * frame.top * frame.width
     prove b <= a
   } else {
-    prove b * frame.cell * frame.pixel == area
     prove a * frame.cell * frame.pixel == (frame.columns * frame.cell) * (frame.rows * frame.cell)
     prove (b - a) * frame.cell == 2 * frame.left * frame.height
     prove a <= b
