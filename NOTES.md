@@ -1,8 +1,5 @@
 # Notes
 
-## Open questions
-None.
-
 ## Rules that must always hold
 1. I use every tile that I own exactly once: each of the 55 kinds appears once for each set.
 2. Every cell is covered once, by a tile that lies on two neighbouring cells of the board.
@@ -13,26 +10,21 @@ None.
 7. Every tile lies wholly on one panel, and is on that panel's sheet alone.
 8. A sheet's fetch list, chart and tile lines give the same tiles, and `--only` gives just the sheet that the whole plan has.
 9. Every sheet gives the seed and the fingerprint of the plan that it's from.
-10. A binary picture whose white is above 255 is accepted only if it has exactly the bytes that its header calls for.
+10. Only blanks may follow a picture's last pixel, and in a plain file comments too. A binary picture has to have exactly the bytes that its header calls for if its white is above 255, or if its header ends in CR LF. The LF then counts as a pixel's byte, so a file that was saved as text is refused.
 
 ## Other rules
-- The picture is never stretched or padded. Without `--columns`, a square picture loses 31% of its area in a thousand sets, which gets no warning.
-- The warning of a heavy crop comes before the output, so it's given even if the output then can't be written. Just over half is given as 50%.
-- The picture is cropped evenly from both sides, and each cell takes the mean grey of the area that it covers. Greys are used as they're stored, with no gamma correction. If white isn't 255, each pixel is first rounded to the nearest of 256 greys.
-- An invented face is never cropped. On a board of another shape, it gets more background. On a very wide board that fades to black and to white, which takes the darkest and lightest tiles from the face.
-- A picture, a number of sets, a seed, any `--columns` and any panel size give the same output from one version to the next, down to the fingerprint.
-- Without `--columns`, a square picture gets an upright board, and a number of sets with few factors gets a narrow one: 997 sets make 110 by 997 cells.
-- `--columns` takes any width that divides the cells, from a single column to a single row, however much of the picture that crops. There's never a short last row.
-- A PGM file holds one picture. Where blanks may follow its last pixel, anything else there is refused, apart from comments in a plain file.
-- Only the first two bytes are checked before a file is read. One that begins with `P2` or `P5` and is damaged further on may be read whole before it's refused.
-- A binary file whose header ends in CR LF, as when it's saved as text, is refused. The LF only counts as the first pixel if no byte is then left over.
+### The picture and the board
+- A picture is cropped, and never stretched or padded, however much of it a width loses. Without `--columns`, the board lies the way the picture does, and is upright for a square one. Of two boards that crop the same, the longer and narrower is chosen.
+- The crop warning comes before the output, so it's given even if the output then can't be written. Just over half is given as 50%.
+- Greys are used as they're stored, with no gamma correction. If white isn't 255, each pixel is first rounded to the nearest of 256 greys.
+- An invented face is never cropped. On a very wide board, its background fades to black and to white, which takes the darkest and lightest tiles from the face. On a very tall one, its shoulders end in an oval, with background below them.
 - A plain file that stops right after its last digit is refused if another digit could have followed, since it may have been cut. With a white of 255, that's a last pixel of 25 or less. A line end makes it whole.
 - A picture's file that's written to while it's being read is either read again, or refused with exit code 2. A change is only noticed by the file's size and time, so a write that was already under way, or that puts the time back, may give a plan of parts of two pictures.
-- If a place's two cells are the same grey, the tile's higher end goes on the left or on top.
+
+### The options
+- A picture, a number of sets, a seed, any `--columns` and any panel size give the same output from one version to the next, down to the fingerprint.
 - `--threads` only lowers the number of threads, from one for each core. The variable STET_CORES sets the number of cores. At most four threads work out bids.
 - `--sets` goes up to 39,045,157, because cells are numbered in 32 bits. Memory, at 2 to 3 KB a set, will usually run out first.
-- A preview has 16 by 16 pixels for each cell.
 - A panel's size and number are written without signs, and the size with a small `x`. A size has no upper limit, since a panel is cut short to fit the board.
 - A malformed size, an `--only` below 1, an `--only` without `--panel` and a `--columns` that's malformed or doesn't divide the cells are refused before the picture is read, so they exit with 2 even if it's damaged.
-- The fingerprint is of the winning bids, and not of where the places lie. So sheets of a blank picture at two widths can have the same `# plan:` line and other tiles.
 - An odd panel is refused even if `--only` names another, or is past the last.

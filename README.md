@@ -12,11 +12,11 @@ Arranges a thousand complete double-nine domino sets into a portrait, and prints
 
 A picture is a greyscale PGM file (P2 or P5, up to 16 bits), or `-` for standard input. The board is the rectangle that the sets fill exactly and that crops the least from the picture, such as 275 by 400 cells for an upright photograph.
 
-Input that doesn't begin with `P2` or `P5` is refused at once, however long it is, and even if it never ends.
+Input that doesn't begin with `P2` or `P5` is refused at once, however long it is, and even if it never ends. Only those two bytes are checked first, so a file that's damaged further on may be read whole before it's refused.
 
 In a binary picture (P5) whose white is above 255, nothing may follow the last pixel, not even a line end. Such a file can't be told from one that has gained a byte, which would scramble every grey, so it's refused. Blanks may follow any other picture. So an 8-bit binary picture that has gained a byte isn't noticed if its last byte looks like a blank (9 to 13, or 32), and its pixels from there on are read one place late.
 
-`--columns N` makes the board N cells wide instead, so a thousand sets with `--columns 250` get 440 rows. The picture is centred and cropped evenly to fit, and an invented face gets more background. A set covers 110 cells, and N has to divide their total, or tiles would be left over. Any other N is refused, and the message gives the next width down that works.
+`--columns N` makes the board N cells wide instead, so a thousand sets with `--columns 250` get 440 rows. The picture is centred and cropped evenly to fit, and an invented face gets more background. A set covers 110 cells, and N has to divide their total, or tiles would be left over. Any other N is refused, and the message gives the next width down that works. Few widths do: from 150 to 450 columns, a thousand sets take only 176, 200, 220, 250, 275, 400 and 440.
 
 If more than half of a picture's area is cropped, a line on standard error gives the share that's lost, rounded down, and the board's size. The output and the exit code are the same as without it. An invented face and a run that's refused get no warning. This one is for a square picture in 997 sets:
 
@@ -47,9 +47,9 @@ The heading then gives the number of panels, and their sheets follow, numbered f
     203 124 down 8-8
     204 122 across 9-8
 
-`--only N` prints just panel N's sheet, or with `--preview` draws just that panel. A preview has no marks for seams.
+`--only N` prints just panel N's sheet, or with `--preview` draws just that panel. A preview has 16 by 16 pixels for each cell, and no marks for seams.
 
-To replace a lost sheet, take the seed from the `# plan:` line of any other sheet, and give the same picture, sets, `--columns` and panel size as before. **Before you glue, compare the new sheet's `# plan:` line with that one.** If they differ, the new sheet is from another plan, and won't fit.
+To replace a lost sheet, take the seed from the `# plan:` line of any other sheet, and give the same picture, sets, `--columns` and panel size as before. **Before you glue, compare the new sheet's `# plan:` line with that one.** If they differ, the new sheet is from another plan, and won't fit. A line that matches isn't a guarantee, because the fingerprint is of the winning bids and not of where the places lie. Sheets of a blank picture at two widths can have the same `# plan:` line and different tiles.
 
 ## How it works
 - **Mismatch.** A cell of grey `g`, from 0 to 255, that shows `p` pips has a mismatch of `(85p - 3g)²`.
@@ -59,7 +59,7 @@ To replace a lost sheet, take the seed from the `# plan:` line of any other shee
 - **Threads** share the bidders and then the lots, in rounds of more than 8,192 bids. They also share the reading of a picture, and one takes the fingerprint while the auction goes on.
 
 ## Speed
-On four cores, a thousand sets from a photograph of 3000 by 4000 pixels take about 0.07 s and 11 MB, with or without `--preview`. Ten thousand sets take 0.5 s and 33 MB, and a hundred thousand take 8 s and 225 MB. Threads save only about a quarter, because most rounds are small and each waits for the last. bench/load.sh times an artist's run of trials, which takes 2 s. Panels of any size take less than twice as long, and `--only` still works out the whole plan.
+On four cores, a thousand sets from a photograph of 3000 by 4000 pixels take about 0.07 s and 11 MB, with or without `--preview`. Ten thousand sets take 0.5 s and 33 MB, and a hundred thousand take 8 s and 225 MB. A million take minutes, and 1.7 GB. Threads save only about a quarter, because most rounds are small and each waits for the last. bench/load.sh times an artist's run of trials, which takes 2 s. Panels of any size take less than twice as long, and `--only` still works out the whole plan.
 
 - A binary file whose white is 255 is read in bands (src/photo.stet), and rows of cells that lie on the same pixels share one read. Any other picture, or one from a pipe, is held whole.
 - A preview is drawn a row of cells at a time, which takes 256 bytes for each column. So a hundred thousand sets in a single row need 2.8 GB.
