@@ -3,6 +3,7 @@ import random
 import server/scenarios { CommandResult, run_command, start_command, write_file }
 import ./tiles
 import ./picture { Picture }
+import ./read_back { pips_in_cell, tile_lines }
 
 const corners = "P2 2 2 9  0 3  6 9"
 const square = "P2\n# c\n4 4\n255\n0 60 120 180 240 200 30 90 10 255 140 70 220 40 170 110\n"
@@ -80,25 +81,15 @@ test "a binary file gives the same plan in bands as it does read whole" with sce
 
 test "the preview shows the pips that the plan lists" with scenarios {
   with_tool(() => {
-    process = start_command("corners.pgm --sets 1 --preview")
-    expect process.wait_for_exit(1m) == 0
-    drawn = pgm.decode(process.stdout_bytes())
+    drawn = drawn_by("corners.pgm --sets 1")
     expect drawn.width == 160 and drawn.height == 176
 
-    for line in run_command("corners.pgm --sets 1").stdout.lines() {
-      if line.starts_with("#") { continue }
-      [row, column, direction, pips] = line.words().list() else panic("a bad line")
-      (y, x) = (row.to_int() else panic("a bad row"), column.to_int() else panic("a bad column"))
-      down = Int(direction == "down")
-      expect pips == "{pips_at(drawn, y - 1, x - 1)}-{pips_at(drawn, y - 1 + down, x - down)}"
+    for line in tile_lines(printed_by("corners.pgm --sets 1")) {
+      (second_row, second_column) = line.second_cell()
+      expect pips_in_cell(drawn, line.row, line.column) == line.first_pips
+      expect pips_in_cell(drawn, second_row, second_column) == line.second_pips
     }
   })
-}
-
-// A pip has 12 white pixels.
-fn pips_at(drawn: Picture, row: Int, column: Int) -> Int {
-  lines = drawn.greys.chunk(row, 16 * drawn.width).chunks(drawn.width)
-  lines.map(line => line.chunk(column, 16).count(grey => grey == 255)).sum() / 12
 }
 
 test "with no picture, it invents one" with scenarios {

@@ -1,6 +1,7 @@
 import random
 import system { FakeStdout }
 import ./exhaustive { plain_mismatch }
+import ./read_back { tile_lines }
 
 type FewSets = Int where 1 <= it <= 3
 
@@ -17,15 +18,13 @@ test "laying the printed plan uses each tile, fills the board and has the stated
   arrange(board, sets, seed).print()
   text = Stdout.out.utf8_lossy()
   var used = Map<(Int, Int), Int>(), covered = List<Int>(), starts = List<Int>(), total = 0
-  for line in text.lines().filter(line => not line.starts_with("#")) {
-    [row, column, direction, pips] = line.words().list() else panic("a bad line")
-    (y, x) = (row.to_int() else panic("a bad row"), column.to_int() else panic("a bad column"))
-    (a, b) = (Int(pips[0] - '0'), Int(pips[2] - '0'))
+  for line in tile_lines(text) {
+    (a, b) = (line.first_pips, line.second_pips)
     used.increment((min(a, b), max(a, b)))
-    expect direction == "down" or (direction == "across" and x < 11)
+    (second_row, second_column) = line.second_cell()
+    expect second_column < 11
 
-    first = 11 * (y - 1) + x - 1
-    second = first + if direction == "down" { 11 } else { 1 }
+    (first, second) = (11 * line.row + line.column, 11 * second_row + second_column)
     starts.push(first)
     covered.extend([first, second])
     total += plain_mismatch(board.greys[first], a) + plain_mismatch(board.greys[second], b)

@@ -1,6 +1,7 @@
 import system { FakeStdout }
 import ./pairing { Direction }
 import ./picture { Picture }
+import ./read_back { pips_in_cell }
 
 with Stdout, Console = FakeStdout.new()
 
@@ -11,17 +12,6 @@ fn draw(direction: Direction, first: Pips, second: Pips) -> Picture {
   ends[if direction is :down { 4 } else { 2 }] = End { half: direction.second_half, pips: second }
   print(ends, 3, Panel { top: 0, bottom: 2, left: 0, right: 3 })
   pgm.decode(Stdout.out)
-}
-
-// A pip has 12 white pixels.
-fn pips_in_cell(picture: Picture, row: Int, column: Int) -> Int {
-  var white = 0
-  for y in row * cell_pixels..(row + 1) * cell_pixels {
-    start = y * picture.width + column * cell_pixels
-    white += picture.greys[start..start + cell_pixels].count(grey => grey == 255)
-  }
-
-  white / 12
 }
 
 test "each end is drawn in its own cell, with its own pips" (
