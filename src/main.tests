@@ -1,70 +1,38 @@
 // These tests run the real main on a simulated machine.
 import random
 import server/scenarios { CommandResult, run_command, start_command, write_file }
+import ./command/expected { crop_warning, heading_of, plain_warning, plan_of }
+import ./command/samples { enlarged, square, upright_plain }
 import ./tiles
 import ./picture { Picture }
 import ./read_back { pips_in_cell, tile_lines }
 
-const corners = "P2 2 2 9  0 3  6 9"
-const square = "P2\n# c\n4 4\n255\n0 60 120 180 240 200 30 90 10 255 140 70 220 40 170 110\n"
-const small = "P2\n# c\n3 4\n9\n0 9 3 7 1 8 2 6 4 9 0 5\n"
+// Runs a scene on a machine that has the tool and the sample pictures.
+pub fn with_tool(scene: fn()) {
+  scenarios.run(main, autostart: false, files: samples.files.map(x => (x.0[..], x.1.bytes)), scene)
+}
 
-const upright = """
-  P2
-  10 11
-  255
-  198 85 28 198 0 57 113 142 198 142
-  57 142 0 198 28 170 85 28 113 0
-  170 142 85 113 85 0 113 28 0 227
-  255 255 170 255 170 85 113 198 0 28
-  142 85 57 57 28 28 0 170 227 198
-  255 142 227 227 142 227 170 170 255 0
-  142 142 85 227 85 85 170 113 255 28
-  255 57 198 255 170 227 113 57 113 113
-  198 198 28 142 255 85 0 0 255 113
-  57 28 255 227 113 227 57 198 57 227
-  170 57 85 57 170 198 28 227 142 0
+pub fn printed_by(arguments: Str) -> Text {
+  result = run_command(arguments)
+  expect result.exit_code == 0 and result.stderr == ""
+  result.stdout
+}
 
-  """
-
-const wide = """
-  P2
-  22 10
-  255
-  57 85 142 142 142 28 170 198 142 85 227 0 198 57 85 227 28 255 227 227 198 57
-  198 113 0 255 113 85 170 170 28 85 227 57 113 142 85 227 28 0 85 0 198 57
-  85 170 57 85 170 142 170 28 170 57 113 255 85 255 28 85 227 142 113 28 170 255
-  0 57 28 255 142 227 28 142 227 227 113 0 227 113 227 57 170 57 227 113 57 198
-  198 198 255 0 113 57 113 198 142 227 57 170 142 142 85 255 170 0 113 142 28 255
-  57 227 198 0 142 57 28 0 0 57 28 85 142 198 198 227 0 227 198 170 198 142
-  255 255 113 0 57 142 28 170 198 85 28 113 85 142 57 28 0 255 0 113 170 142
-  28 227 0 57 85 227 227 170 170 28 0 57 198 142 255 170 0 113 198 113 255 85
-  198 28 255 113 142 57 57 255 0 113 255 0 170 170 85 170 28 198 28 142 113 255
-  227 198 255 227 198 113 255 255 113 170 28 170 113 85 0 255 0 198 28 85 85 85
-
-  """
-
-fn with_tool(scene: fn()) {
-  files = [
-    ("corners.pgm", corners),
-    ("square.pgm", square),
-    ("binary.pgm", "P5\n3 4\n255\n!~A0z#Pe(q:X"),
-    ("upright.pgm", upright),
-    ("wide.pgm", wide),
-    ("short.pgm", "P5 2 2 255\nabc"),
-  ]
-  scenarios.run(main, autostart: false, files: files.map(x => (x.0, x.1.bytes)), scene)
+pub fn drawn_by(arguments: Str) -> Picture {
+  process = start_command("{arguments} --preview")
+  expect process.wait_for_exit(1m) == 0
+  pgm.decode(process.stdout_bytes())
 }
 
 test "it prints a plan for a file, or for standard input" with scenarios {
   with_tool(() => {
-    result = run_command("corners.pgm --sets 1")
+    result = run_command("enlarged.pgm --sets 1")
     expect result.exit_code == 0 and result.stderr == ""
     expect result.stdout.starts_with("# sets: 1\n# tiles: 55\n# columns: 10\n# rows: 11\n")
     expect result.stdout.lines().count(line => not line.starts_with("#")) == 55
-    expect run_command("- --sets 1", input: corners) == result
-    expect run_command("corners.pgm --sets 1 --threads 3") == result
-    expect run_command("corners.pgm --sets 1 --seed 2").stdout != result.stdout
+    expect run_command("- --sets 1", input: enlarged) == result
+    expect run_command("enlarged.pgm --sets 1 --threads 3") == result
+    expect run_command("enlarged.pgm --sets 1 --seed 2").stdout != result.stdout
   })
 }
 
@@ -81,10 +49,10 @@ test "a binary file gives the same plan in bands as it does read whole" with sce
 
 test "the preview shows the pips that the plan lists" with scenarios {
   with_tool(() => {
-    drawn = drawn_by("corners.pgm --sets 1")
+    drawn = drawn_by("enlarged.pgm --sets 1")
     expect drawn.width == 160 and drawn.height == 176
 
-    for line in tile_lines(printed_by("corners.pgm --sets 1")) {
+    for line in tile_lines(printed_by("enlarged.pgm --sets 1")) {
       (second_row, second_column) = line.second_cell()
       expect pips_in_cell(drawn, line.row, line.column) == line.first_pips
       expect pips_in_cell(drawn, second_row, second_column) == line.second_pips
@@ -105,7 +73,7 @@ test "a missing or damaged picture gives no plan" with scenarios {
     expect run_command("x")
       == CommandResult { exit_code: 2, stderr: "dominoes: \"x\": no such file or folder\n" }
     message = "dominoes: can't use the picture: it ends before its last pixel\n"
-    expect run_command("short.pgm") == CommandResult { exit_code: 1, stderr: message }
+    expect run_command("cut_short.pgm") == CommandResult { exit_code: 1, stderr: message }
   })
 }
 
@@ -131,7 +99,7 @@ test "input that isn't a picture is refused without waiting for its end" with sc
 
 test "a picture may arrive a byte at a time" with scenarios {
   with_tool(() => {
-    file = each(corners, "P5 2 2 255\n!~A0", "P", "")
+    file = each(enlarged, "P5 2 2 255\n!~A0", "P", "")
     process = start_command("- --sets 1")
     for at in 0..file.size {
       process.type_text(file[at..at + 1])
@@ -148,7 +116,7 @@ test "a picture may arrive a byte at a time" with scenarios {
 test "a number that's out of range is refused" with scenarios {
   with_tool(() => {
     option = each("--sets 0", "--sets 39045158", "--threads 0", "--seed x")
-    result = run_command("corners.pgm {option}")
+    result = run_command("enlarged.pgm {option}")
     expect result.exit_code == 2 and result.stdout == ""
     expect result.stderr.contains(option.cut(' ').0)
   })
@@ -156,7 +124,7 @@ test "a number that's out of range is refused" with scenarios {
 
 test "a reader that goes away ends the tool with 141" with scenarios {
   with_tool(() => {
-    process = start_command("corners.pgm --sets 1")
+    process = start_command("enlarged.pgm --sets 1")
     process.close_output()
     expect process.wait_for_exit(1m) == 141
   })
@@ -206,11 +174,11 @@ test "one panel that covers the board has the tiles and the bids of the plan wit
     """
 
   with_tool(() => {
-    plain = run_command("upright.pgm --sets 1").stdout
+    plain = run_command("fits_one_set.pgm --sets 1").stdout
     (figures, some(lines)) =
       plain.cut_text("# row column direction pips\n") else panic("no heading")
     expect heading.starts_with(figures)
-    expect run_command("upright.pgm --sets 1 --panel {each("11x11", "10x11")}")
+    expect run_command("fits_one_set.pgm --sets 1 --panel {each("11x11", "10x11")}")
       == CommandResult { stdout: "{heading}# fetch: {fetch}\n{chart}{lines}" }
   })
 }
@@ -218,14 +186,15 @@ test "one panel that covers the board has the tiles and the bids of the plan wit
 test "a size that leaves an odd panel is refused" with scenarios {
   with_tool(() => {
     message = "the board is 10x11, so panel 21 is 3x1, and an odd number of cells can't be tiled"
-    expect run_command("upright.pgm --sets 1 --panel 3x2 {each("", "--preview", "--only 1")}")
+    expect run_command("fits_one_set.pgm --sets 1 --panel 3x2 {each("", "--preview", "--only 1")}")
       == CommandResult { exit_code: 2, stderr: "dominoes: {message}\n" }
   })
 }
 
 test "a malformed size is refused" with scenarios {
   with_tool(() => {
-    result = run_command("upright.pgm --sets 1 --panel {each("4", "0x2", "2x0", "-2x2", "2x2x2")}")
+    result =
+      run_command("fits_one_set.pgm --sets 1 --panel {each("4", "0x2", "2x0", "-2x2", "2x2x2")}")
     expect result.exit_code == 2 and result.stdout == ""
     expect result.stderr.contains("--panel") and result.stderr.contains("joined by x")
   })
@@ -234,19 +203,13 @@ test "a malformed size is refused" with scenarios {
 test "a damaged picture is reported before its panels" with scenarios {
   with_tool(() => {
     options = each("--panel 1x1", "--panel 2x2 --only 999")
-    expect run_command("short.pgm --sets 1 {options}") == run_command("short.pgm")
+    expect run_command("cut_short.pgm --sets 1 {options}") == run_command("cut_short.pgm")
   })
-}
-
-fn printed_by(arguments: Str) -> Text {
-  result = run_command(arguments)
-  expect result.exit_code == 0 and result.stderr == ""
-  result.stdout
 }
 
 test "--only prints one sheet, with no heading" with scenarios {
   with_tool(() => {
-    expect printed_by("upright.pgm --sets 1 --panel 4x1 --only 5") == """
+    expect printed_by("fits_one_set.pgm --sets 1 --panel 4x1 --only 5") == """
       # panel 5: rows 2-2, columns 5-8, tiles 2
       # plan: seed 1, fingerprint 65da754cbc2d24fe
       # fetch: 3-1 x1, 6-1 x1
@@ -256,7 +219,7 @@ test "--only prints one sheet, with no heading" with scenarios {
 
       """
 
-    expect printed_by("upright.pgm --sets 1 --panel 4x1 --only 33 --seed 9 --threads 1") == """
+    expect printed_by("fits_one_set.pgm --sets 1 --panel 4x1 --only 33 --seed 9 --threads 1") == """
       # panel 33: rows 11-11, columns 9-10, tiles 1
       # plan: seed 9, fingerprint bbfac3315ba1b87c
       # fetch: 5-0 x1
@@ -265,7 +228,7 @@ test "--only prints one sheet, with no heading" with scenarios {
 
       """
 
-    expect printed_by("wide.pgm --sets 2 --panel 1x6 --only 1") == """
+    expect printed_by("fits_two_sets.pgm --sets 2 --panel 1x6 --only 1") == """
       # panel 1: rows 1-6, columns 1-1, tiles 3
       # plan: seed 1, fingerprint 16e4fd4b1867f138
       # fetch: 3-0 x1, 7-2 x2
@@ -286,7 +249,7 @@ test "--only prints one sheet, with no heading" with scenarios {
 
       """
 
-    expect printed_by("wide.pgm --sets 2 --panel 1x6 --only 24") == """
+    expect printed_by("fits_two_sets.pgm --sets 2 --panel 1x6 --only 24") == """
       # panel 24: rows 7-10, columns 2-2, tiles 2
       # plan: seed 1, fingerprint 16e4fd4b1867f138
       # fetch: 7-1 x1, 9-8 x1
@@ -306,7 +269,7 @@ test "--only prints one sheet, with no heading" with scenarios {
 
 test "the sheets that --only prints are those of the whole plan" with scenarios {
   with_tool(() => {
-    command = "wide.pgm --sets 2 --panel 9x6"
+    command = "fits_two_sets.pgm --sets 2 --panel 9x6"
     sheets = List.filled_by(6, at => printed_by("{command} --only {at + 1}")).join("")
     expect printed_by(command).ends_with("# panels: 6\n# row column direction pips\n{sheets}")
   })
@@ -373,21 +336,15 @@ test "each sheet of a whole plan gives the seed and the heading's fingerprint" w
   })
 }
 
-fn drawn_by(arguments: Str) -> Picture {
-  process = start_command("{arguments} --preview")
-  expect process.wait_for_exit(1m) == 0
-  pgm.decode(process.stdout_bytes())
-}
-
 test "one panel's preview is its part of the whole preview" with scenarios {
   with_tool(() => {
     (number, top, left, rows, columns) = each((2, 0, 9, 6, 9), (6, 6, 18, 4, 4))
-    whole = drawn_by("wide.pgm --sets 2 --panel 9x6")
+    whole = drawn_by("fits_two_sets.pgm --sets 2 --panel 9x6")
     lines = List.filled_by(16 * rows, y => {
       copy whole.greys.chunk(16 * top + y, whole.width)[16 * left..16 * (left + columns)]
     })
 
-    expect drawn_by("wide.pgm --sets 2 --panel 9x6 --only {number}")
+    expect drawn_by("fits_two_sets.pgm --sets 2 --panel 9x6 --only {number}")
       == Picture { width: 16 * columns, height: 16 * rows, greys: lines.flatten() }
   })
 }
@@ -399,7 +356,7 @@ test "--only is refused without --panel, or below 1" with scenarios {
       ("--panel 4x1 --only 0", "from 1 up"),
       ("--panel 4x1 --only -1", "from 1 up"),
     )
-    result = run_command("upright.pgm --sets 1 {options}")
+    result = run_command("fits_one_set.pgm --sets 1 {options}")
     expect result.exit_code == 2 and result.stdout == "" and result.stderr.contains(message)
   })
 }
@@ -408,36 +365,9 @@ test "--only is refused past the last panel, however far" with scenarios {
   with_tool(() => {
     only = each("34", "34 --preview", "99999999999999999999")
     message = "dominoes: --only is past the last panel: the number of panels is 33\n"
-    expect run_command("upright.pgm --sets 1 --panel 4x1 --only {only}")
+    expect run_command("fits_one_set.pgm --sets 1 --panel 4x1 --only {only}")
       == CommandResult { exit_code: 2, stderr: message }
   })
-}
-
-// The heading of a plan for one set.
-fn heading_of(
-  columns: Int,
-  rows: Int,
-  mismatch: Int,
-  rounds: Int,
-  bids: Int,
-  fingerprint: Str,
-) -> Text {
-  """
-    # sets: 1
-    # tiles: 55
-    # columns: {columns}
-    # rows: {rows}
-    # mismatch: {mismatch}
-    # rounds: {rounds}
-    # winning bids: {bids}
-    # fingerprint of the winning bids: {fingerprint}
-    # row column direction pips
-    """
-}
-
-// In `laid`, a comma stands for a line end.
-fn plan_of(heading: Str, laid: Str, stderr: Str = "") -> CommandResult {
-  CommandResult { stdout: "{heading}\n{laid.replace(", ", "\n")}\n", stderr }
 }
 
 test "--columns lays a square picture on a wide board" with scenarios {
@@ -478,7 +408,7 @@ test "--columns crops the sides of a picture from standard input" with scenarios
     """
 
   with_tool(() => {
-    expect run_command("- --sets 1 --columns 5 --seed 7", input: small)
+    expect run_command("- --sets 1 --columns 5 --seed 7", input: upright_plain)
       == plan_of(heading, laid, crop_warning(69, "5x22"))
   })
 }
@@ -500,7 +430,7 @@ test "--columns crops the top and the bottom of a binary file" with scenarios {
     """
 
   with_tool(() => {
-    expect run_command("binary.pgm --sets 1 --columns 22")
+    expect run_command("upright_binary.pgm --sets 1 --columns 22")
       == plan_of(heading, laid, crop_warning(82, "22x5"))
   })
 }
@@ -532,7 +462,7 @@ test "a plan and a preview are as wide as was asked, from one column to one row"
     (file, warning) = each(
       ("", ""),
       ("square.pgm", plain_warning(4, 4, columns, 110 / columns)),
-      ("binary.pgm", plain_warning(3, 4, columns, 110 / columns)),
+      ("upright_binary.pgm", plain_warning(3, 4, columns, 110 / columns)),
     )
     command = "{file} --sets 1 --columns {columns}"
     result = run_command(command)
@@ -545,7 +475,7 @@ test "a plan and a preview are as wide as was asked, from one column to one row"
 
 test "the width that the board has anyway changes nothing" with scenarios {
   with_tool(() => {
-    (picture, columns) = each(("", 11), ("wide.pgm", 22), ("binary.pgm", 11))
+    (picture, columns) = each(("", 11), ("fits_two_sets.pgm", 22), ("upright_binary.pgm", 11))
     command = "{picture} --sets 2 {each("", "--panel 9x6")}"
     expect printed_by("{command} --columns {columns}") == printed_by(command)
     expect drawn_by("{command} --columns {columns}") == drawn_by(command)
@@ -576,7 +506,7 @@ test "panels are cut from the board that was chosen" with scenarios {
     """
 
   with_tool(() => {
-    expect run_command("- --sets 2 --columns 22 --panel 6x4 --only 8", input: small)
+    expect run_command("- --sets 2 --columns 22 --panel 6x4 --only 8", input: upright_plain)
       == CommandResult { stdout: sheet, stderr: crop_warning(65, "22x10") }
     message = "the board is 22x5, so panel 17 is 3x1, and an odd number of cells can't be tiled"
     expect run_command("- --sets 1 --columns 22 --panel 3x2", input: square)
@@ -596,7 +526,7 @@ test "a width that would leave tiles over is refused before the picture is read"
   with_tool(() => {
     (columns, widest) = each((3, 2), (300, 275), (110_001, 110_000), (Int.max_value(), 110_000))
     message = "must divide the 110000 cells into whole rows: the next width down is {widest}"
-    expect run_command("--columns {columns} {each("", "square.pgm --preview", "short.pgm")}")
+    expect run_command("--columns {columns} {each("", "square.pgm --preview", "cut_short.pgm")}")
       == CommandResult { exit_code: 2, stderr: "dominoes: --columns {message}\n" }
   })
 }
@@ -609,10 +539,6 @@ test "a damaged picture gives no plan at a chosen width" with scenarios {
   })
 }
 
-fn crop_warning(percent: Int, board: Str) -> Text {
-  "dominoes: {percent}% of the picture is cropped to fit a board of {board}\n"
-}
-
 test "there's a warning when most of the picture is cropped" with scenarios {
   with_tool(() => {
     result = run_command("square.pgm --sets 1 --columns 5")
@@ -622,15 +548,6 @@ test "there's a warning when most of the picture is cropped" with scenarios {
 }
 
 type Side = Int where 1 <= it <= 50
-
-// The plain version scales the board until it spans the picture, and compares their areas.
-fn plain_warning(width: Int, height: Int, columns: Int, rows: Int) -> Text {
-  (across, down) = (width * columns * rows, height * columns * rows)
-  scale = min(across / columns, down / rows)
-  lost = across * down - (scale * columns) * (scale * rows)
-  if 2 * lost <= across * down { return "" }
-  crop_warning(100 * lost / (across * down), "{columns}x{rows}")
-}
 
 test "any picture gets the plain version's warning, however it's read and whatever is printed" (
   width: Side,
