@@ -1,7 +1,7 @@
 // Spells out what the command should print. It calls none of the program's code.
 import server/scenarios { CommandResult }
 
-// The heading of a plan for one set.
+// The heading of a plan without panels.
 pub fn heading_of(
   columns: Int,
   rows: Int,
@@ -11,8 +11,8 @@ pub fn heading_of(
   fingerprint: Str,
 ) -> Text {
   """
-    # sets: 1
-    # tiles: 55
+    # sets: {columns * rows / 110}
+    # tiles: {columns * rows / 2}
     # columns: {columns}
     # rows: {rows}
     # mismatch: {mismatch}

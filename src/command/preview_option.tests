@@ -1,5 +1,6 @@
 // The whole command with --preview.
 import server/scenarios
+import server/scenarios { start_command }
 import ../main { drawn_by, printed_by, with_tool }
 import ../picture { Picture }
 import ../read_back { pips_in_cell, tile_lines }
@@ -27,5 +28,17 @@ test "one panel's preview is its part of the whole preview" with scenarios {
 
     expect drawn_by("fits_two_sets.pgm --sets 2 --panel 9x6 --only {number}")
       == Picture { width: 16 * columns, height: 16 * rows, greys: lines.flatten() }
+  })
+}
+
+test "a panel that has just the double blank is drawn as a bare outline" with scenarios {
+  with_tool(() => {
+    process = start_command("enlarged.pgm --sets 1 --panel 2x1 --only 17 --preview")
+    expect process.wait_for_exit(1m) == 0
+    greys = List<u8>.filled_by(32 * 16, at => {
+      if at / 32 is 0 | 15 or at % 32 is 0 | 31 { 48 } else { 0 }
+    })
+
+    expect process.stdout_bytes() == concat(["P5\n32 16\n255\n", greys])
   })
 }
