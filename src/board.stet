@@ -2,6 +2,7 @@
 part proofs/board
 
 import parallel
+import ./panels { Extent }
 import ./picture { Picture }
 import ./tiles { tiles_per_set }
 
@@ -14,9 +15,9 @@ pub type Sets = Int where 1 <= it <= 39_045_157
 pub type Columns = Int where it >= 1
 
 // True if the sets make whole rows of the chosen width, or if none was chosen.
-pub fn can_fill(sets: Sets, chosen: Columns?) -> Bool {
-  columns = chosen else return true
-  cells_per_set * sets % columns == 0
+pub fn can_fill(sets: Sets, columns: Columns?) -> Bool {
+  width = columns else return true
+  cells_per_set * sets % width == 0
 }
 
 // Returns the most columns, up to `limit`, at which the sets make whole rows.
@@ -34,29 +35,34 @@ pub fn widest_within(sets: Sets, limit: Columns) -> Columns {
   widest
 }
 
-// Returns the board's columns and rows. Unless its width was chosen, it's the board that crops the
-// least from a picture of this size. Of two that crop the same, it's the upright one.
-pub fn shape(sets: Sets, width: Size, height: Size, chosen: Columns? = none) -> (Size, Size) {
-  require width > 0, height > 0, can_fill(sets, chosen)
-  claim result.0 * result.1 == 110 * sets
-  claim if chosen is some(columns) { result.0 == columns }
+// What the artist asked for that decides the board's size.
+pub data Sizing { sets: Sets, columns: Columns? = none } where can_fill(sets, columns)
 
-  cells = cells_per_set * sets
-  if chosen is some(columns) { return (columns, cells / columns) }
+// Returns the board's size. Unless its width was chosen, it's the board that crops the least from a
+// picture of this size. It lies the way the picture does, and is upright for a square one. Of two
+// that crop the same, it's the longer and narrower, since that's found first.
+pub fn shape(sizing: Sizing, width: Size, height: Size) -> Extent {
+  require width > 0, height > 0
+  claim result.columns * result.rows == 110 * sizing.sets
+  claim if sizing.columns is some(columns) { result.columns == columns }
 
-  var best: (Size, Size) = (1, cells)
+  cells = cells_per_set * sizing.sets
+  if sizing.columns is some(columns) { return Extent { columns, rows: cells / columns } }
+
+  var best = Extent { columns: 1, rows: cells }
   for short in 1..=cells.isqrt() {
     if cells % short != 0 { continue }
     long = cells / short
-    candidate: (Size, Size) = if width > height { (long, short) } else { (short, long) }
+    (columns, rows) = if width > height { (long, short) } else { (short, long) }
+    candidate = Extent { columns, rows }
     if share_kept(candidate, width, height) > share_kept(best, width, height) { best = candidate }
   }
 
   best
 }
 
-fn share_kept(board: (Size, Size), width: Size, height: Size) -> F64 {
-  (a, b) = (F64(board.0) * F64(height), F64(board.1) * F64(width))
+fn share_kept(board: Extent, width: Size, height: Size) -> F64 {
+  (a, b) = (F64(board.columns) * F64(height), F64(board.rows) * F64(width))
   min(a, b) / max(a, b)
 }
 
@@ -149,13 +155,13 @@ pub spec fn Frame.gives(self, pixels: [u8], board: Picture) -> Bool {
   }
 }
 
-pub fn Frame.new(sets: Sets, width: Size, height: Size, chosen: Columns? = none) -> Frame {
-  require width > 0, height > 0, can_fill(sets, chosen)
-  claim result.columns * result.rows == 110 * sets
-  claim if chosen is some(columns) { result.columns == columns }
+pub fn Frame.new(sizing: Sizing, width: Size, height: Size) -> Frame {
+  require width > 0, height > 0
+  claim result.columns * result.rows == 110 * sizing.sets
+  claim if sizing.columns is some(columns) { result.columns == columns }
   claim result.width == width and result.height == height
 
-  (columns, rows) = shape(sets, width, height, chosen)
+  Extent { columns, rows } = shape(sizing, width, height)
   is_too_wide = width * rows > height * columns
   pixel = 2 * if is_too_wide { rows } else { columns }
   cell = 2 * if is_too_wide { height } else { width }
@@ -268,12 +274,11 @@ simd fn add_lines(lines: [u8], width: Size, span: Span, pixel: Int, edit sums: [
 }
 
 // Returns a picture with a pixel for each cell.
-pub fn fit(picture: Picture, sets: Sets, chosen: Columns? = none) -> Picture uses nothing {
-  require can_fill(sets, chosen)
-  claim result.greys.size == 110 * sets
-  claim Frame.new(sets, picture.width, picture.height, chosen).gives(picture.greys, result)
+pub fn fit(picture: Picture, sizing: Sizing) -> Picture uses nothing {
+  claim result.greys.size == 110 * sizing.sets
+  claim Frame.new(sizing, picture.width, picture.height).gives(picture.greys, result)
 
-  frame = Frame.new(sets, picture.width, picture.height, chosen)
+  frame = Frame.new(sizing, picture.width, picture.height)
   var greys = List<u8>.filled(frame.columns * frame.rows, 0)
   parallel.each_index(frame.rows, row => {
     invariant every done in 0..row {

@@ -9,15 +9,20 @@ fn drawn(width: Size, height: Size, grey_at: fn(Int, Int) -> Int) -> Picture {
 }
 
 test "the board follows the picture's shape" {
-  expect shape(1000, 600, 800) == (275, 400)
-  expect shape(1000, 1920, 1080) == (440, 250)
-  expect shape(1000, 500, 500) == (275, 400)
-  expect shape(1, 1, 5000) == (1, 110) and shape(1, 5000, 1) == (110, 1)
-  expect shape(110, 7, 7) == (110, 110)
+  for (sets, width, height, size) in [
+    (1000, 600, 800, "275x400"),
+    (1000, 1920, 1080, "440x250"),
+    (1000, 500, 500, "275x400"),
+    (1, 1, 5000, "1x110"),
+    (1, 5000, 1, "110x1"),
+    (110, 7, 7, "110x110"),
+  ] {
+    expect shape(Sizing { sets }, width, height).text() == size
+  }
 }
 
 test "no board keeps more of the picture" (width: Side, height: Side, sets: FewSets) {
-  (columns, rows) = shape(sets, width, height)
+  Extent { columns, rows } = shape(Sizing { sets }, width, height)
   (kept, whole) = (min(columns * height, rows * width), max(columns * height, rows * width))
   for across in 1..=110 * sets {
     if 110 * sets % across != 0 { continue }
@@ -43,37 +48,38 @@ test "the most sets have no more cells than 32 bits can number" {
 
 test "a picture of the board's own size is unchanged" {
   picture = drawn(10, 11, (x, y) => 20 * x + y)
-  expect fit(picture, 1) == picture
+  expect fit(picture, Sizing { sets: 1 }) == picture
 }
 
 test "a cell is the mean of its pixels" {
-  expect fit(drawn(20, 22, (x, y) => 10 * x + 2 * (y % 2)), 1)
+  expect fit(drawn(20, 22, (x, y) => 10 * x + 2 * (y % 2)), Sizing { sets: 1 })
     == drawn(10, 11, (x, _) => 20 * x + 6)
 }
 
 test "a pixel that's partly in a cell counts in part" {
   // A cell is a pixel and a half across, so two cells share each stripe.
-  stripes = fit(drawn(15, 33, (x, _) => if x % 3 == 1 { 90 } else { 0 }), 2)
+  stripes = fit(drawn(15, 33, (x, _) => if x % 3 == 1 { 90 } else { 0 }), Sizing { sets: 2 })
   expect stripes == drawn(10, 22, (_, _) => 30)
 }
 
 test "the margins are cropped evenly" {
   framed = drawn(10, 13, (_, y) => if y == 0 or y == 12 { 255 } else { y })
-  expect fit(framed, 1) == drawn(10, 11, (_, y) => y + 1)
+  expect fit(framed, Sizing { sets: 1 }) == drawn(10, 11, (_, y) => y + 1)
 }
 
 test "a chosen width crops the picture evenly, and doesn't stretch or turn it" {
   picture = drawn(22, 11, (x, y) => 10 * x + y)
-  expect fit(picture, 1, 22) == drawn(22, 5, (x, y) => 10 * x + y + 3)
-  expect fit(picture, 1, 10) == drawn(10, 11, (x, y) => 10 * (x + 6) + y)
+  expect fit(picture, Sizing { sets: 1, columns: 22 }) == drawn(22, 5, (x, y) => 10 * x + y + 3)
+  expect fit(picture, Sizing { sets: 1, columns: 10 }) == drawn(10, 11, (x, y) => 10 * (x + 6) + y)
 }
 
 test "an even grey stays even at any size" (width: Side, height: Side, sets: FewSets, grey: u8) {
-  expect fit(drawn(width, height, (_, _) => grey), sets).greys == List.filled(110 * sets, grey)
+  expect fit(drawn(width, height, (_, _) => grey), Sizing { sets }).greys
+    == List.filled(110 * sets, grey)
 }
 
 test "white stays white in a picture that's a hundred million times as tall as it's wide" {
-  frame = Frame.new(1_000_000, 1, 100_000_000)
+  frame = Frame.new(Sizing { sets: 1_000_000 }, 1, 100_000_000)
   (start, end) = frame.pixels_under(7)
   var greys = List.filled(frame.columns, u8(0))
   frame.fit_row(7, List.filled(end - start, u8(255)), edit greys)
@@ -81,9 +87,9 @@ test "white stays white in a picture that's a hundred million times as tall as i
 }
 
 // The plain version, which weighs every pixel of every cell.
-fn plain_fit(picture: Picture, sets: Sets, chosen: Columns? = none) -> Picture {
-  columns = chosen else shape(sets, picture.width, picture.height).0
-  rows = 110 * sets / columns
+fn plain_fit(picture: Picture, sizing: Sizing) -> Picture {
+  columns = sizing.columns else shape(sizing, picture.width, picture.height).columns
+  rows = 110 * sizing.sets / columns
 
   // Lengths are in a unit that makes a pixel, a cell and the margins whole numbers.
   is_too_wide = picture.width * rows > picture.height * columns
@@ -118,7 +124,7 @@ test "the greys are the plain version's" (width: Side, height: Side, sets: FewSe
   var rng = random.new(seed)
   (across, down) = (width * rng.between(1, 4), height * rng.between(1, 4))
   picture = Picture { width: across, height: down, greys: rng.bytes(across * down) }
-  expect fit(picture, sets) == plain_fit(picture, sets)
+  expect fit(picture, Sizing { sets }) == plain_fit(picture, Sizing { sets })
 }
 
 test "they are at every width too" (width: Side, height: Side, sets: FewSets, seed: u32) {
@@ -126,6 +132,7 @@ test "they are at every width too" (width: Side, height: Side, sets: FewSets, se
   picture = Picture { width, height, greys: rng.bytes(width * height) }
   for columns in 1..=110 * sets {
     if 110 * sets % columns != 0 { continue }
-    expect fit(picture, sets, columns) == plain_fit(picture, sets, columns)
+    sizing = Sizing { sets, columns }
+    expect fit(picture, sizing) == plain_fit(picture, sizing)
   }
 }

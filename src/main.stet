@@ -2,7 +2,7 @@
 import cli
 import cores
 import io
-import ./board { Columns, Fitted, Sets }
+import ./board { Columns, Fitted, Sets, Sizing }
 import ./invent
 import ./panels { Extent, Panel, PanelNumber, Panels }
 import ./pgm
@@ -41,14 +41,14 @@ fn board_picture(options: Options) -> Fitted {
   // A face is drawn to fit, so none of it is cropped.
   claim if succeeds and options.picture is none { result.heavy_crop() is none }
 
+  sizing = Sizing { sets: options.sets, columns: options.columns }
   file = options.picture else {
-    (columns, rows) =
-      board.shape(options.sets, invent.width_share, invent.height_share, options.columns)
+    Extent { columns, rows } = board.shape(sizing, invent.width_share, invent.height_share)
     face = invent.portrait(columns, rows, options.seed)
     return Fitted { board: face, source_width: columns, source_height: rows }
   }
 
-  photo.read_board(file.path(), options.sets, options.columns)
+  photo.read_board(file.path(), sizing)
 }
 
 // Returns why the board can't be laid in these panels, or why there's no panel `only`.

@@ -4,7 +4,7 @@ part proofs/photo
 
 import cores
 import io
-import ./board { Columns, Fitted, Frame, Sets }
+import ./board { Fitted, Frame, Sizing }
 import ./pgm { Raster }
 import ./picture { Picture }
 
@@ -13,15 +13,14 @@ const head_bytes = 4096
 const bytes_per_band = 1 << 19
 
 // With no path, it reads standard input.
-pub fn read_board(path: Path?, sets: Sets, chosen: Columns? = none) -> Fitted {
-  require board.can_fill(sets, chosen)
-  claim if succeeds { result.board.greys.size == 110 * sets }
-  claim if succeeds and chosen is some(columns) { result.board.width == columns }
+pub fn read_board(path: Path?, sizing: Sizing) -> Fitted {
+  claim if succeeds { result.board.greys.size == 110 * sizing.sets }
+  claim if succeeds and sizing.columns is some(columns) { result.board.width == columns }
 
   // Either way, the frame is the picture's own, and the cells are returned as they were fitted.
   claim if succeeds {
     (any pgm.decode(_) returned whole {
-      Frame.new(sets, whole.width, whole.height, chosen).gives(whole.greys, result.board)
+      Frame.new(sizing, whole.width, whole.height).gives(whole.greys, result.board)
         and result.source_width == whole.width
         and result.source_height == whole.height
     })
@@ -34,13 +33,13 @@ pub fn read_board(path: Path?, sets: Sets, chosen: Columns? = none) -> Fitted {
   }
 
   file = (if path is some(name) { io.open(name) } else { io.open_stdin() })
-    else return fit_whole(read_stream(io.stdin()), sets, chosen)
+    else return fit_whole(read_stream(io.stdin()), sizing)
 
   before = file.stat()
-  if before.kind is not :file { return fit_whole(read_stream(file.reader()), sets, chosen) }
+  if before.kind is not :file { return fit_whole(read_stream(file.reader()), sizing) }
 
-  raster = find_raster(file, before) else return fit_whole(read_file(file), sets, chosen)
-  fitted = read_bands(file, raster, Frame.new(sets, raster.width, raster.height, chosen))
+  raster = find_raster(file, before) else return fit_whole(read_file(file), sizing)
+  fitted = read_bands(file, raster, Frame.new(sizing, raster.width, raster.height))
 
   // If the file was written meanwhile, the bands may be parts of different pictures.
   after = file.stat()
@@ -69,13 +68,9 @@ fn read_file(file: io.File) -> List<u8> {
   file.read_all()
 }
 
-fn fit_whole(file: [u8], sets: Sets, chosen: Columns?) -> Fitted {
+fn fit_whole(file: [u8], sizing: Sizing) -> Fitted {
   whole = pgm.decode(file)
-  Fitted {
-    board: board.fit(whole, sets, chosen),
-    source_width: whole.width,
-    source_height: whole.height,
-  }
+  Fitted { board: board.fit(whole, sizing), source_width: whole.width, source_height: whole.height }
 }
 
 fn find_raster(file: io.File, stat: io.Stat) -> Raster? {

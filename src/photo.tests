@@ -8,6 +8,8 @@ with Fs, Disk, FileInfo, FileControl = FakeDisk.new()
 type Side = Int where 1 <= it <= 60
 type FewSets = Int where 1 <= it <= 6
 
+const one_set = Sizing { sets: 1 }
+
 fn noise(width: Size, height: Size, seed: Int) -> Picture {
   var rng = random.new(seed)
   Picture { width, height, greys: rng.bytes(width * height) }
@@ -27,14 +29,14 @@ test "bands give the board that the whole picture does" (
   Fs.write_file("photo.pgm", file_of(picture))
   opened = io.open("photo.pgm")
   expect find_raster(opened, opened.stat()) is not none
-  expect read_board("photo.pgm", sets).board == board.fit(picture, sets)
+  expect read_board("photo.pgm", Sizing { sets }).board == board.fit(picture, Sizing { sets })
 }
 
 test "they still do when there are several, or more than the board has rows" {
   (width, height) = each((1000, 1100), (11_000, 100))
   picture = noise(width, height, 1)
   Fs.write_file("photo.pgm", file_of(picture))
-  expect read_board("photo.pgm", 1).board == board.fit(picture, 1)
+  expect read_board("photo.pgm", one_set).board == board.fit(picture, one_set)
 }
 
 test "they still do at a chosen width, however unlike the picture's shape" {
@@ -42,14 +44,15 @@ test "they still do at a chosen width, however unlike the picture's shape" {
   columns = each(1, 5, 11, 110)
   picture = noise(width, height, 1)
   Fs.write_file("photo.pgm", file_of(picture))
-  expect read_board("photo.pgm", 1, columns).board == board.fit(picture, 1, columns)
+  sizing = Sizing { sets: 1, columns }
+  expect read_board("photo.pgm", sizing).board == board.fit(picture, sizing)
 }
 
 test "a header that's longer than the first read gives the same board" {
   picture = noise(10, 11, 1)
   comment = "x".repeat(head_bytes - each(0..20))
   Fs.write_file("photo.pgm", concat(["P5 #{comment}\n10 11 255\n", picture.greys]))
-  expect read_board("photo.pgm", 1).board == picture
+  expect read_board("photo.pgm", one_set).board == picture
 }
 
 test "a file that comes up short in any band is refused" {
@@ -58,7 +61,7 @@ test "a file that comes up short in any band is refused" {
   opened = io.open("photo.pgm")
   raster = find_raster(opened, opened.stat()) else panic("it's a raster")
   Fs.write_file("photo.pgm", file[..each(0, 100, file.size / 2, file.size - 1)])
-  frame = Frame.new(1, 1000, 1100)
+  frame = Frame.new(one_set, 1000, 1100)
   expect read_bands(opened, raster, frame) fails io.Error { reason: :changed, .. }
 }
 
@@ -75,7 +78,7 @@ test "a file that another program rewrites meanwhile gives one whole picture, or
         return Fs.write_file("photo.pgm", rewritten)
       }
 
-      greys = (read_board("photo.pgm", 1) catch _ { return }).board.greys
+      greys = (read_board("photo.pgm", one_set) catch _ { return }).board.greys
       expect greys == dark[..110] or (greys == light[..110] and rewritten.ends_with(light))
     })
   })

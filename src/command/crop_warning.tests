@@ -1,8 +1,9 @@
 // The warning that more than half of a picture is cropped.
 import random
 import server/scenarios { run_command, write_file }
-import ../board
+import ../board { Sizing }
 import ../main { with_tool }
+import ../panels { Extent }
 import ../pgm
 import ./expected { crop_warning, heading_of, plain_warning, plan_of }
 
@@ -71,7 +72,7 @@ test "any picture gets the plain version's warning, however it's read and whatev
   source = ["bands.pgm", "whole.pgm", "-"][rng.below(3)]
   chosen = [none, 1, 2, 5, 10, 11, 22, 55, 110][rng.below(9)]
   output = ["", "--preview", "--panel 110x110 --only 1"][rng.below(3)]
-  (columns, rows) = board.shape(1, width, height, chosen)
+  Extent { columns, rows } = board.shape(Sizing { sets: 1, columns: chosen }, width, height)
   with_tool(() => {
     write_file("bands.pgm", file)
     write_file("whole.pgm", concat([file, "\n"]))
