@@ -273,10 +273,10 @@ simd fn add_lines(lines: [u8], width: Size, span: Span, pixel: Int, edit sums: [
   }
 }
 
-// Returns a picture with a pixel for each cell.
-pub fn fit(picture: Picture, sizing: Sizing) -> Picture uses nothing {
-  claim result.greys.size == 110 * sizing.sets
-  claim Frame.new(sizing, picture.width, picture.height).gives(picture.greys, result)
+pub fn fit(picture: Picture, sizing: Sizing) -> Fitted uses nothing {
+  spec own_frame = Frame.new(sizing, picture.width, picture.height)
+  claim result.board.greys.size == 110 * sizing.sets
+  claim own_frame.gives(picture.greys, result.board) and result.heavy_crop == own_frame.heavy_crop()
 
   frame = Frame.new(sizing, picture.width, picture.height)
   var greys = List<u8>.filled(frame.columns * frame.rows, 0)
@@ -290,33 +290,30 @@ pub fn fit(picture: Picture, sizing: Sizing) -> Picture uses nothing {
     frame.fit_row(row, picture.greys[start..end], edit greys.chunk(row, frame.columns))
   })
 
-  Picture { width: frame.columns, height: frame.rows, greys }
+  frame.fitted(greys)
 }
 
-// A board with a pixel for each cell, and the size of the picture that it was fitted to.
-pub data Fitted { board: Picture, source_width: Size, source_height: Size }
-  where source_width > 0, source_height > 0
+// A board with a pixel for each cell. If more than half of a picture's area was cropped to make it,
+// `heavy_crop` is the percentage.
+pub data Fitted { board: Picture, heavy_crop: Int? = none }
 
-// If more than half of the picture's area is cropped, returns the percentage, rounded down.
-pub fn Fitted.heavy_crop(self) -> Int? {
+// `greys` are those of all the frame's cells.
+pub fn Frame.fitted(self, take greys: List<u8>) -> Fitted {
+  Fitted { board: Picture { width: @columns, height: @rows, greys }, heavy_crop: @heavy_crop() }
+}
+
+// If more than half of the picture lies outside the frame, returns the percentage, rounded down.
+pub fn Frame.heavy_crop(self) -> Int? {
+  spec area = (@width * @pixel) * (@height * @pixel)
+  spec lost = area - (@columns * @cell) * (@rows * @cell)
+  claim (result is not none) == (2 * lost > area)
+  claim if result is some(percent) { percent * area <= 100 * lost < (percent + 1) * area }
+
   // The board spans the picture one way, so what's kept is the ratio of their proportions.
-  (a, b) = (i128(@board.width) * @source_height, i128(@board.height) * @source_width)
+  (a, b) = (i128(@columns) * @height, i128(@rows) * @width)
   (kept, whole) = (min(a, b), max(a, b))
+  proof board_keeps_the_ratio(self)
+  proof equal_shares_round_alike(lost, area, whole - kept, whole)
   if 2 * kept >= whole { return none }
   Int(100 * (whole - kept) / whole)
-}
-
-// That's the share of the picture that lies outside the frame, whose cells the board has.
-pub proof fn Fitted.crop_is_the_frames(self, frame: Frame) {
-  require frame.columns == @board.width, frame.rows == @board.height
-  require frame.width == @source_width, frame.height == @source_height
-
-  spec area = (frame.width * frame.pixel) * (frame.height * frame.pixel)
-  spec lost = area - (frame.columns * frame.cell) * (frame.rows * frame.cell)
-  claim (@heavy_crop() is not none) == (2 * lost > area)
-  claim if @heavy_crop() is some(percent) { percent * area <= 100 * lost < (percent + 1) * area }
-
-  (a, b) = (frame.columns * frame.height, frame.rows * frame.width)
-  board_keeps_the_ratio(frame)
-  equal_shares_round_alike(lost, area, max(a, b) - min(a, b), max(a, b))
 }

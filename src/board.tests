@@ -48,33 +48,35 @@ test "the most sets have no more cells than 32 bits can number" {
 
 test "a picture of the board's own size is unchanged" {
   picture = drawn(10, 11, (x, y) => 20 * x + y)
-  expect fit(picture, Sizing { sets: 1 }) == picture
+  expect fit(picture, Sizing { sets: 1 }).board == picture
 }
 
 test "a cell is the mean of its pixels" {
-  expect fit(drawn(20, 22, (x, y) => 10 * x + 2 * (y % 2)), Sizing { sets: 1 })
+  expect fit(drawn(20, 22, (x, y) => 10 * x + 2 * (y % 2)), Sizing { sets: 1 }).board
     == drawn(10, 11, (x, _) => 20 * x + 6)
 }
 
 test "a pixel that's partly in a cell counts in part" {
   // A cell is a pixel and a half across, so two cells share each stripe.
-  stripes = fit(drawn(15, 33, (x, _) => if x % 3 == 1 { 90 } else { 0 }), Sizing { sets: 2 })
+  stripes = fit(drawn(15, 33, (x, _) => if x % 3 == 1 { 90 } else { 0 }), Sizing { sets: 2 }).board
   expect stripes == drawn(10, 22, (_, _) => 30)
 }
 
 test "the margins are cropped evenly" {
   framed = drawn(10, 13, (_, y) => if y == 0 or y == 12 { 255 } else { y })
-  expect fit(framed, Sizing { sets: 1 }) == drawn(10, 11, (_, y) => y + 1)
+  expect fit(framed, Sizing { sets: 1 }).board == drawn(10, 11, (_, y) => y + 1)
 }
 
 test "a chosen width crops the picture evenly, and doesn't stretch or turn it" {
   picture = drawn(22, 11, (x, y) => 10 * x + y)
-  expect fit(picture, Sizing { sets: 1, columns: 22 }) == drawn(22, 5, (x, y) => 10 * x + y + 3)
-  expect fit(picture, Sizing { sets: 1, columns: 10 }) == drawn(10, 11, (x, y) => 10 * (x + 6) + y)
+  expect fit(picture, Sizing { sets: 1, columns: 22 }).board
+    == drawn(22, 5, (x, y) => 10 * x + y + 3)
+  expect fit(picture, Sizing { sets: 1, columns: 10 }).board
+    == drawn(10, 11, (x, y) => 10 * (x + 6) + y)
 }
 
 test "an even grey stays even at any size" (width: Side, height: Side, sets: FewSets, grey: u8) {
-  expect fit(drawn(width, height, (_, _) => grey), Sizing { sets }).greys
+  expect fit(drawn(width, height, (_, _) => grey), Sizing { sets }).board.greys
     == List.filled(110 * sets, grey)
 }
 
@@ -124,7 +126,7 @@ test "the greys are the plain version's" (width: Side, height: Side, sets: FewSe
   var rng = random.new(seed)
   (across, down) = (width * rng.between(1, 4), height * rng.between(1, 4))
   picture = Picture { width: across, height: down, greys: rng.bytes(across * down) }
-  expect fit(picture, Sizing { sets }) == plain_fit(picture, Sizing { sets })
+  expect fit(picture, Sizing { sets }).board == plain_fit(picture, Sizing { sets })
 }
 
 test "they are at every width too" (width: Side, height: Side, sets: FewSets, seed: u32) {
@@ -133,6 +135,6 @@ test "they are at every width too" (width: Side, height: Side, sets: FewSets, se
   for columns in 1..=110 * sets {
     if 110 * sets % columns != 0 { continue }
     sizing = Sizing { sets, columns }
-    expect fit(picture, sizing) == plain_fit(picture, sizing)
+    expect fit(picture, sizing).board == plain_fit(picture, sizing)
   }
 }

@@ -29,7 +29,8 @@ Options is cli.Cli {
   picture as "PICTURE", columns as "--columns N", panel as "--panel WxH", only as "--only N"
 }
 
-fn board_picture(options: Options) -> Fitted {
+// Fits the picture that was named to the board, or else invents a face.
+fn make_board(options: Options) -> Fitted {
   proved require board.can_fill(options.sets, options.columns)
   claim if succeeds and options.columns is some(columns) { result.board.width == columns }
 
@@ -39,13 +40,12 @@ fn board_picture(options: Options) -> Fitted {
   }
 
   // A face is drawn to fit, so none of it is cropped.
-  claim if succeeds and options.picture is none { result.heavy_crop() is none }
+  claim if succeeds and options.picture is none { result.heavy_crop is none }
 
   sizing = Sizing { sets: options.sets, columns: options.columns }
   file = options.picture else {
     Extent { columns, rows } = board.shape(sizing, invent.width_share, invent.height_share)
-    face = invent.portrait(columns, rows, options.seed)
-    return Fitted { board: face, source_width: columns, source_height: rows }
+    return Fitted { board: invent.portrait(columns, rows, options.seed) }
   }
 
   photo.read_board(file.path(), sizing)
@@ -112,7 +112,7 @@ fn main() -> u8 {
   // What's printed is one plan, for the picture, the sets, the seed, the width and the panels that
   // were asked for. So a picture that's refused gives none.
   claim before print(laid, is_preview, only) {
-    any board_picture(options) returned fitted {
+    any make_board(options) returned fitted {
       laid.board == fitted.board
         and laid.sets == options.sets
         and laid.seed == options.seed
@@ -125,21 +125,21 @@ fn main() -> u8 {
 
   // The plan is made with the seed that was asked for, whatever the number of threads.
   claim before plan.arrange(_, _, seed, _) {
-    any board_picture(options) returned _ { seed == options.seed }
+    any make_board(options) returned _ { seed == options.seed }
   }
 
   // Nothing is printed of a picture that's mostly cropped without a warning, and no other run gets
   // one.
   claim before print(_, _, _) {
-    any board_picture(_) returned fitted {
-      warn_of_crop.calls.size == Int(fitted.heavy_crop() is not none)
+    any make_board(_) returned fitted {
+      warn_of_crop.calls.size == Int(fitted.heavy_crop is not none)
     }
   }
 
   claim after warn_of_crop(_, _) returned _ { print called }
   claim before warn_of_crop(percent, size) {
-    any board_picture(_) returned fitted {
-      fitted.heavy_crop() == percent
+    any make_board(_) returned fitted {
+      fitted.heavy_crop == percent
         and size.columns == fitted.board.width
         and size.rows == fitted.board.height
     }
@@ -175,7 +175,7 @@ fn main() -> u8 {
     return io.report(2, "dominoes: {width_refusal(options.sets, columns)}")
   }
 
-  fitted = board_picture(options) catch e {
+  fitted = make_board(options) catch e {
     return match e {
       io.Error(reason) => io.report(2, "dominoes: {reason}")
       pgm.Problem(problem) => io.report(1, "dominoes: can't use the picture: {problem.message}")
@@ -185,7 +185,7 @@ fn main() -> u8 {
   only = options.only?.value
   panels = Panels.of(fitted.board, options.panel)
   if refusal(panels, only) is some(reason) { return io.report(2, "dominoes: {reason}") }
-  if fitted.heavy_crop() is some(percent) { warn_of_crop(percent, panels.board) }
+  if fitted.heavy_crop is some(percent) { warn_of_crop(percent, panels.board) }
 
   laid = plan.arrange(take fitted.board, options.sets, options.seed, options.panel)
   print(laid, options.preview, only)

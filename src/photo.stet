@@ -6,7 +6,6 @@ import cores
 import io
 import ./board { Fitted, Frame, Sizing }
 import ./pgm { Raster }
-import ./picture { Picture }
 
 // A file with a longer header than this is read whole.
 const head_bytes = 4096
@@ -20,15 +19,11 @@ pub fn read_board(path: Path?, sizing: Sizing) -> Fitted {
   // Either way, the frame is the picture's own, and the cells are returned as they were fitted.
   claim if succeeds {
     (any pgm.decode(_) returned whole {
-      Frame.new(sizing, whole.width, whole.height).gives(whole.greys, result.board)
-        and result.source_width == whole.width
-        and result.source_height == whole.height
+      frame = Frame.new(sizing, whole.width, whole.height)
+      frame.gives(whole.greys, result.board) and result.heavy_crop == frame.heavy_crop()
     })
       or any read_bands(_, raster, frame) returned fitted {
-        frame.width == raster.width
-          and frame.height == raster.height
-          and result
-            == Fitted { board: fitted, source_width: frame.width, source_height: frame.height }
+        frame.width == raster.width and frame.height == raster.height and result == fitted
       }
   }
 
@@ -44,7 +39,7 @@ pub fn read_board(path: Path?, sizing: Sizing) -> Fitted {
   // If the file was written meanwhile, the bands may be parts of different pictures.
   after = file.stat()
   if after.size != before.size or after.modified != before.modified { fail file.error(:changed) }
-  Fitted { board: fitted, source_width: raster.width, source_height: raster.height }
+  fitted
 }
 
 // Refuses input that isn't a picture before the rest is read, since that may be vast or endless.
@@ -68,25 +63,24 @@ fn read_file(file: io.File) -> List<u8> {
   file.read_all()
 }
 
-fn fit_whole(file: [u8], sizing: Sizing) -> Fitted {
-  whole = pgm.decode(file)
-  Fitted { board: board.fit(whole, sizing), source_width: whole.width, source_height: whole.height }
-}
+fn fit_whole(file: [u8], sizing: Sizing) -> Fitted { board.fit(pgm.decode(file), sizing) }
 
 fn find_raster(file: io.File, stat: io.Stat) -> Raster? {
   pgm.find_raster(try file.read_exact(0, min(stat.size, head_bytes)), stat.size)
 }
 
 // The same board as `board.fit` gives, however the rows are shared among threads.
-fn read_bands(file: io.File, raster: Raster, frame: Frame) -> Picture {
+fn read_bands(file: io.File, raster: Raster, frame: Frame) -> Fitted {
   claim never uses files except [files.read]
   claim if succeeds {
-    result.width == frame.columns and result.height == frame.rows
+    result.board.width == frame.columns
+      and result.board.height == frame.rows
+      and result.heavy_crop == frame.heavy_crop()
   }
 
   claim every contents: List<u8> {
     if succeeds and io.holds(file.name, contents) and raster.start <= contents.size {
-      frame.gives(contents[raster.start..], result)
+      frame.gives(contents[raster.start..], result.board)
     }
   }
 
@@ -111,7 +105,7 @@ fn read_bands(file: io.File, raster: Raster, frame: Frame) -> Picture {
     bands_join_up(frame, contents[raster.start..], bands, parts, count)
   }
 
-  Picture { width: frame.columns, height: frame.rows, greys: parts.flatten() }
+  frame.fitted(parts.flatten())
 }
 
 // Returns where each band starts and ends.

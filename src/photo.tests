@@ -2,6 +2,7 @@ import random
 import sim
 import system { FakeDisk }
 import tasks
+import ./picture { Picture }
 
 with Fs, Disk, FileInfo, FileControl = FakeDisk.new()
 
@@ -29,14 +30,14 @@ test "bands give the board that the whole picture does" (
   Fs.write_file("photo.pgm", file_of(picture))
   opened = io.open("photo.pgm")
   expect find_raster(opened, opened.stat()) is not none
-  expect read_board("photo.pgm", Sizing { sets }).board == board.fit(picture, Sizing { sets })
+  expect read_board("photo.pgm", Sizing { sets }) == board.fit(picture, Sizing { sets })
 }
 
 test "they still do when there are several, or more than the board has rows" {
   (width, height) = each((1000, 1100), (11_000, 100))
   picture = noise(width, height, 1)
   Fs.write_file("photo.pgm", file_of(picture))
-  expect read_board("photo.pgm", one_set).board == board.fit(picture, one_set)
+  expect read_board("photo.pgm", one_set) == board.fit(picture, one_set)
 }
 
 test "they still do at a chosen width, however unlike the picture's shape" {
@@ -45,7 +46,7 @@ test "they still do at a chosen width, however unlike the picture's shape" {
   picture = noise(width, height, 1)
   Fs.write_file("photo.pgm", file_of(picture))
   sizing = Sizing { sets: 1, columns }
-  expect read_board("photo.pgm", sizing).board == board.fit(picture, sizing)
+  expect read_board("photo.pgm", sizing) == board.fit(picture, sizing)
 }
 
 test "a header that's longer than the first read gives the same board" {
