@@ -11,7 +11,7 @@ import ./pgm { Raster }
 const head_bytes = 4096
 const bytes_per_band = 1 << 19
 
-// With no path, it reads standard input.
+// Chooses how to read the picture. With no path, it reads standard input.
 pub fn read_board(path: Path?, sizing: Sizing) -> Fitted {
   claim if succeeds { result.board.greys.size == 110 * sizing.sets }
   claim if succeeds and sizing.columns is some(columns) { result.board.width == columns }
@@ -30,16 +30,14 @@ pub fn read_board(path: Path?, sizing: Sizing) -> Fitted {
   file = (if path is some(name) { io.open(name) } else { io.open_stdin() })
     else return fit_whole(read_stream(io.stdin()), sizing)
 
-  before = file.stat()
-  if before.kind is not :file { return fit_whole(read_stream(file.reader()), sizing) }
+  stat = file.stat()
+  if stat.kind is not :file { return fit_whole(read_stream(file.reader()), sizing) }
 
-  raster = find_raster(file, before) else return fit_whole(read_file(file), sizing)
-  fitted = read_bands(file, raster, Frame.new(sizing, raster.width, raster.height))
+  if read_head(file, stat) is some(head) and pgm.find_raster(head, stat.size) is some(raster) {
+    return fit_in_bands(file, stat, raster, sizing)
+  }
 
-  // If the file was written meanwhile, the bands may be parts of different pictures.
-  after = file.stat()
-  if after.size != before.size or after.modified != before.modified { fail file.error(:changed) }
-  fitted
+  fit_whole(read_file(file), sizing)
 }
 
 // Refuses input that isn't a picture before the rest is read, since that may be vast or endless.
@@ -65,8 +63,19 @@ fn read_file(file: io.File) -> List<u8> {
 
 fn fit_whole(file: [u8], sizing: Sizing) -> Fitted { board.fit(pgm.decode(file), sizing) }
 
-fn find_raster(file: io.File, stat: io.Stat) -> Raster? {
-  pgm.find_raster(try file.read_exact(0, min(stat.size, head_bytes)), stat.size)
+// Returns none if the file has shrunk since `stat`.
+fn read_head(file: io.File, stat: io.Stat) -> List<u8>? {
+  file.read_exact(0, min(stat.size, head_bytes))
+}
+
+// `before` is how the file stood before its header was read.
+fn fit_in_bands(file: io.File, before: io.Stat, raster: Raster, sizing: Sizing) -> Fitted {
+  fitted = read_bands(file, raster, Frame.new(sizing, raster.width, raster.height))
+
+  // If the file was written meanwhile, the bands may be parts of different pictures.
+  after = file.stat()
+  if after.size != before.size or after.modified != before.modified { fail file.error(:changed) }
+  fitted
 }
 
 // The same board as `board.fit` gives, however the rows are shared among threads.

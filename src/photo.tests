@@ -20,6 +20,11 @@ fn file_of(picture: Picture) -> List<u8> {
   concat([pgm.header(picture.width, picture.height), picture.greys])
 }
 
+fn raster_in(file: io.File) -> Raster? {
+  stat = file.stat()
+  pgm.find_raster(try read_head(file, stat), stat.size)
+}
+
 test "bands give the board that the whole picture does" (
   width: Side,
   height: Side,
@@ -29,7 +34,7 @@ test "bands give the board that the whole picture does" (
   picture = noise(width, height, seed)
   Fs.write_file("photo.pgm", file_of(picture))
   opened = io.open("photo.pgm")
-  expect find_raster(opened, opened.stat()) is not none
+  expect raster_in(opened) is not none
   expect read_board("photo.pgm", Sizing { sets }) == board.fit(picture, Sizing { sets })
 }
 
@@ -60,7 +65,7 @@ test "a file that comes up short in any band is refused" {
   file = file_of(noise(1000, 1100, 1))
   Fs.write_file("photo.pgm", file)
   opened = io.open("photo.pgm")
-  raster = find_raster(opened, opened.stat()) else panic("it's a raster")
+  raster = raster_in(opened) else panic("it's a raster")
   Fs.write_file("photo.pgm", file[..each(0, 100, file.size / 2, file.size - 1)])
   frame = Frame.new(one_set, 1000, 1100)
   expect read_bands(opened, raster, frame) fails io.Error { reason: :changed, .. }
