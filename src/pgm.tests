@@ -43,6 +43,16 @@ test "the pixels have to be just what the header says" {
   expect decode("P5 1 1 255\nab") fails :extra_data
 }
 
+test "a spare byte is reported ahead of a bad pixel only if the pixels may be out of step" {
+  expect decode(each("P5 1 1 256\nzz ", "P5 1 1 9\r\nz")) fails :extra_data
+  expect decode(each("P5 1 1 9\nzz", "P2 1 1 9 10 x")) fails :bad_pixel
+}
+
+test "a comment may only follow the pixels of a plain picture" {
+  expect decode("P2 1 1 255 97 # done\n").greys == ['a']
+  expect decode("P5 1 1 255\na # done\n") fails :extra_data
+}
+
 test "a binary picture that's cut anywhere is refused" {
   file = "P5 # note\n2 2\n255\nabcd"
   expect decode(file.bytes[..each(0..file.size)]) fails _
