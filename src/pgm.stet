@@ -1,4 +1,4 @@
-// Netpbm's greyscale format, in its plain (P2) and binary (P5) forms.
+// Netpbm's greyscale format, in its plain and binary forms.
 import ./picture { Picture }
 
 pub table Problem | message: LogLine {
@@ -8,6 +8,12 @@ pub table Problem | message: LogLine {
   open_ended      | "its last pixel may be cut short, since no line end follows it"
   bad_pixel       | "a pixel isn't a number from 0 to its white level"
   extra_data      | "there's more after its last pixel"
+}
+
+// A file begins with its form's magic number.
+table Form | magic: Str {
+  plain    | "P2"
+  binary   | "P5"
 }
 
 const blanks = ascii_set(" \t\r\n\u{b}\u{c}")
@@ -21,7 +27,7 @@ pub fn header(width: Size, height: Size) -> Text { "P5\n{width} {height}\n255\n"
 
 // True if a file that begins with these bytes, however few, could be a picture.
 pub fn could_begin(head: [u8]) -> Bool {
-  ["P2", "P5"].any(magic => magic.bytes.starts_with(head.first_items(magic.size)))
+  Form.all.any(form => form.magic.bytes.starts_with(head.first_items(form.magic.size)))
 }
 
 pub fn decode(file: [u8]) -> Picture {
@@ -29,21 +35,17 @@ pub fn decode(file: [u8]) -> Picture {
   claim never panics
   claim terminates
 
-  is_plain = file.starts_with("P2")
-  if not is_plain and not file.starts_with("P5") { fail Problem.not_pgm }
-
-  var reader = Reader { rest: file[2..] }
+  form = Form.all.first_where(known => file.starts_with(known.magic)) else fail Problem.not_pgm
+  var reader = Reader { rest: file[form.magic.size..] }
   (width, height, white) = reader.header() else fail Problem.bad_header
 
   // Every pixel takes at least a byte, so a false header can't make this allocate much.
   if width > reader.rest.size / height { fail Problem.cut_short }
-  greys = if is_plain {
-    reader.plain_greys(width * height, white)
-  } else {
-    reader.binary_greys(width * height, white)
+  greys = match form {
+    :plain => reader.plain_greys(width * height, white)
+    :binary => reader.binary_greys(width * height, white)
   }
 
-  if reader.rest.skip(0, blanks) < reader.rest.size { fail Problem.extra_data }
   Picture { width, height, greys }
 }
 
@@ -56,7 +58,7 @@ pub fn find_raster(head: [u8], file_size: Size) -> Raster? {
   claim never panics
   claim if result is some(raster) { raster.start + raster.width * raster.height == file_size }
 
-  var reader = Reader { rest: try head.strip_prefix("P5") }
+  var reader = Reader { rest: try head.strip_prefix(Form.binary.magic) }
   (width, height, white) = try reader.header()
   reader.skip_comment()
   if white != 255 or not blanks.has(try reader.rest.first()) { return none }
@@ -83,7 +85,7 @@ fn Reader.plain_greys(edit self, count: Size, white: Int) -> List<u8> {
     if @rest.is_empty() and greys.size == count and level <= white / 10 { fail Problem.open_ended }
   }
 
-  @skip_blanks_and_comments()
+  @check_trailer(allowed_trailer(:plain, white))
   greys
 }
 
@@ -98,22 +100,59 @@ fn Reader.binary_greys(edit self, count: Size, white: Int) -> List<u8> {
   separator = @rest.first() else fail Problem.cut_short
   if not blanks.has(separator) { fail Problem.bad_header }
 
-  is_wide = white > 255
-  end = 1 + if is_wide { 2 * count } else { count }
+  trailer = allowed_trailer(:binary, white, is_after_cr_lf: @rest.starts_with("\r\n"))
+  end = 1 + if is_wide(white) { 2 * count } else { count }
   levels = @rest.slice(1, end) else fail Problem.cut_short
-
-  // What seems to be a spare blank may be the last of the pixels, which are then out of step. That
-  // would scramble wide ones. And if a file was saved as text, its LF is sure not to be a pixel.
-  if @rest.size > end and (is_wide or @rest.starts_with("\r\n")) { fail Problem.extra_data }
   @rest = @rest[end..]
+
+  // Pixels that may be out of step mean nothing, so the spare byte is reported before a bad one.
+  if trailer is :nothing { @check_trailer(trailer) }
+  greys = greys_of(levels, count, white)
+  @check_trailer(trailer)
+  greys
+}
+
+// True if each of a binary picture's pixels takes two bytes.
+fn is_wide(white: Int) -> Bool { white > 255 }
+
+fn greys_of(levels: [u8], count: Size, white: Int) -> List<u8> {
   if white == 255 { return copy levels }
 
   var greys = List<u8>.filled(count, 0)
   for at, edit grey in greys {
-    grey = to_grey(if is_wide { Int(levels.load_be16(2 * at)) } else { Int(levels[at]) }, white)
+    level = if is_wide(white) { Int(levels.load_be16(2 * at)) } else { Int(levels[at]) }
+    grey = to_grey(level, white)
   }
 
   greys
+}
+
+// What may follow the last pixel.
+type Trailer = nothing | blanks | blanks_and_comments
+
+// `is_after_cr_lf` is true if the header ends in CR LF, as it does in a file that was saved as
+// text.
+fn allowed_trailer(form: Form, white: Int, is_after_cr_lf: Bool = false) -> Trailer {
+  if form is :plain { return :blanks_and_comments }
+
+  // If the file has gained a byte, what seems to be a spare blank is the last of the pixels.
+  // They're then out of step, which scrambles wide ones.
+  if is_wide(white) { return :nothing }
+
+  // Just the CR ends the header. If a byte is then left over, the LF wasn't a pixel.
+  if is_after_cr_lf { return :nothing }
+
+  :blanks
+}
+
+fn Reader.check_trailer(edit self, trailer: Trailer) {
+  match trailer {
+    :nothing => {}
+    :blanks => @skip_blanks()
+    :blanks_and_comments => @skip_blanks_and_comments()
+  }
+
+  if not @rest.is_empty() { fail Problem.extra_data }
 }
 
 fn to_grey(level: Int, white: Int) -> u8 {
@@ -137,9 +176,11 @@ fn Reader.number(edit self) -> Int? {
   number
 }
 
+fn Reader.skip_blanks(edit self) { @rest = @rest[@rest.skip(0, blanks)..] }
+
 fn Reader.skip_blanks_and_comments(edit self) {
   loop {
-    @rest = @rest[@rest.skip(0, blanks)..]
+    @skip_blanks()
     if not @rest.starts_with("#") { return }
     @skip_comment()
   }
