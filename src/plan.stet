@@ -1,5 +1,6 @@
-// A laying plan: which tile goes where, and which way around.
-part sheets, proofs/sheets
+// A laying plan: which tile goes where, and which way around. This file makes the plan and checks
+// it, and printing.stet and sheets.stet put it into words.
+part printing, sheets, proofs/sheets
 
 import io
 import ./auction
@@ -12,7 +13,8 @@ import ./pairing {
 }
 import ./panels { Extent, Panel, Panels }
 import ./picture { Picture }
-import ./tiles { Pips, Shades, Tile, cell_mismatch, complete_set, mismatch }
+import ./tiles { Pips, Tile, cell_mismatch, complete_set, mismatch }
+import ./word { Word }
 
 // `tiles[i]` lies on `places[i]`.
 pub type Plan {
@@ -162,153 +164,3 @@ fn Plan.total_mismatch(self) -> Int {
   for at, place in @places { sum += mismatch(place.shades(@board), @tiles[at]) }
   sum
 }
-
-spec fn line_of(row: Int, column: Int, direction: Direction, first: Pips, second: Pips) -> [u8] {
-  "{row + 1} ".bytes + "{column + 1} ".bytes + "{direction.name} {first}-{second}\n".bytes
-}
-
-// The line of the tile that starts on this cell, or nothing if none does.
-spec fn Plan.line_at(self, row: Int, column: Int) -> [u8] {
-  at = @places.find_where(place => place.first == row * @board.width + column) else return []
-  (first, second) = ends_of(@tiles[at], @places[at], @board)
-  line_of(row, column, @places[at].direction, first.pips, second.pips)
-}
-
-spec fn Plan.row_text(self, panel: Panel, row: Int) -> [u8] {
-  range_list(panel.left, panel.right).flat_map(column => @line_at(row, column))
-}
-
-spec fn Plan.lines_text(self, panel: Panel) -> [u8] {
-  range_list(panel.top, panel.bottom).flat_map(row => @row_text(panel, row))
-}
-
-pub spec fn Plan.text(self) -> [u8] {
-  if @panel_size is none { return @heading_text() + @lines_text(Panel.whole(@board)) }
-  @heading_text() + range_list(1, @panels().count() + 1).flat_map(number => @sheet_text(number))
-}
-
-spec fn Plan.heading_text(self) -> [u8] {
-  "# sets: {@sets}\n# tiles: {@tiles.size}\n".bytes
-    + "# columns: {@board.width}\n# rows: {@board.height}\n".bytes
-    + "# mismatch: {@laid_mismatch(@places.size)}\n".bytes
-    + "# rounds: {@bidding.rounds}\n# winning bids: {@bidding.wins}\n".bytes
-    + "# fingerprint of the winning bids: {@bidding.fingerprint.hex(16)}\n".bytes
-    + (if @panel_size is none { [] } else { "# panels: {@panels().count()}\n".bytes })
-    + "# row column direction pips\n".bytes
-}
-
-fn Plan.heading(self) -> Text {
-  claim result.bytes == @heading_text()
-
-  panels_line = if @panel_size is none { "" } else { "# panels: {@panels().count()}\n" }
-  """
-    # sets: {@sets}
-    # tiles: {@tiles.size}
-    # columns: {@board.width}
-    # rows: {@board.height}
-    # mismatch: {@total_mismatch()}
-    # rounds: {@bidding.rounds}
-    # winning bids: {@bidding.wins}
-    # fingerprint of the winning bids: {@bidding.fingerprint.hex(16)}
-    {panels_line}# row column direction pips
-
-    """
-}
-
-pub fn Plan.print(self) {
-  claim io.printed() == @text()
-
-  Stdout.write(@heading())
-  ends = @ends()
-  if @panel_size is none {
-    @print_lines(Panel.whole(@board), ends)
-  } else {
-    for number in 1..@panels().count() + 1 {
-      invariant io.printed()
-        == @heading_text() + range_list(1, number).flat_map(done => @sheet_text(done))
-
-      @print_sheet(number, ends)
-    }
-  }
-}
-
-// Prints a row at a time. The tiles are in reading order, which is the order to lay them in.
-fn Plan.print_lines(self, panel: Panel, ends: [End]) {
-  proved require @has_ends(ends), panel.is_within(@board)
-  claim io.printed() == @lines_text(panel)
-
-  column_words = List.filled_by(panel.right - panel.left, at => Word.of("{panel.left + at + 1} "))
-  var lines = List<u8>()
-  for row in panel.top..panel.bottom {
-    @write_row(panel, row, ends, column_words, edit lines)
-    Stdout.write(lines)
-  }
-}
-
-fn Plan.write_row(
-  self,
-  panel: Panel,
-  row: Int,
-  ends: [End],
-  column_words: [Word],
-  edit lines: List<u8>,
-) {
-  proved require 0 <= row < @board.height
-  proved require @has_ends(ends), panel.is_within(@board)
-  proved require column_words.size == panel.right - panel.left
-  proved require every at, word in column_words { word.text() == "{panel.left + at + 1} ".bytes }
-  claim lines == @row_text(panel, row)
-
-  (columns, row_word) = (@board.width, Word.of("{row + 1} "))
-  lines.clear()
-  for at, column_word in column_words {
-    invariant lines == range_list(panel.left, panel.left + at).flat_map(done => @line_at(row, done))
-
-    column = panel.left + at
-    cell = row * columns + column
-    end = ends[cell]
-    prove times_covered(@places, columns, cell) == 1
-    prove if end.half is :right | :bottom { @line_at(row, column) == [] }
-    if end.half is :right | :bottom { continue }
-
-    is_down = Int(end.half is :top)
-    other = ends[cell + 1 + is_down * (columns - 1)]
-    prove @line_at(row, column)
-      == line_of(row, column, Direction.all[is_down], end.pips, other.pips)
-    row_word.add_to(edit lines)
-    column_word.add_to(edit lines)
-    tile_word(is_down, end.pips, other.pips).add_to(edit lines)
-  }
-}
-
-// A piece of a line. It's padded, because copying a fixed number of bytes is quicker.
-data Word { bytes: [u8; 15], size: u8 }
-
-spec fn Word.text(self) -> [u8] { @bytes[..min(@size, 15)] }
-
-fn Word.of(text: Str) -> Word {
-  claim result.text() == text.bytes
-
-  var bytes = [u8(0); 15]
-  bytes[..text.size].copy_from(text.bytes)
-  Word { bytes, size: u8(text.size) }
-}
-
-inline fn Word.add_to(self, edit line: List<u8>) {
-  claim line == old line + @text()
-
-  size = line.size + @size
-  line.extend(@bytes)
-  line.truncate(size)
-}
-
-inline fn tile_word(is_down: Int, first: Pips, second: Pips) -> Word {
-  require 0 <= is_down <= 1
-  claim result.text() == "{Direction.all[is_down].name} {first}-{second}\n".bytes
-
-  tile_words[100 * is_down + 10 * Int(first) + second]
-}
-
-// The rest of a line, for each direction and each two ends.
-const tile_words: List<Word> =
-  List.filled_by(200, at => Word.of("{Direction.all[at / 100].name} {at / 10 % 10}-{at % 10}\n"))
