@@ -97,33 +97,50 @@ fn Plan.write_row(
   proved require every at, word in column_words { word.text() == "{panel.left + at + 1} ".bytes }
   claim lines == @row_text(panel, row)
 
-  (columns, row_word) = (@board.width, Word.of("{row + 1} "))
+  row_word = Word.of("{row + 1} ")
   lines.clear()
   for at, column_word in column_words {
     invariant lines == range_list(panel.left, panel.left + at).flat_map(done => @line_at(row, done))
 
-    column = panel.left + at
-    cell = row * columns + column
-    end = ends[cell]
-    prove times_covered(@places, columns, cell) == 1
-    prove if end.half is :right | :bottom { @line_at(row, column) == [] }
-    if end.half is :right | :bottom { continue }
-
-    is_down = Int(end.half is :top)
-    other = ends[cell + 1 + is_down * (columns - 1)]
-    prove @line_at(row, column)
-      == line_of(row, column, Direction.all[is_down], end.pips, other.pips)
+    laid = @tile_starting_at(ends, row, panel.left + at) else continue
     row_word.add_to(edit lines)
     column_word.add_to(edit lines)
-    tile_word(is_down, end.pips, other.pips).add_to(edit lines)
+    tile_word(laid).add_to(edit lines)
   }
 }
 
-inline fn tile_word(is_down: Int, first: Pips, second: Pips) -> Word {
-  require 0 <= is_down <= 1
-  claim result.text() == "{Direction.all[is_down].name} {first}-{second}\n".bytes
+// A tile as it lies, with the pips on its first cell and on its second.
+data LaidTile { direction: Direction, first: Pips, second: Pips }
 
-  tile_words[100 * is_down + 10 * Int(first) + second]
+fn LaidTile.kind(self) -> Tile {
+  Tile { high: max(@first, @second), low: min(@first, @second) }
+}
+
+// Returns none if the cell has a tile's second end.
+inline fn Plan.tile_starting_at(self, ends: [End], row: Int, column: Int) -> LaidTile? {
+  proved require @has_ends(ends), 0 <= row < @board.height, 0 <= column < @board.width
+  claim if result is some(laid) {
+    @line_at(row, column) == line_of(row, column, laid.direction, laid.first, laid.second)
+      and @tile_at(row, column) == [laid.kind()]
+  } else {
+    @line_at(row, column) == [] and @tile_at(row, column) == []
+  }
+
+  cell = row * @board.width + column
+  end = ends[cell]
+  prove times_covered(@places, @board.width, cell) == 1
+  if end.half is :right | :bottom { return none }
+
+  // A tile's direction is too hard to foresee for a branch.
+  is_down = Int(end.half is :top)
+  other = ends[cell + 1 + is_down * (@board.width - 1)]
+  LaidTile { direction: Direction.all[is_down], first: end.pips, second: other.pips }
+}
+
+inline fn tile_word(laid: LaidTile) -> Word {
+  claim result.text() == "{laid.direction.name} {laid.first}-{laid.second}\n".bytes
+
+  tile_words[100 * Int(laid.direction) + 10 * Int(laid.first) + laid.second]
 }
 
 // The rest of a line, for each direction and each two ends.

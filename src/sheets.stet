@@ -134,16 +134,7 @@ fn Plan.find_tiles(self, panel: Panel, ends: [End]) -> List<Tile> {
       invariant tiles
         == above + range_list(panel.left, column).flat_map(done => @tile_at(row, done))
 
-      cell = row * @board.width + column
-      end = ends[cell]
-      prove times_covered(@places, @board.width, cell) == 1
-      prove if end.half is :right | :bottom { @tile_at(row, column) == [] }
-      if end.half is :right | :bottom { continue }
-
-      other = ends[cell + if end.half is :top { @board.width } else { 1 }]
-      tile = Tile { high: max(end.pips, other.pips), low: min(end.pips, other.pips) }
-      prove @tile_at(row, column) == [tile]
-      tiles.push(tile)
+      if @tile_starting_at(ends, row, column) is some(laid) { tiles.push(laid.kind()) }
     }
   }
 
