@@ -92,12 +92,13 @@ fn print(laid: Plan, is_preview: Bool, only: Size?) {
     }
   }
 
-  match (is_preview, only) {
-    (false, none) => laid.print()
-    (false, some(number)) => laid.print_sheet(number, laid.ends())
-    (true, none) => preview.print(laid.ends(), laid.board.width, Panel.whole(laid.board))
-    (true, some(number)) =>
-      preview.print(laid.ends(), laid.board.width, laid.panels().panel(number))
+  if is_preview {
+    panel = if only is some(number) { laid.panels().panel(number) } else { Panel.whole(laid.board) }
+    preview.print(laid.ends(), laid.board.width, panel)
+  } else if only is some(number) {
+    laid.print_sheet(number, laid.ends())
+  } else {
+    laid.print()
   }
 }
 
