@@ -123,27 +123,6 @@ pub spec fn Frame.mean_grey(self, pixels: [u8], row: Int, column: Int) -> Int {
   (weighed(@column_sums(pixels, row), @left + column * @cell, @cell, @pixel) + area / 2) / area
 }
 
-// No cell is darker or lighter than all of the picture, so an even grey stays as it is.
-pub proof fn Frame.adds_no_grey(self, pixels: [u8], row: Int, column: Int, low: u8, high: u8) {
-  require pixels.size == @width * @height, every grey in pixels { low <= grey <= high }
-  require 0 <= row < @rows, 0 <= column < @columns
-  claim low <= @mean_grey(pixels, row, column) <= high
-
-  sums = @column_sums(pixels, row)
-  prove every x in 0..@width { low * @cell <= sums[x] <= high * @cell } by {
-    weighed_is_between(
-      column_of(pixels, x, @width, @height),
-      @top + row * @cell,
-      @cell,
-      @pixel,
-      low,
-      high,
-    )
-  }
-
-  weighed_is_between(sums, @left + column * @cell, @cell, @pixel, low * @cell, high * @cell)
-}
-
 pub spec fn Frame.has_means(self, pixels: [u8], row: Int, greys: [u8]) -> Bool {
   greys.size == @columns and every column, grey in greys { grey == @mean_grey(pixels, row, column) }
 }

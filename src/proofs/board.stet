@@ -77,6 +77,27 @@ proof fn lines_give_the_column_sum(
   only_the_ends_are_cut(whole, down, frame.top + row * frame.cell, frame.cell, frame.pixel)
 }
 
+// No cell is darker or lighter than all of the picture, so an even grey stays as it is.
+pub proof fn Frame.adds_no_grey(self, pixels: [u8], row: Int, column: Int, low: u8, high: u8) {
+  require pixels.size == @width * @height, every grey in pixels { low <= grey <= high }
+  require 0 <= row < @rows, 0 <= column < @columns
+  claim low <= @mean_grey(pixels, row, column) <= high
+
+  sums = @column_sums(pixels, row)
+  prove every x in 0..@width { low * @cell <= sums[x] <= high * @cell } by {
+    weighed_is_between(
+      column_of(pixels, x, @width, @height),
+      @top + row * @cell,
+      @cell,
+      @pixel,
+      low,
+      high,
+    )
+  }
+
+  weighed_is_between(sums, @left + column * @cell, @cell, @pixel, low * @cell, high * @cell)
+}
+
 proof fn weighed_is_between(values: [Int], from: Int, cell: Int, pixel: Int, low: Int, high: Int) {
   require from >= 0, cell > 0, pixel > 0, from + cell <= values.size * pixel
   require every value in values { low <= value <= high }
