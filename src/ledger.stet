@@ -1,24 +1,25 @@
 // The winning bids, in their order. The auction fills pages, and another thread reads them.
-import ./palette { TagBits }
+import ./palette { TagBits, Ticket }
 
 // A bid's amount is in the top half, and its place's ticket is in the bottom.
 pub type Bid = u64
 
-pub fn bid_of(amount: u32, place: u32) -> Bid {
-  claim amount_of(result) == amount and place_of(result) == place
+pub fn bid_of(amount: u32, ticket: Ticket) -> Bid {
+  claim amount_of(result) == amount and ticket_of(result) == ticket
 
-  (u64(amount) << 32) | u64(place)
+  (u64(amount) << 32) | u64(ticket)
 }
 
 pub fn amount_of(bid: Bid) -> u32 { u32(bid >> 32) }
-pub fn place_of(bid: Bid) -> u32 { u32.wrap(bid) }
+pub fn ticket_of(bid: Bid) -> Ticket { u32.wrap(bid) }
 
 pub fn rank_of(bid: Bid) -> u64 { bid ^ 0xffff_ffff }
 
-// A higher amount ranks higher, and of two equal amounts, the earlier place's does.
+// A higher amount ranks higher, and of two equal amounts, the earlier ticket's does.
 pub proof fn bids_rank_as_numbers(a: Bid, b: Bid) {
   claim (rank_of(a) < rank_of(b))
-    == (amount_of(a) < amount_of(b) or (amount_of(a) == amount_of(b) and place_of(a) > place_of(b)))
+    == (amount_of(a) < amount_of(b)
+      or (amount_of(a) == amount_of(b) and ticket_of(a) > ticket_of(b)))
 }
 
 // In this round, the next `count` of the kind's bids won. Rounds count from 1, across all phases.
@@ -27,11 +28,11 @@ pub data Entry { round: Size, count: u32, kind: u32 }
 // There's a list of bids for each kind.
 pub data Page { tag_bits: TagBits, entries: List<Entry>, bids: List<List<Bid>> }
 
-// Returns the bid with its place's number in the bottom half.
+// Returns the bid with no tag on its ticket, which leaves just its place's number.
 pub fn Page.untagged(self, bid: Bid) -> Bid {
-  claim amount_of(result) == amount_of(bid) and place_of(result) == place_of(bid) >> @tag_bits
+  claim amount_of(result) == amount_of(bid) and ticket_of(result) == ticket_of(bid) >> @tag_bits
 
-  (bid & (u64.max_value() <<% 32)) | u64(place_of(bid) >> @tag_bits)
+  (bid & (u64.max_value() <<% 32)) | u64(ticket_of(bid) >> @tag_bits)
 }
 
 // A record of the winning bids. A run has millions, so it keeps a hash of them in their order.

@@ -11,8 +11,8 @@ fn fingerprint(wins: [Win]) -> u64 {
   bidding.fingerprint
 }
 
-test "a bid keeps its place and amount" (place: u32, amount: u32) {
-  expect place_of(bid_of(amount, place)) == place and amount_of(bid_of(amount, place)) == amount
+test "a bid keeps its ticket and amount" (ticket: Ticket, amount: u32) {
+  expect ticket_of(bid_of(amount, ticket)) == ticket and amount_of(bid_of(amount, ticket)) == amount
 }
 
 test "the fingerprint depends on each part of a bid, and on their order" {

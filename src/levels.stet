@@ -1,9 +1,10 @@
-// A lot's held bids, in a list of places for each amount. It's a hash table with linear probing.
+// A lot's held bids, in a list of tickets for each amount. It's a hash table with linear probing.
+import ./palette { Ticket }
 
 // Every bid is above a price, and so above 0.
 const unused = 0
 
-data Level { amount: u32 = unused, places: List<u32> = [] }
+data Level { amount: u32 = unused, tickets: List<Ticket> = [] }
 
 pub type Levels {
   // A removed level keeps its slot until the table is rebuilt.
@@ -56,11 +57,11 @@ fn Levels.slot_for(self, amount: u32) -> Size {
   slot
 }
 
-// Returns the places at an amount, which has to be above any that was removed. The caller has to
+// Returns the tickets at an amount, which has to be above any that was removed. The caller has to
 // add one if there are none.
-pub inline fn Levels.at(edit self, amount: u32) -> edit List<u32> {
+pub inline fn Levels.at(edit self, amount: u32) -> edit List<Ticket> {
   slot = @find_or_add(amount)
-  @slots[slot].places
+  @slots[slot].tickets
 }
 
 inline fn Levels.find_or_add(edit self, amount: u32) -> Size {
@@ -92,31 +93,31 @@ fn Levels.add(edit self, amount: u32) -> Size {
 fn Levels.rebuild(edit self) {
   claim 2 * @used < @slots.size and identical(@amounts, old @amounts)
 
-  @used = @slots.count(level => not level.places.is_empty())
+  @used = @slots.count(level => not level.tickets.is_empty())
   size = max(@slots.size, 1 << (3 * @used).bit_width())
   for at, level in take replace(edit @slots, List.filled(size, Level {})) {
     invariant @slots.count(filled => filled.amount != unused)
-      <= (old @slots)[..at].count(kept => not kept.places.is_empty())
+      <= (old @slots)[..at].count(kept => not kept.tickets.is_empty())
 
-    if level.places.is_empty() { continue }
+    if level.tickets.is_empty() { continue }
     slot = @slot_for(level.amount)
     @slots[slot] = level
   }
 }
 
-pub fn Levels.remove_lowest(edit self) -> (u32, List<u32>) {
+pub fn Levels.remove_lowest(edit self) -> (u32, List<Ticket>) {
   claim every top: Int {
     if (old self).is_under(top) { @is_under(top) and result.0 <= top }
   }
 
   amount = @amounts.pop(is_less) else panic("no bid is held")
   slot = @slot_for(amount)
-  (amount, @slots[slot].places.take())
+  (amount, @slots[slot].tickets.take())
 }
 
-pub fn Levels.each_place(self, visit: fn(u32)) {
+pub fn Levels.each_ticket(self, visit: fn(Ticket)) {
   for level in @slots {
-    for place in level.places { visit(place) }
+    for ticket in level.tickets { visit(ticket) }
   }
 }
 

@@ -7,7 +7,7 @@
 // just added to `won`, which is the lot's list in the ledger's page. It's filed in its level when
 // the lowest runs out, or when the page is full.
 import masks
-import ./ledger { Bid, amount_of, bid_of, place_of, rank_of }
+import ./ledger { Bid, amount_of, bid_of, ticket_of, rank_of }
 import ./levels { Levels }
 import ./merging { sort_latest_first }
 import ./palette { Ticket }
@@ -20,13 +20,13 @@ const filing_block = 16
 pub type Lot {
   pub readonly free: Size = 0,
   pub readonly price: Price = 0,
-  // Once no copy is free, these places hold one at the price, with the weakest first. Those before
+  // Once no copy is free, these tickets hold one at the price, with the weakest first. Those before
   // `outbid` have lost theirs.
   lowest: List<Ticket> = [],
   outbid: Size = 0,
-  // Places that have joined the lowest level in this round.
+  // Tickets that have joined the lowest level in this round.
   late: Heap<Ticket> = Heap(),
-  // The places that hold a copy at each other amount, and how many of `won` are among them.
+  // The tickets that hold a copy at each other amount, and how many of `won` are among them.
   levels: Levels = Levels.new(),
   filed: Size = 0,
 }
@@ -68,8 +68,8 @@ pub fn Lot.restock(edit self, copies: Size, price: Price) {
 }
 
 pub fn Lot.each_holder(self, visit: fn(Ticket)) {
-  for place in @lowest[@outbid..] { visit(place) }
-  @levels.each_place(visit)
+  for ticket in @lowest[@outbid..] { visit(ticket) }
+  @levels.each_ticket(visit)
 }
 
 // Settles a round's bids, which are the last `count` of `won`, if that leaves the price as it is.
@@ -96,7 +96,7 @@ pub inline fn Lot.try_exchange(edit self, count: Size, edit losers: List<Ticket>
 }
 
 // Takes bids one after another, each of which is above the price that the round began with. Once no
-// copy is free, each adds one place to `losers`: the weakest holder, or the bidder if it's weaker
+// copy is free, each adds one ticket to `losers`: the weakest holder, or the bidder if it's weaker
 // still. Each bid that gets a copy is added to `won`.
 pub simd fn Lot.take_bids(edit self, bids: [Bid], edit won: List<Bid>, edit losers: List<Ticket>) {
   proved require @is_under(won, max_price) and are_under(bids, max_price)
@@ -167,7 +167,7 @@ inline fn outbid_in_order(
     if at + block <= bids.size {
       next = bids[at..at + block]
       if count_below(next, rank_of(bid_of(price, holders[outbid]))) == block {
-        for lane in 0..block { losers[at + lane] = place_of(next[lane]) }
+        for lane in 0..block { losers[at + lane] = ticket_of(next[lane]) }
         at += block
         continue
       }
@@ -195,7 +195,7 @@ inline fn outbid_in_order(
 
       wins = Int(amount_of(bid) > price)
       won[size] = bid
-      losers[at] = [place_of(bid), weakest][wins]
+      losers[at] = [ticket_of(bid), weakest][wins]
       (at, outbid, size) = (at + 1, outbid + wins, size + wins)
     }
 
@@ -235,7 +235,7 @@ inline fn Lot.outbid_with_late(
 
     limit = rank_of(bid_of(@price, weakest))
     if at + block <= bids.size and count_below(bids[at..at + block], limit) == block {
-      for lane in 0..block { losers[at + lane] = place_of(bids[at + lane]) }
+      for lane in 0..block { losers[at + lane] = ticket_of(bids[at + lane]) }
       at += block
       continue
     }
@@ -243,14 +243,14 @@ inline fn Lot.outbid_with_late(
     bid = bids[at]
     at += 1
     if rank_of(bid) < limit {
-      losers[at - 1] = place_of(bid)
+      losers[at - 1] = ticket_of(bid)
       continue
     }
 
     won.push(bid)
     losers[at - 1] = weakest
     if @late.peek() == weakest { @late.pop(is_later) } else { @outbid += 1 }
-    if amount_of(bid) == @price { @late.push(place_of(bid), is_later) }
+    if amount_of(bid) == @price { @late.push(ticket_of(bid), is_later) }
     if @late.is_empty() { break }
     weakest = @weakest()
   }
@@ -297,7 +297,7 @@ pub fn Lot.end_page(edit self, won: [Bid]) {
   @filed = 0
 }
 
-// Adds the places of the bids that haven't been filed yet to their levels.
+// Adds the tickets of the bids that haven't been filed yet to their levels.
 simd fn Lot.file(edit self, won: [Bid]) {
   claim terminates
   claim every top: Int {
@@ -316,7 +316,7 @@ simd fn Lot.file(edit self, won: [Bid]) {
 
     edit level = @levels.at(amount)
     if at + filing_block > won.size {
-      level.push(place_of(won[at]))
+      level.push(ticket_of(won[at]))
       at += 1
       continue
     }
@@ -327,13 +327,13 @@ simd fn Lot.file(edit self, won: [Bid]) {
       decreases won.size - at
       invariant at >= first and at + filing_block <= won.size
 
-      var places = [u32(0); filing_block], amounts = [u32(0); filing_block]
-      for lane in 0..filing_block { places[lane] = place_of(won[at + lane]) }
+      var tickets = [u32(0); filing_block], amounts = [u32(0); filing_block]
+      for lane in 0..filing_block { tickets[lane] = ticket_of(won[at + lane]) }
       for lane in 0..filing_block { amounts[lane] = amount_of(won[at + lane]) }
       count = masks.bitmask_x16(lane => amounts[lane] != amount).trailing_zeros()
       prove count > 0 or at > first
       size = level.size + count
-      level.extend(places)
+      level.extend(tickets)
       level.truncate(size)
       at += count
       if count < filing_block or at + filing_block > won.size { break }
@@ -349,14 +349,14 @@ fn Lot.open_lowest_level(edit self, won: [Bid]) {
   }
 
   @file(won)
-  (amount, places) = @levels.remove_lowest()
+  (amount, tickets) = @levels.remove_lowest()
 
   // The desks' quotes, and the auction's coming to an end, both rest on this.
   if amount <= @price { panic("a lot's price didn't rise") }
 
   // So the amount always fits a Price.
   prove amount <= max_price
-  (@price, @lowest, @outbid) = (amount, places, 0)
+  (@price, @lowest, @outbid) = (amount, tickets, 0)
   sort_latest_first(edit @lowest)
 }
 

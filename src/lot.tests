@@ -6,7 +6,7 @@ fn Lot.sell(edit self, offers: [(u32, u32)]) -> Outcome {
   proved require @is_under([], max_price), every offer in offers { offer.1 <= max_price }
 
   var won = List<Bid>(), losers = List<u32>()
-  bids = offers.map(((place, amount)) => bid_of(amount, place))
+  bids = offers.map(((ticket, amount)) => bid_of(amount, ticket))
   if @try_exchange(bids.size, edit losers) {
     won = bids
   } else {
@@ -15,7 +15,7 @@ fn Lot.sell(edit self, offers: [(u32, u32)]) -> Outcome {
   }
 
   @end_page(won)
-  Outcome { winners: won.map(place_of), losers }
+  Outcome { winners: won.map(ticket_of), losers }
 }
 
 fn stocked(copies: Size, price: u32) -> Lot {
@@ -25,9 +25,9 @@ fn stocked(copies: Size, price: u32) -> Lot {
 }
 
 fn Lot.holders(self) -> List<u32> {
-  var places = List<u32>()
-  @each_holder(place => places.push(place))
-  places.sorted()
+  var tickets = List<u32>()
+  @each_holder(ticket => tickets.push(ticket))
+  tickets.sorted()
 }
 
 test "the price stays put while a copy is free, and then is the lowest held bid" {
@@ -49,8 +49,8 @@ test "the highest bids win in any order, and earlier places win ties" (
   spare: u8,
 ) {
   copies = 1 + Int(spare % 4)
-  bids = List.filled_by(amounts.size, place => (u32(place), u32(1 + amounts[place] % 4)))
-  ranked = bids.sorted_by(((place, amount)) => (-Int(amount), place)).map(bid => bid.0)
+  bids = List.filled_by(amounts.size, ticket => (u32(ticket), u32(1 + amounts[ticket] % 4)))
+  ranked = bids.sorted_by(((ticket, amount)) => (-Int(amount), ticket)).map(bid => bid.0)
   for order in [bids, bids.reversed()] {
     var lot = stocked(copies, 0)
     outcome = lot.sell(order)
@@ -63,20 +63,20 @@ test "the highest bids win in any order, and earlier places win ties" (
 test "round after round, places win and lose in a sorted list's order" (seed: u32, spare: u8) {
   copies = 1 + Int(spare % 40)
   var rng = random.new(seed), lot = stocked(copies, 0), held = List<(u32, Int)>()
-  var waiting = List.filled_by(120, place => u32(place))
+  var waiting = List.filled_by(120, ticket => u32(ticket))
   for _ in 0..12 {
     rng.shuffle(edit waiting)
     spread = 1 + rng.below(4)
     bids = waiting.split_off(waiting.size - rng.below(rng.between(1, 60)))
-      .map(place => (place, lot.price + u32(1 + rng.below(spread))))
+      .map(ticket => (ticket, lot.price + u32(1 + rng.below(spread))))
     var losers = List<u32>()
-    for (place, amount) in bids {
-      held.push((amount, -Int(place)))
+    for (ticket, amount) in bids {
+      held.push((amount, -Int(ticket)))
       held.sort()
       if held.size > copies { losers.push(u32(-held.remove(0).1)) }
     }
 
-    winners = bids.map(bid => bid.0).filter(place => not losers.has(place))
+    winners = bids.map(bid => bid.0).filter(ticket => not losers.has(ticket))
     expect lot.sell(bids) == Outcome { winners, losers }
     expect lot.price == if held.size == copies { held[0].0 } else { 0 }
     waiting.extend(losers)

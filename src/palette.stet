@@ -70,13 +70,13 @@ pub simd fn Palette.tickets(self) -> List<Ticket> {
   (bits, spare) = (@tag_bits, @tag_mask())
   var tickets = List.filled(@index_by_place.size, u32(0))
   for place, index in @index_by_place {
-    tickets[place] = ticket_of(u32(place), min(u32(index), spare), bits)
+    tickets[place] = pack_ticket(u32(place), min(u32(index), spare), bits)
   }
 
   tickets
 }
 
-inline fn ticket_of(place: u32, tag: u32, bits: TagBits) -> Ticket {
+inline fn pack_ticket(place: u32, tag: u32, bits: TagBits) -> Ticket {
   proved require place < 1 << (32 - bits), tag < 1 << bits
   claim result >> bits == place and result & ((u32(1) << bits) - 1) == tag
 

@@ -12,7 +12,7 @@ fn add_wins(edit wins: List<Win>, page: Page) {
     for bid in page.bids[kind][read_so_far[kind]..][..entry.count] {
       wins.push(Win {
         round,
-        place: ledger.place_of(page.untagged(bid)),
+        place: ledger.ticket_of(page.untagged(bid)),
         kind,
         amount: ledger.amount_of(bid),
       })
