@@ -5,6 +5,7 @@
 part proofs/optimum
 
 import ./tiles { Pips, Shades, Tile, cell_mismatch, mismatch }
+import ./valuation { lanes }
 
 // Indexed by a tile's high end and then its low end.
 type ByTile = [[Int; 10]; 10]
@@ -88,30 +89,32 @@ fn all_are_content(holdings: [Holding], kinds: [Tile], prices: ByTile) -> Bool {
 
 // Raises each kind's price until no holder of another kind prefers it, by Bellman and Ford's
 // method. If the assignment is optimal, that takes no more passes than there are kinds.
+//
+// The kinds' ends are kept in arrays with a lane for each kind, so that the inner loops run as
+// whole vectors. The spare lanes are worked out too, but their prices are never used.
 simd fn propose_prices(holdings: [Holding], kinds: [Tile]) -> ByTile {
-  var highs = [Pips(0); 64], lows = [Pips(0); 64], positions: ByTile = [[0; 10]; 10]
+  var highs = [Pips(0); lanes], lows = [Pips(0); lanes], positions: ByTile = [[0; 10]; 10]
   for kind, tile in kinds {
     (highs[kind], lows[kind], positions[tile.high][tile.low]) = (tile.high, tile.low, kind)
   }
 
   // For each kind, the most that one of its holders would gain from each of the kinds.
-  var gains = List.filled(kinds.size, [i32.min_value(); 64])
+  var gains = List.filled(kinds.size, [i32.min_value(); lanes])
   for holding in holdings {
     Holding { shades, tile } = holding
     own = i32(mismatch(shades, tile))
     edit best = gains[positions[tile.high][tile.low]]
-    for kind in 0..64 {
-      bright_gap = 85 * i32(highs[kind]) - 3 * i32(shades.bright)
-      dark_gap = 85 * i32(lows[kind]) - 3 * i32(shades.dark)
-      best[kind] = max(best[kind], own - bright_gap * bright_gap - dark_gap * dark_gap)
+    for kind in 0..lanes {
+      other = cell_mismatch(shades.bright, highs[kind]) + cell_mismatch(shades.dark, lows[kind])
+      best[kind] = max(best[kind], own - i32(other))
     }
   }
 
-  var by_kind = [0; 64], prices: ByTile = [[0; 10]; 10]
+  var by_kind = [0; lanes], prices: ByTile = [[0; 10]; 10]
   for _ in kinds {
     for held, best in gains {
       price = by_kind[held]
-      for kind in 0..64 { by_kind[kind] = max(by_kind[kind], price + best[kind]) }
+      for kind in 0..lanes { by_kind[kind] = max(by_kind[kind], price + best[kind]) }
     }
   }
 
