@@ -226,6 +226,8 @@ fn requote(edit quotes: [Quote], terms: Terms, ticket: Ticket) -> Quote {
   quotes[index]
 }
 
+const smallest_crowd = 32
+
 // Replaces the desk's bids with those of a batch.
 pub fn Desk.collect_batch(edit self, terms: Terms, bidders: [Ticket]) {
   proved require @is_sound(terms)
@@ -234,9 +236,11 @@ pub fn Desk.collect_batch(edit self, terms: Terms, bidders: [Ticket]) {
   claim @is_sound(terms)
   claim every kind in 0..lanes { @bids[kind] == terms.bids_for(kind, bidders) }
 
-  // A crowd of bidders moves from kind to kind, and mustn't leave a large list behind at each.
+  // A crowd of bidders moves from kind to kind, and a list that's only cleared keeps the room that
+  // it needed for them. So a list is freed if its last batch was small, which shows that any crowd
+  // has moved on. If that batch was large, the room is likely to be needed again.
   for edit bids in @bids {
-    if bids.size < 32 { bids = [] } else { bids.clear() }
+    if bids.size < smallest_crowd { bids = [] } else { bids.clear() }
   }
 
   _ = @collect(terms, bidders)

@@ -50,6 +50,10 @@ spec fn Lot.holders_at_price(self) -> Int { max(@lowest.size - @outbid, 0) + @la
 
 // A bid that beats the price takes a free copy, or raises the price, or leaves one holder fewer at
 // the price. Each of those lowers this number, and nothing in a phase raises it.
+//
+// The shifts rank the three parts, so that a fall in one outweighs any rise in those after it. That
+// matters because a new price brings new holders. They're fewer than 2^60, and a price is far below
+// that too. A spec's arithmetic is exact, so nothing overflows.
 pub spec fn Lot.work_left(self) -> Int {
   claim result >= 0
 
@@ -72,8 +76,10 @@ pub fn Lot.each_holder(self, visit: fn(Ticket)) {
   @levels.each_ticket(visit)
 }
 
-// Settles a round's bids, which are the last `count` of `won`, if that leaves the price as it is.
-// They then all win, and as many of the weakest holders lose.
+// Settles a round of `count` bids, each above the price, if more than that many holders are at the
+// price. The bids then all win, as many of the weakest holders lose, and the price stays as it is.
+// Otherwise this changes nothing, and returns false. It doesn't record the bids, so the caller
+// must.
 pub inline fn Lot.try_exchange(edit self, count: Size, edit losers: List<Ticket>) -> Bool {
   claim losers.size == old losers.size + if result { count } else { 0 }
   claim @work_left() == old @work_left() - if result { count } else { 0 }

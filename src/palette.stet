@@ -38,22 +38,26 @@ pub fn Palette.of(places: [Shades], most_tag_bits: TagBits) -> Palette {
   claim result.is_of(places)
 
   tag_bits = min(32 - (places.size - 1).bit_width(), most_tag_bits)
-  var shades = List<Shades>(), counts_up_to = List.filled(1 << 16, u16(0))
-  var index_by_place = List.filled(places.size, u16(0))
+  var shades = List<Shades>(), index_by_place = List.filled(places.size, u16(0))
+
+  // Each slot has the index of its shades plus one, so that 0 can mean that they haven't come up.
+  var slots = List.filled(1 << 16, u16(0))
   for at, place in places {
-    invariant every slot, count in counts_up_to {
-      count == 0
-        or (count <= shades.size and count != 1 << tag_bits and slot_of(shades[count - 1]) == slot)
+    invariant every slot, index_plus_one in slots {
+      index_plus_one == 0
+        or (index_plus_one <= shades.size
+          and index_plus_one != 1 << tag_bits
+          and slot_of(shades[index_plus_one - 1]) == slot)
     }
 
-    edit count = counts_up_to[256 * Int(place.bright - place.dark) + place.dark]
-    if count == 0 {
+    edit index_plus_one = slots[256 * Int(place.bright - place.dark) + place.dark]
+    if index_plus_one == 0 {
       if shades.size == (1 << tag_bits) - 1 { shades.push(place) }  // No place has the spare index.
       shades.push(place)
-      count = u16(shades.size)
+      index_plus_one = u16(shades.size)
     }
 
-    index_by_place[at] = count - 1
+    index_by_place[at] = index_plus_one - 1
   }
 
   Palette { shades, tag_bits, index_by_place }

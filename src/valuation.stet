@@ -10,7 +10,7 @@ pub const cost_scale = tiles_per_set + 1
 
 pub const max_cost = cost_scale * 2 * max_cell_mismatch
 
-// An auction's prices stay below this. See `Auction.start_phase`.
+// An auction's prices stay below this. `ceilings_are_in_range` in proofs/auction.stet says why.
 pub const max_price = 1 << 29
 
 pub type Price = u32 where it <= max_price
