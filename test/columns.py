@@ -2,7 +2,7 @@
 """Lays a thousand sets at chosen widths, from one column to one row, and reads the plans back."""
 import random
 
-from plans import check_least_mismatch, check_preview, lay, run
+from helpers import check_least_mismatch, check_preview, lay, run
 
 CELLS = 110_000
 

@@ -2,7 +2,7 @@
 """Runs the built program, $PROGRAM, on a thousand sets and real threads, and checks what it prints."""
 import random
 
-from plans import check_least_mismatch, lay, run
+from helpers import check_least_mismatch, lay, run
 
 COLUMNS, ROWS = 275, 400
 

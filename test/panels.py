@@ -3,7 +3,7 @@
 import collections
 import random
 
-from plans import check_least_mismatch, check_preview, lay, read_tiles, run
+from helpers import check_least_mismatch, check_preview, lay, read_tiles, run
 
 COLUMNS, ROWS = 275, 400
 

@@ -5,7 +5,7 @@ import resource
 import socket
 import subprocess
 
-from plans import SECONDS_ALLOWED
+from helpers import SECONDS_ALLOWED
 
 
 def run(command, seconds=SECONDS_ALLOWED, **streams):
@@ -70,3 +70,10 @@ for options in ("", "--preview", "--panel 10x20 --only 3"):
     for redirection in ("2> /dev/full", "2>&-", "2< square.pgm"):
         assert run(f"{command} {redirection}") == (0, printed, b""), f"{redirection} changed the run"
     assert run(command, stderr=unread_pipe) == (0, printed, None), "a closed pipe changed the run"
+
+# A plan or help that couldn't be written isn't reported as a success.
+for options in ("--sets 2", "--sets 1000", "--preview", "--help"):
+    print(f"a full disk with '{options}'", flush=True)
+    code, _, message = run(f"square.pgm {options} > /dev/full")
+    assert code == 3, f"'{options}' exited with {code}"
+    assert b'the output is incomplete: "standard output": the disk is full' in message

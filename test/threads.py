@@ -2,7 +2,7 @@
 """Varies the real threads on a file that's read in bands, with so many places that tags run out."""
 import random
 
-from plans import check_least_mismatch, check_preview, lay, run
+from helpers import check_least_mismatch, check_preview, lay, run
 
 SETS, COLUMNS, ROWS = 2400, 480, 550
 MARGIN = 3
