@@ -2,7 +2,7 @@
 """Runs the built program, $PROGRAM, on a thousand sets and real threads, and checks what it prints."""
 import random
 
-from helpers import check_least_mismatch, lay, run
+from helpers import binary_pgm, check_least_mismatch, lay, run, run_on_each
 
 COLUMNS, ROWS = 275, 400
 
@@ -17,16 +17,12 @@ PICTURES = {
 }
 
 print("the invented face", flush=True)
-plan = run([], cores=1)
+plan = run_on_each("", (1, 2, 3, 4, 16))
 lay(plan, COLUMNS, ROWS)
-for cores in (2, 3, 4, 16):
-    assert run([], cores) == plan, f"{cores} threads gave other bids or another plan"
-assert run(["--threads", "2"], cores=4) == plan
+assert run("--threads 2", cores=4) == plan
 
 for name, grey_at in PICTURES.items():
     print(name, flush=True)
     picture = {(x, y): grey_at(x, y) for y in range(ROWS) for x in range(COLUMNS)}
-    file = f"P5 {COLUMNS} {ROWS} 255\n".encode() + bytes(picture.values())
-    plan = run(["-"], 4, file)
-    assert run(["-"], 1, file) == plan, "one thread gave other bids or another plan"
+    plan = run_on_each("-", (4, 1), binary_pgm(COLUMNS, ROWS, picture.values()))
     check_least_mismatch(plan, lay(plan, COLUMNS, ROWS), picture)

@@ -1,4 +1,4 @@
-"""Runs the built program, $PROGRAM, and reads its plans back by means of its own."""
+"""What the scripts share: it runs the built program, $PROGRAM, and reads its plans back by its own means."""
 import collections
 import os
 import subprocess
@@ -9,15 +9,37 @@ TILES = [(high, low) for high in range(10) for low in range(high + 1)]
 SECONDS_ALLOWED = 30
 
 
-def run(arguments, cores, picture=b""):
-    return subprocess.run(
-        [os.environ["PROGRAM"], *arguments],
-        input=picture,
-        env={**os.environ, "STET_CORES": str(cores)},
-        stdout=subprocess.PIPE,
-        timeout=SECONDS_ALLOWED,
-        check=True,
-    ).stdout
+def attempt(command, cores=None, seconds=SECONDS_ALLOWED, **streams):
+    """Returns a run's exit code, output and messages. A shell starts it, so the command can redirect its streams."""
+    environment = os.environ if cores is None else {**os.environ, "STET_CORES": str(cores)}
+    streams = {"stdout": subprocess.PIPE, "stderr": subprocess.PIPE, **streams}
+    done = subprocess.run(f'exec "$PROGRAM" {command}', shell=True, env=environment, timeout=seconds, **streams)
+    return done.returncode, done.stdout, done.stderr
+
+
+def run(command, cores=None, picture=b""):
+    """Returns the output of a run that has to succeed. The picture is its standard input."""
+    code, printed, messages = attempt(command, cores, input=picture)
+    assert code == 0, f"'{command}' exited with {code}: {messages.decode()}"
+    return printed
+
+
+def run_on_each(command, core_counts, picture=b""):
+    """Returns the output, which has to be the same on each of these numbers of cores."""
+    first, *others = core_counts
+    printed = run(command, first, picture)
+    for cores in others:
+        assert run(command, cores, picture) == printed, f"'{command}' differs on {first} and {cores} threads"
+    return printed
+
+
+def binary_pgm(width, height, pixels, white=255):
+    return f"P5 {width} {height} {white}\n".encode() + bytes(pixels)
+
+
+def save(name, contents):
+    with open(name, "wb") as file:
+        file.write(contents)
 
 
 def read_tiles(plan):

@@ -3,7 +3,7 @@
 import collections
 import random
 
-from helpers import check_least_mismatch, check_preview, lay, read_tiles, run
+from helpers import binary_pgm, check_least_mismatch, check_preview, lay, read_tiles, run, run_on_each
 
 COLUMNS, ROWS = 275, 400
 
@@ -43,14 +43,12 @@ BLANK = dict.fromkeys(SITTER, 128)
 
 for picture, width, height in [(SITTER, 25, 20), (SITTER, 64, 6), (SITTER, 1, 2), (BLANK, 2, 2)]:
     print(f"{width}x{height}", flush=True)
-    file = f"P5 {COLUMNS} {ROWS} 255\n".encode() + bytes(picture.values())
-    options = ["-", "--panel", f"{width}x{height}"]
-    plan = run(options, 4, file)
-    for cores in (1, 3, 16):
-        assert run(options, cores, file) == plan, f"{cores} threads gave other bids or another plan"
+    file = binary_pgm(COLUMNS, ROWS, picture.values())
+    options = f"- --panel {width}x{height}"
+    plan = run_on_each(options, (4, 1, 3, 16), file)
     laid = lay(plan, COLUMNS, ROWS)
     check_least_mismatch(plan, laid, picture)
-    check_preview(run([*options, "--preview"], 4, file), laid, COLUMNS, ROWS)
+    check_preview(run(f"{options} --preview", 4, file), laid, COLUMNS, ROWS)
 
     panels = [
         (range(COLUMNS)[left : left + width], range(ROWS)[top : top + height])
@@ -64,8 +62,8 @@ for picture, width, height in [(SITTER, 25, 20), (SITTER, 64, 6), (SITTER, 1, 2)
     fingerprint = heading.decode().split("# fingerprint of the winning bids: ")[1][:16]
     for number, (sheet, panel) in enumerate(zip(sheets, panels), 1):
         check_sheet(sheet, number, fingerprint, *panel)
-    assert run([*options, "--only", str(len(panels))], 2, file) == sheets[-1]
+    assert run(f"{options} --only {len(panels)}", 2, file) == sheets[-1]
 
-plain, covered = run([], 4), run(["--panel", "275x400"], 4)
+plain, covered = run("", 4), run("--panel 275x400", 4)
 assert read_tiles(covered) == read_tiles(plain), "one panel over the board has other tiles"
 assert covered.split(b"# panels")[0] == plain.split(b"# row column")[0], "it has other bids"

@@ -1,14 +1,13 @@
 #!/usr/bin/env python3
 """An artist who has kept a picture and a seed gets the same plan again, bids and all.
 
-The digests are of what the program printed before it was first tuned, or for panels, --columns
-and a sheet's `# plan:` line when they were added. A lost sheet has to fit the panels that are
-already glued.
+Each case has a digest of its whole output. None may change, because a lost sheet has to fit the
+panels that are already glued.
 """
 import hashlib
-import os
 import random
-import subprocess
+
+from helpers import binary_pgm, run
 
 
 def picture(width, height, white, level_at, is_plain=False):
@@ -16,7 +15,7 @@ def picture(width, height, white, level_at, is_plain=False):
     if is_plain:
         return f"P2 {width} {height} {white}\n{' '.join(map(str, levels))}\n".encode()
     pixels = b"".join(level.to_bytes(1 + (white > 255), "big") for level in levels)
-    return f"P5 {width} {height} {white}\n".encode() + pixels
+    return binary_pgm(width, height, pixels, white)
 
 
 def sitter(x, y):
@@ -41,8 +40,8 @@ CASES = [
     ("- --sets 300", NOISE, "9a940c419fa1f5df"),
     ("- --sets 37 --preview", DEEP, "ec8abf1a515f4e61"),
     ("- --sets 120", PLAIN, "5dede9521475ba46"),
-    ("- --sets 1", b"P5 2 2 65535\n!~A0z#P ", "11a4634de4dd7388"),
-    ("- --sets 1", b"P5 2 2 255\n!~A0\n", "89ec2d47a8ea5247"),
+    ("- --sets 1", binary_pgm(2, 2, b"!~A0z#P ", white=65535), "11a4634de4dd7388"),
+    ("- --sets 1", binary_pgm(2, 2, b"!~A0") + b"\n", "89ec2d47a8ea5247"),
     ("--panel 25x20", b"", "c44ce5006821d9d9"),
     ("--panel 7x4 --seed 3 --only 80 --preview", b"", "586516558f007167"),
     ("- --sets 1 --seed -30 --panel 10x6", SQUARE, "4c29ffb873521085"),
@@ -51,6 +50,5 @@ CASES = [
 ]
 
 for arguments, file, digest in CASES:
-    command = [os.environ["PROGRAM"], *arguments.split()]
-    printed = subprocess.run(command, input=file, stdout=subprocess.PIPE, check=True).stdout
+    printed = run(arguments, picture=file)
     assert hashlib.sha256(printed).hexdigest()[:16] == digest, f"'{arguments}' has changed"

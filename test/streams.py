@@ -3,22 +3,14 @@
 import os
 import resource
 import socket
-import subprocess
 
-from helpers import SECONDS_ALLOWED
-
-
-def run(command, seconds=SECONDS_ALLOWED, **streams):
-    """Runs the program in a shell, so that the command can redirect or close its streams."""
-    streams = {"stdout": subprocess.PIPE, "stderr": subprocess.PIPE, **streams}
-    done = subprocess.run(f'exec "$PROGRAM" {command}', shell=True, timeout=seconds, **streams)
-    return done.returncode, done.stdout, done.stderr
+from helpers import attempt, binary_pgm, save
 
 
 def check_refused(command, **streams):
     """A refusal takes milliseconds. The short time limit stops a run that reads on for ever."""
     message = b"dominoes: can't use the picture: it isn't a greyscale PGM picture (P2 or P5)\n"
-    assert run(command, 5, **streams) == (1, b"", message), f"'{command}' wasn't refused"
+    assert attempt(command, seconds=5, **streams) == (1, b"", message), f"'{command}' wasn't refused"
 
 
 def most_kilobytes():
@@ -26,8 +18,7 @@ def most_kilobytes():
     return resource.getrusage(resource.RUSAGE_CHILDREN).ru_maxrss
 
 
-with open("small", "wb") as file:
-    file.write(b"GIF89a")
+save("small", b"GIF89a")
 check_refused("small")
 kilobytes_allowed = most_kilobytes() + 4096
 
@@ -59,21 +50,20 @@ for command in ("/dev/zero", "- < /dev/zero"):
 reader, unread_pipe = os.pipe()
 os.close(reader)
 
-with open("square.pgm", "wb") as file:
-    file.write(b"P5 2 2 255\n!~A0")
+save("square.pgm", binary_pgm(2, 2, b"!~A0"))
 
 for options in ("", "--preview", "--panel 10x20 --only 3"):
     print(f"a crop warning with '{options}'", flush=True)
     command = f"square.pgm --sets 997 {options}"
-    code, printed, warning = run(command)
+    code, printed, warning = attempt(command)
     assert (code, warning) == (0, b"dominoes: 88% of the picture is cropped to fit a board of 110x997\n")
     for redirection in ("2> /dev/full", "2>&-", "2< square.pgm"):
-        assert run(f"{command} {redirection}") == (0, printed, b""), f"{redirection} changed the run"
-    assert run(command, stderr=unread_pipe) == (0, printed, None), "a closed pipe changed the run"
+        assert attempt(f"{command} {redirection}") == (0, printed, b""), f"{redirection} changed the run"
+    assert attempt(command, stderr=unread_pipe) == (0, printed, None), "a closed pipe changed the run"
 
 # A plan or help that couldn't be written isn't reported as a success.
 for options in ("--sets 2", "--sets 1000", "--preview", "--help"):
     print(f"a full disk with '{options}'", flush=True)
-    code, _, message = run(f"square.pgm {options} > /dev/full")
+    code, _, message = attempt(f"square.pgm {options} > /dev/full")
     assert code == 3, f"'{options}' exited with {code}"
     assert b'the output is incomplete: "standard output": the disk is full' in message

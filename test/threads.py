@@ -2,10 +2,11 @@
 """Varies the real threads on a file that's read in bands, with so many places that tags run out."""
 import random
 
-from helpers import check_least_mismatch, check_preview, lay, run
+from helpers import binary_pgm, check_least_mismatch, check_preview, lay, run, run_on_each, save
 
 SETS, COLUMNS, ROWS = 2400, 480, 550
 MARGIN = 3
+CORE_COUNTS = (1, 2, 3, 4, 16)
 
 # A cell is two pixels square, and its pixels differ from its grey by amounts that cancel out. The
 # white margins above and below have to be cropped.
@@ -17,28 +18,21 @@ lines = [
     for offsets in ((2, -1), (1, -2))
 ]
 margin = b"\xff" * 2 * COLUMNS * MARGIN
-photo = f"P5 {2 * COLUMNS} {2 * (ROWS + MARGIN)} 255\n".encode() + margin + b"".join(lines) + margin
+photo = binary_pgm(2 * COLUMNS, 2 * (ROWS + MARGIN), margin + b"".join(lines) + margin)
 assert len(photo) > 2 << 19, "too small for three bands"
-with open("photo.pgm", "wb") as file:
-    file.write(photo)
+save("photo.pgm", photo)
 
-options = ["photo.pgm", "--sets", str(SETS)]
-plan = run(options, cores=1)
+command = f"photo.pgm --sets {SETS}"
+plan = run_on_each(command, CORE_COUNTS)
 laid = lay(plan, COLUMNS, ROWS)
 check_least_mismatch(plan, laid, picture)
 
 shades = {tuple(sorted(picture[cell] for cell in cells)) for cells, _ in laid}
 assert len(shades) > 1 << (32 - (len(laid) - 1).bit_length()), "every shade has a tag"
 
-preview = run([*options, "--preview"], cores=1)
-check_preview(preview, laid, COLUMNS, ROWS)
-
-for cores in (2, 3, 4, 16):
-    assert run(options, cores) == plan, f"{cores} threads gave other bids or another plan"
-    assert run([*options, "--preview"], cores) == preview, f"{cores} threads gave another preview"
-assert run([*options, "--threads", "3"], cores=4) == plan
-assert run(["-", *options[1:]], 4, photo) == plan, "the bands gave another plan than the whole file"
+check_preview(run_on_each(f"{command} --preview", CORE_COUNTS), laid, COLUMNS, ROWS)
+assert run(f"{command} --threads 3", cores=4) == plan
+assert run(f"- --sets {SETS}", 4, photo) == plan, "the bands gave another plan than the whole file"
 
 # In a mural, most of the shades have no tag.
-mural = ["photo.pgm", "--sets", "10000"]
-assert run(mural, cores=3) == run(mural, cores=1), "a mural has other bids or another plan"
+run_on_each("photo.pgm --sets 10000", (3, 1))
