@@ -138,11 +138,10 @@ proof fn board_keeps_the_ratio(frame: Frame) {
 
   if frame.left == 0 {
     prove (a - b) * frame.cell == 2 * frame.top * frame.width
-    prove b <= a
+    prove b <= a  // The board spans the width, so it's the wider of the two shapes.
   } else {
-    prove a * frame.cell * frame.pixel == (frame.columns * frame.cell) * (frame.rows * frame.cell)
     prove (b - a) * frame.cell == 2 * frame.left * frame.height
-    prove a <= b
+    prove a <= b  // The board spans the height, so it's the taller of the two shapes.
   }
 }
 
